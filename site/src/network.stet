@@ -1,0 +1,139 @@
+// Finds what can be reached along joins. Floods use this to learn which roots still lead to a tree,
+// and villagers use it to find a way across.
+
+// Two knots that have grown together, by their numbers. It can be followed either way.
+pub data Join { older: Size, newer: Size }
+
+pub fn Join.links(self, a: Int, b: Int) -> Bool {
+  (@older == a and @newer == b) or (@older == b and @newer == a)
+}
+
+// What a search may do at a knot.
+pub type Access = closed | open | start
+
+// How a knot was reached: from which knot, along which join, and in how many steps from a start.
+pub data Mark { previous: Size = 0, join: Size = 0, steps: Size = 0 }
+
+pub fn is_marked(marks: [Mark?], knot: Size) -> Bool {
+  knot < marks.size and marks[knot] is not none
+}
+
+// Whether this knot's mark names a real join, to a marked knot that's nearer to a start.
+pub fn leads_back(joins: [Join], marks: [Mark?], knot: Size, mark: Mark) -> Bool {
+  mark.join < joins.size
+    and joins[mark.join].links(mark.previous, knot)
+    and mark.previous < marks.size
+    and marks[mark.previous] is some(before)
+    and before.steps < mark.steps
+}
+
+// A walk has at least one knot, and a join between each knot and the next.
+pub spec fn is_walk(joins: [Join], walk: [Size]) -> Bool {
+  walk.size > 0 and every i in 1..walk.size {
+    any join in joins { join.links(walk[i - 1], walk[i]) }
+  }
+}
+
+pub spec fn is_open(access: [Access], knot: Size) -> Bool {
+  knot < access.size and access[knot] != :closed
+}
+
+// A walk that begins at a start, and keeps off the closed knots.
+pub spec fn is_open_walk(joins: [Join], access: [Access], walk: [Size]) -> Bool {
+  is_walk(joins, walk)
+    and (every knot in walk { is_open(access, knot) })
+    and access[walk[0]] == :start
+}
+
+// Every start is marked, and every mark is on an open knot and leads back to a start.
+pub spec fn are_sound(joins: [Join], access: [Access], marks: [Mark?]) -> Bool {
+  marks.size == access.size and every knot in 0..marks.size {
+    match marks[knot] {
+      none => access[knot] != :start
+      some(mark) if mark.steps == 0 => access[knot] == :start
+      some(mark) => access[knot] == :open and leads_back(joins, marks, knot, mark)
+    }
+  }
+}
+
+// There's nothing more to be reached along this join.
+pub spec fn is_settled(access: [Access], marks: [Mark?], join: Join) -> Bool {
+  if is_open(access, join.older) and is_open(access, join.newer) {
+    is_marked(marks, join.older) == is_marked(marks, join.newer)
+  } else {
+    true
+  }
+}
+
+// Marks each knot that can be reached from a start, with a shortest way there.
+pub fn explore(joins: [Join], access: [Access]) -> List<Mark?> {
+  claim are_sound(joins, access, result)
+  claim every join in joins { is_settled(access, result, join) }
+
+  var marks: List<Mark?> = access.map(kind => if kind == :start { some(Mark {}) } else { none })
+  loop {
+    invariant are_sound(joins, access, marks)
+
+    var has_changed = false
+    for number, join in joins {
+      invariant are_sound(joins, access, marks)
+      invariant has_changed or every done in joins[..number] { is_settled(access, marks, done) }
+
+      if follow(joins, access, edit marks, number, join.older, join.newer) { has_changed = true }
+      if follow(joins, access, edit marks, number, join.newer, join.older) { has_changed = true }
+    }
+
+    if not has_changed { return marks }
+  }
+}
+
+// Marks `to` if this join is the best way there so far, and says whether it was.
+fn follow(
+  joins: [Join],
+  access: [Access],
+  edit marks: List<Mark?>,
+  join: Size,
+  from: Size,
+  to: Size,
+) -> Bool {
+  proved require are_sound(joins, access, marks)
+  proved require join < joins.size and joins[join].links(from, to)
+  claim are_sound(joins, access, marks)
+  claim result or identical(marks, old marks)
+  claim if is_marked(old marks, from) and is_open(access, to) { is_marked(marks, to) }
+
+  steps = (marks[from] else return false).steps + 1
+  if access[to] == :closed or (marks[to] is some(known) and known.steps <= steps) { return false }
+  marks[to] = Mark { previous: from, join, steps }
+  true
+}
+
+// A search misses nothing: it marks every knot of every open walk.
+pub proof fn marks_cover(joins: [Join], access: [Access], marks: [Mark?], walk: [Size]) {
+  require are_sound(joins, access, marks)
+  require every join in joins { is_settled(access, marks, join) }
+  require is_open_walk(joins, access, walk)
+  claim every i in 0..walk.size { is_marked(marks, walk[i]) }
+}
+
+// Reads from the marks a walk that goes from a start to `end`.
+pub fn walk_to(joins: [Join], marks: [Mark?], end: Size) -> List<Size> {
+  proved require is_marked(marks, end)
+  proved require every knot in 0..marks.size {
+    if marks[knot] is some(mark) { mark.steps == 0 or leads_back(joins, marks, knot, mark) }
+  }
+
+  claim terminates
+  claim is_walk(joins, result) and result[result.size - 1] == end
+  claim every knot in result { is_marked(marks, knot) }
+  claim marks[result[0]] is some(mark) and mark.steps == 0
+
+  var walk: List<Size> = [end]
+  while marks[walk[0]] is some(mark) and mark.steps > 0 {
+    decreases marks[walk[0]]?.steps else 0
+
+    walk.insert(0, mark.previous)
+  }
+
+  walk
+}

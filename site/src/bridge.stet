@@ -1,0 +1,136 @@
+// The roots that have been grown. Each season's strand is a row of knots, and a join is recorded
+// between each knot and the next, and wherever two strands have fused.
+import ./gorge { Bank, Bud, Gorge }
+import ./network { Access, Join, Mark, is_marked, is_walk, leads_back }
+import ./point { Point }
+
+pub data Strand { bud: Bud, age: Size = 0 }
+
+// `bank` is the one that the knot has rooted in, where someone could step on or off it.
+pub data Knot { place: Point, strand: Size, is_on_tree: Bool = false, bank: Bank? = none }
+
+// A knot is never removed, so it keeps its number. It's alive for as long as it has a lifeline,
+// which is its first step toward a tree.
+pub type Bridge {
+  pub readonly gorge: Gorge,
+  pub readonly strands: List<Strand> = [],
+  pub readonly knots: List<Knot> = [],
+  pub readonly joins: List<Join> = [],
+  lifelines: List<Mark?> = [],
+}
+  claim @lifelines.size == @knots.size
+  claim every knot in @knots { knot.strand < @strands.size }
+  claim every join in @joins { join.older < join.newer < @knots.size }
+  // Every living knot is on a tree, or has a recorded join to a living knot that's nearer to one.
+  claim every knot in 0..@knots.size {
+    if @lifelines[knot] is some(mark) {
+      if mark.steps == 0 {
+        @knots[knot].is_on_tree
+      } else {
+        leads_back(@joins, @lifelines, knot, mark)
+      }
+    }
+  }
+
+pub fn Bridge.new(gorge: Gorge) -> Bridge { Bridge { gorge } }
+
+pub fn Bridge.is_alive(self, knot: Size) -> Bool { is_marked(@lifelines, knot) }
+
+pub fn Bridge.age_at(self, knot: Size) -> Size { @strands[@knots[knot].strand].age }
+
+// Whether this join is where two living strands have fused.
+pub fn Bridge.is_graft(self, join: Join) -> Bool {
+  @knots[join.older].strand != @knots[join.newer].strand
+    and @is_alive(join.older)
+    and @is_alive(join.newer)
+}
+
+// The way that sap takes from a tree to a living knot. These claims show that there always is one.
+pub fn Bridge.sap_line(self, knot: Size) -> List<Size> {
+  require @is_alive(knot)
+  claim terminates
+  claim is_walk(@joins, result) and every step in result { @is_alive(step) }
+  claim @knots[result[0]].is_on_tree and result[result.size - 1] == knot
+
+  network.walk_to(@joins, @lifelines, knot)
+}
+
+// Starts a new strand.
+pub fn Bridge.sprout(edit self, bud: Bud) {
+  claim @strands == old @strands + [Strand { bud, age: 0 }]
+
+  place = @gorge.place_of(bud)
+  @knots.push(Knot { place, strand: @strands.size, is_on_tree: true, bank: @gorge.bank_at(place) })
+  @strands.push(Strand { bud })
+  @lifelines.push(Mark {})
+}
+
+pub fn Bridge.has_living_tip(self) -> Bool { @knots.size > 0 and @is_alive(@knots.size - 1) }
+
+// Adds a knot to the end of the newest strand.
+pub fn Bridge.extend(edit self, place: Point) {
+  require @has_living_tip()
+
+  tip = @knots.size - 1
+  lifeline = @lifelines[tip] else panic("the tip is alive")
+  @lifelines.push(Mark { previous: tip, join: @joins.size, steps: lifeline.steps + 1 })
+  @knots.push(Knot { place, strand: @knots[tip].strand, bank: @gorge.bank_at(place) })
+  @joins.push(Join { older: tip, newer: tip + 1 })
+}
+
+// Records that the newest knot has fused with an older one.
+pub fn Bridge.fuse(edit self, older: Size) {
+  require older < @knots.size - 1
+
+  @joins.push(Join { older, newer: @knots.size - 1 })
+}
+
+// A way from a tree that's alive, and all above the flood.
+pub spec fn Bridge.is_dry_line(self, walk: [Size], flood_y: F64) -> Bool {
+  is_walk(@joins, walk)
+    and (every knot in walk { @is_alive(knot) and @knots[knot].place.y < flood_y })
+    and @knots[walk[0]].is_on_tree
+}
+
+// The flood takes every knot that it reaches, and whatever then has no way to a tree.
+pub fn Bridge.flood(edit self, flood_y: F64) {
+  claim identical(self, Bridge { ..old self, lifelines: @lifelines })
+
+  // Nothing survives under water, and nothing comes back to life.
+  claim every knot in 0..@knots.size {
+    if @is_alive(knot) { (old self).is_alive(knot) and @knots[knot].place.y < flood_y }
+  }
+
+  // No root is lost while it has a dry way to either tree.
+  claim every walk: List<Size> {
+    if (old self).is_dry_line(walk, flood_y) {
+      every knot in walk { @is_alive(knot) }
+    }
+  }
+
+  access = List.filled_by(@knots.size, knot => @access_in_flood(knot, flood_y))
+  marks = network.explore(@joins, access)
+  prove every walk: List<Size> {
+    if @is_dry_line(walk, flood_y) {
+      every knot in walk { is_marked(marks, knot) }
+    }
+  } by {
+    network.marks_cover(@joins, access, marks, walk)
+  }
+
+  @lifelines = marks
+}
+
+fn Bridge.access_in_flood(self, knot: Size, flood_y: F64) -> Access {
+  is_dry = @knots[knot].place.y < flood_y
+  if not (@is_alive(knot) and is_dry) { return :closed }
+  if @knots[knot].is_on_tree { :start } else { :open }
+}
+
+pub fn Bridge.add_a_year(edit self) {
+  claim identical(self, Bridge { ..old self, strands: @strands })
+  claim @strands.size == old @strands.size
+  claim every i in 0..@strands.size { @strands[i].age == (old @strands)[i].age + 1 }
+
+  for edit strand in @strands { strand.age += 1 }
+}

@@ -1,0 +1,102 @@
+// How a root's tip grows: it turns toward where it's led, sags, and fuses with older roots.
+import math { pi, tau }
+import ./bridge { Bridge }
+import ./gorge { Bud, meter }
+import ./point { Point }
+
+// The distance between knots. A root grows, and its overhang is counted, in these steps.
+pub const step_length: F64 = meter / 4.0
+pub const steps_in_a_season = 72
+
+const sharpest_turn = 0.36
+const steepest_climb = 0.62
+
+// At this overhang, a root's weight pulls on it as hard as the player does.
+const limp_overhang = 15.0
+
+// Two strands that run side by side are joined once in this many steps.
+const graft_spacing = 4
+
+pub type Ending = spent | rooted | drowned | strayed
+
+// `overhang` is how far the tip is from support.
+pub data Tip { place: Point, heading: F64, overhang: Size = 0, steps: Size = 0 }
+
+pub fn Tip.at_bud(bridge: Bridge, bud: Bud) -> Tip {
+  Tip { place: bridge.gorge.place_of(bud), heading: if bud.bank == :west { 0.0 } else { pi } }
+}
+
+pub fn sag(overhang: Size) -> F64 { (F64(overhang) / limp_overhang).powi(2) }
+
+// A young root bends under a tip that rests on it, which counts as this much overhang.
+table give(age: Size) -> Size {
+  0..=1 => 5
+  2     => 3
+  3     => 1
+  else  => 0
+}
+
+pub fn thickness(age: F64) -> F64 { 2.6 + 15.0 * age / (age + 12.0) }
+
+pub fn Tip.can_climb(self) -> Bool { sag(@overhang) < steepest_climb }
+
+// Why this tip can grow no more this season, if it can't.
+pub fn Tip.ending(self, bridge: Bridge) -> Ending? {
+  if @steps > 0 and bridge.gorge.bank_at(@place) is not none { return :rooted }
+  if @place.y >= gorge.river_y { return :drowned }
+  if not (0.0 < @place.x < gorge.width and @place.y > meter) { return :strayed }
+  if @steps >= steps_in_a_season { :spent } else { none }
+}
+
+// The direction of the player's pull and the root's own weight together.
+fn pull(aim: F64, overhang: Size) -> F64 {
+  wanted = Point.at_angle(aim)
+  down = max(wanted.y, -steepest_climb)
+  across = (1.0 - down * down).sqrt().copysign(wanted.x)
+  Point(across, down + sag(overhang)).angle()
+}
+
+// Whether a tip at this place presses on a living knot from an earlier season. It reaches further
+// than half the diagonal of a step, so a tip can't slip through a strand between two knots.
+pub fn presses_on(bridge: Bridge, place: Point, knot: Size) -> Bool {
+  age = bridge.age_at(knot)
+  bridge.is_alive(knot)
+    and age > 0
+    and place.distance_to(bridge.knots[knot].place) <= 0.7 * step_length + thickness(F64(age)) / 2.0
+}
+
+fn pressed_knots(bridge: Bridge, place: Point) -> List<Size> {
+  List
+    .filled_by(bridge.knots.size, knot => Size(knot))
+    .filter(knot => presses_on(bridge, place, knot))
+}
+
+// Where the tip is after one more step toward the angle `aim`.
+pub fn Tip.stepped(self, bridge: Bridge, aim: F64) -> Tip {
+  turn = (pull(aim, @overhang) - @heading + pi).floor_mod(tau) - pi
+  heading = @heading + turn.clamp(-sharpest_turn, sharpest_turn)
+  exact = @place + Point.at_angle(heading) * step_length
+
+  // Rounding keeps a saved game small.
+  place = Point(exact.x.round_to(1), exact.y.round_to(1))
+  var overhang = @overhang + 1
+  for knot in pressed_knots(bridge, place) { overhang = min(overhang, give(bridge.age_at(knot))) }
+  Tip { place, heading, overhang, steps: @steps + 1 }
+}
+
+// Takes that step, and records it in the bridge.
+pub fn Tip.grow(edit self, edit bridge: Bridge, aim: F64) {
+  claim identical(bridge.strands, old bridge.strands)
+
+  self = @stepped(bridge, aim)
+  pressed = pressed_knots(bridge, @place)
+  bridge.extend(@place)
+  first_recent = bridge.knots.size - min(graft_spacing, @steps)
+  for knot in pressed {
+    if not has_just_fused(bridge, bridge.knots[knot].strand, first_recent) { bridge.fuse(knot) }
+  }
+}
+
+fn has_just_fused(bridge: Bridge, strand: Size, first_recent: Int) -> Bool {
+  bridge.joins.any(join => join.newer >= first_recent and bridge.knots[join.older].strand == strand)
+}

@@ -1,0 +1,109 @@
+import ./helpers { lay }
+
+const east = 0.0
+
+fn grow_from(edit bridge: Bridge, bud: Bud, aims: [F64]) -> Tip {
+  var tip = Tip.at_bud(bridge, bud)
+  bridge.sprout(bud)
+  for aim in aims {
+    if tip.ending(bridge) is none { tip.grow(edit bridge, aim) }
+  }
+
+  tip
+}
+
+// A level root from the west foot, of 30 steps.
+fn with_beam(age: Size) -> Bridge {
+  var bridge = Bridge(:brook)
+  lay(edit bridge, :west_foot, List.filled_by(30, i => (350 + 10 * i, 360)))
+  for _ in 0..age { bridge.add_a_year() }
+  bridge
+}
+
+fn graft_count(bridge: Bridge) -> Int { bridge.joins.count(join => bridge.is_graft(join)) }
+
+test "a root that's led straight out points lower with every step, and ends in the river" {
+  bridge = Bridge(:brook)
+  var tip = Tip.at_bud(bridge, :west_foot).stepped(bridge, east)
+  expect tip.place == Point(350.0, 360.0)
+  while tip.ending(bridge) is none {
+    next = tip.stepped(bridge, east)
+    expect next.heading > tip.heading
+    tip = next
+  }
+
+  expect tip.ending(bridge) == Ending.drowned
+}
+
+test "sag grows with every step of overhang that a season allows" {
+  for overhang in 0..steps_in_a_season { expect sag(overhang + 1) > sag(overhang) }
+}
+
+test "no first root reaches the middle within two meters of the top" {
+  var bridge = Bridge(:brook)
+  _ = grow_from(edit bridge, :west_foot, List.filled(72, F64(each(-9..9)) / 6.0))
+  expect bridge.knots.all(knot => knot.place.x < 600.0 or knot.place.y > 440.0)
+}
+
+test "an older root holds the tip up, and better as it thickens" {
+  (age, overhang) = each((1, 5), (2, 3), (3, 1), (4, 0))
+  var bridge = with_beam(age)
+  tip = grow_from(edit bridge, :west_foot, List.filled(9, east))
+  expect tip.overhang == overhang
+
+  // They fuse at the first, fifth and ninth steps.
+  expect graft_count(bridge) == 3
+}
+
+test "a root that was swept away gives no support, and takes no graft" {
+  var bridge = with_beam(4)
+  bridge.flood(300.0)
+  tip = grow_from(edit bridge, :west_foot, List.filled(12, east))
+  expect tip.overhang == 12 and graft_count(bridge) == 0
+}
+
+test "a root that drops across an older one can't miss it" {
+  var bridge = with_beam(1)
+  tip = grow_from(edit bridge, :west_bough, List.filled(72, F64(each(0..15)) / 10.0))
+  expect tip.place.y > 400.0 and graft_count(bridge) > 0
+}
+
+test "a tip fuses with each older strand that it touches, and with nothing far off" (
+  seasons: [(Bud, [i8; 8]); 4],
+) {
+  var bridge = with_beam(2)
+  for (bud, turns) in seasons {
+    first = bridge.knots.size
+    outward = Tip.at_bud(bridge, bud).heading
+    _ = grow_from(
+      edit bridge,
+      bud,
+      turns.flat_map(turn => List.filled(4, outward + F64(turn) / 90.0)),
+    )
+    for newer in first + 1..bridge.knots.size {
+      for older in 0..first {
+        if bridge.knots[newer].place.distance_to(bridge.knots[older].place) > 8.5 { continue }
+        expect bridge.joins.any(
+          join => max(newer - 3, first) <= join.newer <= newer
+            and bridge.knots[join.older].strand == bridge.knots[older].strand
+        )
+      }
+    }
+
+    bridge.add_a_year()
+  }
+
+  expect bridge.joins.all(
+    join => bridge.knots[join.older].place.distance_to(bridge.knots[join.newer].place) < 12.0
+  )
+}
+
+test "a season also ends in the rock, at the picture's edge, or after 18 meters" {
+  bridge = Bridge(:brook)
+  tip = Tip { place: Point(600.0, 300.0), heading: east, steps: 71 }
+  expect tip.ending(bridge) is none
+  expect Tip { ..tip, steps: 72 }.ending(bridge) == Ending.spent
+  expect Tip { ..tip, place: Point(865.0, 370.0) }.ending(bridge) == Ending.rooted
+  expect Tip { ..tip, place: Point(600.0, 20.0) }.ending(bridge) == Ending.strayed
+  expect Tip.at_bud(bridge, :east_foot).ending(bridge) is none
+}

@@ -7,7 +7,7 @@ pub const kilograms_a_year = 3
 const graft_reach = 4
 
 // The load in kilograms for each of the bridge's knots.
-pub fn of_knots(bridge: Bridge) -> List<Int> {
+pub fn of_knots(bridge: Bridge) -> List<Size> {
   claim result.size == bridge.knots.size
   claim every knot in 0..result.size { bridge.is_alive(knot) or result[knot] == 0 }
 
@@ -15,7 +15,7 @@ pub fn of_knots(bridge: Bridge) -> List<Int> {
   List.filled_by(bridge.knots.size, knot => strength(bridge, knot, partners[knot]))
 }
 
-fn strength(bridge: Bridge, knot: Size, partners: [Size]) -> Int {
+fn strength(bridge: Bridge, knot: Size, partners: [Size]) -> Size {
   if not bridge.is_alive(knot) { return 0 }
   kilograms_a_year * (bridge.age_at(knot) + partners.sum(strand => Int(bridge.strands[strand].age)))
 }

@@ -36,6 +36,10 @@ pub fn Bridge.new(gorge: Gorge) -> Bridge { Bridge { gorge } }
 
 pub fn Bridge.is_alive(self, knot: Size) -> Bool { is_marked(@lifelines, knot) }
 
+pub fn Bridge.living_knots(self) -> List<Size> {
+  List.filled_by(@knots.size, knot => Size(knot)).filter(knot => @is_alive(knot))
+}
+
 pub fn Bridge.age_at(self, knot: Size) -> Size { @strands[@knots[knot].strand].age }
 
 // Whether this join is where two living strands have fused.

@@ -1,4 +1,4 @@
-import ./helpers { lay, living_knots }
+import ./helpers { lay }
 
 // Knots 0 to 4, of which 2 is the lowest.
 fn dipping_root() -> Bridge {
@@ -10,11 +10,11 @@ fn dipping_root() -> Bridge {
 test "a flood takes the low knots, and the dry ones beyond them" {
   var bridge = dipping_root()
   bridge.flood(521.0)
-  expect living_knots(bridge) == [0, 1, 2, 3, 4]
+  expect bridge.living_knots() == [0, 1, 2, 3, 4]
   bridge.flood(520.0)
-  expect living_knots(bridge) == [0, 1]
+  expect bridge.living_knots() == [0, 1]
   bridge.flood(600.0)
-  expect living_knots(bridge) == [0, 1]
+  expect bridge.living_knots() == [0, 1]
 }
 
 test "a cut root lives on through a younger one from the other tree" {
@@ -23,7 +23,7 @@ test "a cut root lives on through a younger one from the other tree" {
   bridge.fuse(4)
   expect bridge.sap_line(3) == [0, 1, 2, 3]
   bridge.flood(500.0)
-  expect living_knots(bridge) == [0, 1, 3, 4, 5, 6, 7]
+  expect bridge.living_knots() == [0, 1, 3, 4, 5, 6, 7]
   expect bridge.sap_line(3) == [5, 6, 7, 4, 3]
 }
 
@@ -32,7 +32,7 @@ test "a hold on the far bank doesn't keep a root alive without a tree" {
   lay(edit bridge, :west_foot, [(600, 520), (860, 380)])
   expect bridge.knots[2].bank == Bank.east
   bridge.flood(500.0)
-  expect living_knots(bridge) == [0]
+  expect bridge.living_knots() == [0]
 }
 
 test "a graft stops counting when one of its knots dies" {

@@ -1,4 +1,5 @@
 import ./bridge { Bridge }
+import ./game { Game }
 import ./gorge { Bud }
 import ./point { Point }
 
@@ -8,6 +9,12 @@ pub fn lay(edit bridge: Bridge, bud: Bud, places: [(Int, Int)]) {
   for (x, y) in places { bridge.extend(Point(F64(x), F64(y))) }
 }
 
-pub fn living_knots(bridge: Bridge) -> List<Int> {
-  List.filled_by(bridge.knots.size, knot => Int(knot)).filter(knot => bridge.is_alive(knot))
+// Plays a season as a steady player would: from each foot in turn, along a line `dip` below the
+// top.
+pub fn weave(edit game: Game, dip: F64 = 10.0) {
+  bud = if game.years_passed % 2 == 0 { Bud.west_foot } else { Bud.east_foot }
+  while game.ending() is none {
+    y = game.tip?.place.y else gorge.ground_y
+    game.grow(bud, Point(-bud.bank.side * 40.0, gorge.ground_y + dip - y).angle())
+  }
 }

@@ -1,0 +1,90 @@
+// A whole game: a root grows, the year turns, and the villagers see whether they can cross.
+import ./bridge { Bridge }
+import ./gorge { Bud, Gorge }
+import ./route { Route, bears, is_crossing }
+import ./strength
+import ./tip { Ending, Tip }
+import ./villagers { Villager }
+
+pub type Game {
+  pub readonly bridge: Bridge,
+  // This season's root, once it has sprouted.
+  pub readonly tip: Tip? = none,
+  pub readonly years_passed: Size = 0,
+  // The year in which each villager crossed. They go in order, since the lightest is first.
+  pub readonly crossing_years: List<Size> = [],
+}
+  claim @tip is none or @bridge.has_living_tip()
+
+// What happened as a season ended.
+pub data Report { ending: Ending?, swept_knots: List<Size>, route: Route?, walkers: List<Villager> }
+
+pub fn Game.new(gorge: Gorge) -> Game { Game { bridge: Bridge(gorge) } }
+
+pub fn Game.ending(self) -> Ending? { (try @tip).ending(@bridge) }
+
+// The year in which the last villager crossed.
+pub fn Game.finishing_year(self) -> Size? { @crossing_years.get(Villager.all.size - 1) }
+
+// Grows this season's root by a step, toward the angle `aim`. Its first step is from `bud`.
+pub fn Game.grow(edit self, bud: Bud, aim: F64) {
+  // No time passes within a season.
+  claim @years_passed == old @years_passed
+  claim every i, strand in old @bridge.strands { @bridge.strands.get(i) == strand }
+
+  if @tip is none { @bridge.sprout(bud) }
+  var tip = @tip else Tip.at_bud(@bridge, bud)
+  if tip.ending(@bridge) is none { tip.grow(edit @bridge, aim) }
+  @tip = tip
+}
+
+pub fn Game.end_season(edit self) -> Report {
+  // Each season adds exactly one year to every strand.
+  claim @years_passed == old @years_passed + 1 and @bridge.strands.size == old @bridge.strands.size
+  claim every i, strand in old @bridge.strands { @bridge.strands[i].age == strand.age + 1 }
+
+  // The villagers' route is continuous, and no way across is stronger.
+  claim if result.route is some(route) {
+    is_crossing(@bridge, route.knots)
+      and bears(strength.of_knots(@bridge), route.knots, route.strength)
+  }
+
+  claim every walk: List<Size> {
+    if is_crossing(@bridge, walk) {
+      result.route is some(route)
+        and not bears(strength.of_knots(@bridge), walk, route.strength + 1)
+    }
+  }
+
+  // Nobody steps on a knot that's too weak for them, or gets over in any other way.
+  claim every walker in result.walkers {
+    result.route is some(route) and bears(strength.of_knots(@bridge), route.knots, walker.kilograms)
+  }
+
+  claim @crossing_years.size == old @crossing_years.size + result.walkers.size
+
+  // Nobody is kept waiting by a bridge that would bear them.
+  claim every villager: Villager {
+    if Int(villager) >= old @crossing_years.size and result.route is some(route) {
+      result.walkers.has(villager) == (villager.kilograms <= route.strength)
+    }
+  }
+
+  ending = @ending()
+  @tip = none
+  were_alive = @bridge.living_knots()
+  @bridge.flood(@bridge.gorge.flood_y(@years_passed))
+  @bridge.add_a_year()
+  @years_passed += 1
+
+  best = route.strongest(@bridge, strength.of_knots(@bridge))
+  walkers = borne_by(best?.strength else 0, @crossing_years.size)
+  @crossing_years.grow_by(walkers.size, @years_passed)
+  swept_knots = were_alive.filter(knot => not @bridge.is_alive(knot))
+  Report { ending, swept_knots, route: best, walkers }
+}
+
+// Those who are still waiting, and weigh no more than this.
+fn borne_by(kilograms: Int, crossed_count: Size) -> List<Villager> {
+  Villager.all.filter(one => Int(one) >= crossed_count and one.kilograms <= kilograms)
+}

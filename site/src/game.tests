@@ -1,0 +1,41 @@
+import ./helpers { lay, weave }
+
+test "a lone root gains 3 kg a year, and each villager crosses once, when it just bears them" {
+  var bridge = Bridge(:brook)
+  lay(edit bridge, :west_foot, [(600, 380), (860, 370)])
+  var game = Game { bridge }, walkers = List<Villager>()
+  for _ in 0..41 { walkers += game.end_season().walkers }
+  expect game.crossing_years == [4, 9, 16, 23, 31] and game.finishing_year() is none
+  for _ in 0..3 { walkers += game.end_season().walkers }
+  expect walkers == Villager.all and game.finishing_year() == 42
+}
+
+test "the flood comes before anyone crosses" {
+  // The brook's flood reaches 540 in the fourth year, just as this root could bear the dog.
+  var bridge = Bridge(:brook)
+  lay(edit bridge, :west_foot, [(600, 545), (860, 370)])
+  var game = Game { bridge }
+  for _ in 0..3 { expect game.end_season().route is not none }
+  expect game.end_season() == Report { ending: none, swept_knots: [1, 2], route: none, walkers: [] }
+  expect game.end_season().swept_knots.is_empty()
+}
+
+test "a season has one root, which stops growing when it has ended" {
+  var game = Game(:brook)
+  game.grow(:west_foot, 0.0)
+  while game.ending() is none { game.grow(:east_bough, 0.0) }
+  knot_count = game.bridge.knots.size
+  game.grow(:west_foot, 0.0)
+  expect game.bridge.knots.size == knot_count and game.bridge.strands.size == 1
+  expect game.end_season().ending == Ending.drowned
+}
+
+test "steady weaving gets the whole village over each gorge within 25 years" {
+  set_time_limit(2m)
+  var game = Game(each(Gorge.brook, Gorge.falls, Gorge.chasm))
+  while game.finishing_year() is none {
+    weave(edit game)
+    _ = game.end_season()
+    expect game.years_passed <= 25
+  }
+}

@@ -10,7 +10,7 @@ pub const ground_y = 360.0
 pub const river_y = 680.0
 
 // The cliffs lean toward each other by this much for each unit of depth.
-const cliff_lean = 0.12
+pub const cliff_lean = 0.12
 
 // `side` is the direction in which a bank lies from the middle.
 pub table Bank | side: F64 {

@@ -5,11 +5,7 @@ import ./art/scenery
 import ./gorge { height, width }
 
 // The canvases' pixels for each of the picture's units.
-var sharpness = if Window.matches_media("(min-resolution: 1.2dppx), (min-width: 1600px)") {
-  2.0
-} else {
-  1.0
-}
+var sharpness = if F64(Window.size().0) * window.device_pixel_ratio > 1550.0 { 2.0 } else { 1.0 }
 
 fn pen_for(canvas: HTMLCanvasElement) -> Pen? {
   pen = try canvas.get_context("2d")

@@ -1,5 +1,6 @@
 // The distance: the sky, the wooded ridges and a waterfall.
 import browser
+import math { tau }
 import random { Rng }
 import ../gorge { Gorge, height, middle, width }
 import ../point { Point }
@@ -19,15 +20,16 @@ pub fn draw(pen: Pen, gorge: Gorge, edit rng: Rng) {
   glow(pen, Point(530.0, 70.0), 260.0, 200.0, "255 252 232", 0.95)
 
   for nearness in 0..5 {
-    ridge(pen, edit rng, F64(nearness), hue)
+    skyline = ridge(pen, edit rng, F64(nearness), hue)
     if nearness == 1 {
-      waterfall(pen, edit rng, if gorge == :falls { 22.0 } else { 7.0 })
+      waterfall(pen, edit rng, skyline[108], if gorge == :falls { 22.0 } else { 7.0 })
     }
   }
 }
 
 // Nearer ridges are darker and more deeply cut, and each fades into the mist at its foot.
-fn ridge(pen: Pen, edit rng: Rng, nearness: F64, hue: Int) {
+// This returns the ridge's skyline.
+fn ridge(pen: Pen, edit rng: Rng, nearness: F64, hue: Int) -> List<Point> {
   notch = Point(
     middle + between(edit rng, -50.0, 50.0),
     150.0 + nearness * nearness * 29.0 + nearness * 20.0,
@@ -46,31 +48,28 @@ fn ridge(pen: Pen, edit rng: Rng, nearness: F64, hue: Int) {
   pen.fill_style = fade(
     pen,
     notch.y - 90.0,
-    "hsl({hue} 27% {lightness}%)",
+    "hsl({hue} 21% {lightness}%)",
     notch.y + 190.0,
-    "hsl({hue + 8} 27% {lightness + 7.0}%)",
+    "hsl({hue + 8} 22% {lightness + 7.0}%)",
   )
   outline(pen, skyline + [Point(width, height), Point(0.0, height)])
   pen.fill()
   for crest in skyline {
     size = between(edit rng, 1.0, 3.0 + nearness * 3.4)
     pen.begin_path()
-    pen.arc(crest.x, crest.y + between(edit rng, -2.0, 5.0), size, 0, 7)
+    pen.arc(crest.x, crest.y + between(edit rng, -2.0, 5.0), size, 0, tau)
     pen.fill()
   }
+
+  skyline
 }
 
-fn waterfall(pen: Pen, edit rng: Rng, half_width: F64) {
+fn waterfall(pen: Pen, edit rng: Rng, lip: Point, half_width: F64) {
   for _ in 0..40 {
     offset = between(edit rng, -half_width, half_width)
-    top = Point(650.0 + offset, between(edit rng, 212.0, 220.0))
-    line(
-      pen,
-      [top, Point(650.0 + offset * 1.6, between(edit rng, 260.0, 340.0))],
-      1.6,
-      "rgb(245 252 250 / 0.25)",
-    )
+    foot = lip + Point(offset * 1.6, between(edit rng, 60.0, 170.0))
+    line(pen, [lip + Point(offset, -1.0), foot], half_width / 5.0, "rgb(245 252 250 / 0.2)")
   }
 
-  glow(pen, Point(650.0, 305.0), 120.0, 40.0, "240 250 246", 0.6)
+  glow(pen, lip + Point(0.0, 110.0), 120.0, 40.0, "240 250 246", 0.6)
 }

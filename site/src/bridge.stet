@@ -40,6 +40,18 @@ pub fn Bridge.living_knots(self) -> List<Size> {
   List.filled_by(@knots.size, knot => Size(knot)).filter(knot => @is_alive(knot))
 }
 
+// Splits knots that are in order into the unbroken lengths of each strand.
+pub fn Bridge.pieces(self, knots: [Size]) -> List<List<Size>> {
+  var pieces = List<List<Size>>()
+  for i, knot in knots {
+    follows_on =
+      i > 0 and knots[i - 1] == knot - 1 and @knots[knot - 1].strand == @knots[knot].strand
+    if follows_on { pieces[pieces.size - 1].push(knot) } else { pieces.push([knot]) }
+  }
+
+  pieces
+}
+
 pub fn Bridge.age_at(self, knot: Size) -> Size { @strands[@knots[knot].strand].age }
 
 // Whether this join is where two living strands have fused.

@@ -52,3 +52,9 @@ test "each strand is as old as the years since it sprouted" {
   bridge.add_a_year()
   expect bridge.strands.map(strand => strand.age) == [3, 1]
 }
+
+test "a piece ends at a gap, and where its strand ends" {
+  var bridge = dipping_root()
+  lay(edit bridge, :east_foot, [(700, 370)])
+  expect bridge.pieces([0, 1, 3, 4, 5, 6]) == [[0, 1], [3, 4], [5, 6]]
+}

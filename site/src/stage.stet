@@ -1,8 +1,11 @@
-// The canvases.
+// Two canvases, one over the other. The lower has the scenery, and the upper has all that moves.
 import browser
 import ./art/pen { Pen }
 import ./art/scenery
 import ./gorge { height, width }
+import ./picture
+import ./play
+import ./steering
 
 // The canvases' pixels for each of the picture's units.
 var sharpness = if F64(Window.size().0) * window.device_pixel_ratio > 1550.0 { 2.0 } else { 1.0 }
@@ -15,13 +18,48 @@ fn pen_for(canvas: HTMLCanvasElement) -> Pen? {
   pen
 }
 
+fn animate(canvas: HTMLCanvasElement) {
+  pen = pen_for(canvas) else return
+  loop {
+    _ = await Window.next_frame()
+    picture.draw(pen)
+  }
+}
+
+fn choose_nearest_bud(event: PointerEvent) {
+  if not steering.is_leading {
+    play.choose_bud(play.game.bridge.gorge.nearest_bud(steering.place_of(event)))
+  }
+}
+
 pub view Stage() {
+  live setting = play.game.bridge.gorge
+
   <div class="stage">
     <canvas
+      key={@setting}
       width={width * @sharpness}
       height={height * @sharpness}
       aria-hidden="true"
-      on.mount={if pen_for(element) is some(pen) { scenery.draw(pen, :brook) }}
+      on.mount={if pen_for(element) is some(pen) { scenery.draw(pen, @setting) }}
+    ></canvas>
+    <canvas
+      width={width * @sharpness}
+      height={height * @sharpness}
+      role="img"
+      aria-label="The gorge"
+      on.mount={await animate(element)}
+      on.pointerdown={
+        choose_nearest_bud(event)
+        steering.press(event)
+      }
+      on.pointermove={
+        choose_nearest_bud(event)
+        steering.move(event)
+      }
+      on.pointerup={steering.lift(event)}
+      on.pointercancel={steering.lift(event)}
+      on.pointerleave={steering.leave()}
     ></canvas>
   </div>
 }

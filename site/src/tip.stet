@@ -36,7 +36,7 @@ table give(age: Size) -> Size {
   else  => 0
 }
 
-pub fn thickness(age: F64) -> F64 { 2.6 + 15.0 * age / (age + 12.0) }
+pub fn thickness(age: F64) -> F64 { 3.8 + 14.0 * age / (age + 12.0) }
 
 pub fn Tip.can_climb(self) -> Bool { sag(@overhang) < steepest_climb }
 

@@ -1,0 +1,37 @@
+// Steps and questions for page tests. Places are in the picture's own units.
+import test_tabs { BrowserTab, TestColor, css, open_tab, role, wait }
+
+pub fn canvas() -> Text { role(:img, "The gorge") }
+
+// At eight frames a second, a root grows by one step in each frame.
+pub fn open_game() -> BrowserTab {
+  tab = open_tab("/")
+  tab.resize(1280, 800)
+  tab.set_frame_rate(8)
+  tab
+}
+
+pub fn scale(tab: BrowserTab) -> F64 { tab.bounding_box(canvas()).width / 1200.0 }
+
+pub fn point(tab: BrowserTab, x: F64, y: F64) {
+  tab.point_at(canvas(), x * scale(tab), y * scale(tab))
+}
+
+pub fn color(tab: BrowserTab, x: F64, y: F64) -> TestColor {
+  tab.color_at(canvas(), x * scale(tab), y * scale(tab))
+}
+
+// Presses on the brook's west foot, and holds the pointer over the far bank.
+pub fn lead_east(tab: BrowserTab, time: Duration) {
+  point(tab, 340.0, 360.0)
+  tab.pointer_down()
+  point(tab, 1100.0, 360.0)
+  wait(time)
+}
+
+pub fn text(tab: BrowserTab, selector: Str) -> Text { tab.texts(css(selector)).join(" | ") }
+pub fn year(tab: BrowserTab) -> Text { text(tab, ".season-bar h2") }
+
+pub fn meters_left(tab: BrowserTab) -> F64 {
+  text(tab, ".growth span").cut(' ').0.to_float() else panic("the growth isn't shown")
+}

@@ -1,0 +1,50 @@
+// The game that's being played, and the moves that change it.
+import ./frames { FrameClock }
+import ./game { Game }
+import ./gorge { Bud }
+import ./steering
+import ./tip { Tip }
+
+const steps_a_second = 8.0
+
+pub var game = Game(:brook)
+pub var bud = Bud.west_foot
+
+// How far the tip has got toward its next knot, from 0 to 1.
+pub var step_share = 0.0
+
+// This season's tip, or the one that the chosen bud would put out.
+pub live leading_tip = @game.tip else Tip.at_bud(@game.bridge, @bud)
+
+pub fn choose_bud(chosen: Bud) {
+  if @game.tip is none { @bud = chosen }
+}
+
+task grow {
+  run while steering.is_leading
+
+  var clock = FrameClock()
+  loop { grow_for(clock.tick(await Window.next_frame())) }
+}
+
+fn grow_for(seconds: F64) {
+  var due = @step_share + seconds * steps_a_second
+  while steering.aim_from(@leading_tip.place) is some(aim) {
+    if due < 1.0 {
+      @step_share = due
+      return
+    }
+
+    due -= 1.0
+    @step_share = 0.0
+    @game.grow(@bud, aim)
+    if @game.ending() is not none { return end_season() }
+  }
+}
+
+pub fn end_season() {
+  // The next root needs a press of its own.
+  steering.let_go()
+  @step_share = 0.0
+  _ = @game.end_season()
+}

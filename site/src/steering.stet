@@ -1,0 +1,51 @@
+// Where the player is leading the root. It grows only while the pointer is held down.
+import ./gorge
+import ./point { Point }
+
+// A tip that's this near the pointer waits for it to move on.
+const slack = 26.0
+
+var pointer: Point? = none
+
+// The pointer that's down. Any other finger is ignored.
+var pressing_id: Int? = none
+
+pub live is_leading = @pressing_id is not none
+
+pub fn place_of(event: PointerEvent) -> Point {
+  Point(event.x, event.y) * (gorge.width / event.width)
+}
+
+// The angle in which the player is pointing from this place.
+pub fn aim_from(place: Point) -> F64? {
+  target = try @pointer
+  if target.distance_to(place) < slack { none } else { (target - place).angle() }
+}
+
+pub fn press(event: PointerEvent) {
+  if event.button != 0 or @pressing_id is not none { return }
+  @pressing_id = event.id
+  @pointer = place_of(event)
+}
+
+pub fn move(event: PointerEvent) {
+  if @pressing_id is none or @pressing_id == event.id { @pointer = place_of(event) }
+}
+
+pub fn lift(event: PointerEvent) {
+  if @pressing_id == event.id { @pressing_id = none }
+}
+
+pub fn leave() {
+  if @pressing_id is none { @pointer = none }
+}
+
+pub fn let_go() { @pressing_id = none }
+
+// Whatever is let go in another window is never reported.
+task let_go_on_blur {
+  loop {
+    await Window.wait_for(["blur"])
+    let_go()
+  }
+}

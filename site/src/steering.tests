@@ -1,0 +1,52 @@
+import test_tabs { wait }
+import ./page_helpers { canvas, color, lead_east, meters_left, open_game, point, scale, year }
+
+with test_tabs
+
+test "a root grows two meters a second while the pointer is held, and waits when it's let go" {
+  tab = open_game()
+  point(tab, 500.0, 360.0)
+  wait(1s)
+  expect meters_left(tab) == 18.0
+  lead_east(tab, 1060ms)
+  tab.pointer_up()
+  wait(1s)
+  expect meters_left(tab) == 16.0
+  expect color(tab, 365.0, 360.0).g > 180 and color(tab, 365.0, 360.0).a == 255
+  expect color(tab, 835.0, 360.0).a < 200
+}
+
+test "a press starts from the nearest bud, and the tip waits when it reaches the pointer" {
+  tab = open_game()
+  point(tab, 800.0, 360.0)
+  tab.pointer_down()
+  wait(2s)
+  expect meters_left(tab) == 17.0 and color(tab, 850.0, 360.0).a == 255
+}
+
+test "a pointer that's still held when the season ends doesn't start another root" {
+  tab = open_game()
+  lead_east(tab, 14s)
+  expect year(tab) == "Year 2" and meters_left(tab) == 18.0
+}
+
+test "a click on a bud, or with the other button, grows nothing" {
+  tab = open_game()
+  point(tab, 345.0, 355.0)
+  tab.pointer_down()
+  wait(1s)
+  tab.pointer_up()
+  point(tab, 500.0, 355.0)
+  tab.right_click(canvas())
+  wait(1s)
+  expect tab.is_visible("Let a year pass")
+}
+
+test "a second finger neither takes the root nor stops it" {
+  tab = open_game()
+  tab.finger_down(canvas(), 440.0 * scale(tab), 360.0 * scale(tab))
+  tab.finger_down(canvas(), 800.0 * scale(tab), 600.0 * scale(tab), finger: 2)
+  tab.finger_up(finger: 2)
+  wait(3s)
+  expect meters_left(tab) == 16.0 and color(tab, 365.0, 360.0).a == 255
+}

@@ -1,13 +1,45 @@
 // Draws one frame of everything that moves, over the scenery.
 import browser
+import ./art/guides
 import ./art/pen { Pen }
 import ./art/roots
-import ./gorge { height, width }
+import ./art/weather
+import ./gorge { height, river_y, width }
 import ./play
+import ./point { Point }
 
-pub fn draw(pen: Pen) {
+// `seconds` moves the water, the mist and the birds.
+pub fn draw(pen: Pen, seconds: F64) {
   pen.clear_rect(0, 0, width, height)
+  weather.birds(pen, seconds)
+  weather.mist(pen, seconds)
+  draw_growing_season(pen, seconds)
+}
+
+fn draw_growing_season(pen: Pen, seconds: F64) {
   bridge = play.game.bridge
   roots.draw(pen, bridge, bridge.living_knots())
   roots.draw_grafts(pen, bridge)
+  weather.river(pen, river_y, seconds)
+  guides.flood_marks(pen, bridge.gorge, play.game.years_passed)
+  draw_steering(pen, seconds)
+}
+
+fn draw_steering(pen: Pen, seconds: F64) {
+  ahead = play.forecast()
+  place = play.leading_tip.place
+  guides.forecast(pen, ahead)
+  if play.game.tip is not none {
+    return guides.tip(pen, place, place.toward(ahead.first()?.place else place, play.step_share))
+  }
+
+  guides.buds(pen, play.game.bridge.gorge, play.bud, seconds)
+  if play.game.bridge.strands.is_empty() {
+    guides.label(
+      pen,
+      place + Point(-play.bud.bank.side * 125.0, -46.0),
+      "Press here, and lead the root out",
+      "#f5ffd6",
+    )
+  }
 }

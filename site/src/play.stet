@@ -6,6 +6,7 @@ import ./steering
 import ./tip { Tip }
 
 const steps_a_second = 8.0
+const forecast_steps = 20
 
 pub var game = Game(:brook)
 pub var bud = Bud.west_foot
@@ -18,6 +19,17 @@ pub live leading_tip = @game.tip else Tip.at_bud(@game.bridge, @bud)
 
 pub fn choose_bud(chosen: Bud) {
   if @game.tip is none { @bud = chosen }
+}
+
+// The steps that the tip will take next, if the player goes on pointing the same way.
+pub fn forecast() -> List<Tip> {
+  var tips = List<Tip>(), latest = @leading_tip
+  while tips.size < forecast_steps and latest.ending(@game.bridge) is none {
+    latest = latest.stepped(@game.bridge, steering.aim_from(latest.place) else break)
+    tips.push(latest)
+  }
+
+  tips
 }
 
 task grow {

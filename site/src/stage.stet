@@ -20,9 +20,10 @@ fn pen_for(canvas: HTMLCanvasElement) -> Pen? {
 
 fn animate(canvas: HTMLCanvasElement) {
   pen = pen_for(canvas) else return
+  is_still = Window.matches_media("(prefers-reduced-motion: reduce)")
   loop {
-    _ = await Window.next_frame()
-    picture.draw(pen)
+    milliseconds = await Window.next_frame()
+    picture.draw(pen, if is_still { 0.0 } else { milliseconds / 1000.0 })
   }
 }
 

@@ -1,0 +1,29 @@
+import test_tabs { BrowserTab, wait }
+import ./page_helpers { color, lead_east, open_game, point }
+
+with test_tabs
+
+// A flood's label hangs just under its line.
+fn has_flood_mark(tab: BrowserTab, y: F64) -> Bool {
+  color(tab, 600.0, y + 9.0).a > 190 and color(tab, 600.0, y - 9.0).a < 100
+}
+
+test "the brook's first marks are 2 and 5.5 meters above the river" {
+  tab = open_game()
+  wait(300ms)
+  expect has_flood_mark(tab, 600.0) and has_flood_mark(tab, 460.0)
+  expect not has_flood_mark(tab, 560.0)
+  expect color(tab, 600.0, 690.0).a > 200 and color(tab, 600.0, 670.0).a < 100
+}
+
+test "dots show where the root will go, and it then grows there" {
+  tab = open_game()
+  point(tab, 590.0, 360.0)
+  wait(300ms)
+
+  // Step n drops by about (n - 1)² / 22.5, so the eighth ends 6 lower than the bud.
+  expect color(tab, 419.5, 366.0).b > 200 and color(tab, 425.0, 367.0).a < 100
+  tab.pointer_down()
+  wait(2s)
+  expect color(tab, 419.5, 366.0).a == 255 and color(tab, 425.0, 367.0).a == 255
+}

@@ -41,5 +41,7 @@ main > header {
 .season-bar { display: flex; align-items: center; gap: 0.5rem 1.25rem; min-height: 5.5rem; padding: 0.5rem 1.1rem }
 .season-bar h2 { min-width: 5.2rem; font-size: 1.6rem; white-space: nowrap }
 .season-bar button { flex: none; min-width: 8.6rem }
+.season-bar p { flex: 1; color: var(--cream) }
+.season-bar .skip { min-width: 7.4rem }
 .growth { flex: none; width: 7.4rem; font-size: 0.8rem; font-variant-numeric: tabular-nums; color: var(--muted-foreground) }
 .growth progress { width: 100% }

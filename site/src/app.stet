@@ -1,8 +1,8 @@
 // A game in which the player grows a living bridge, one root a year.
-import ./gorge { meter }
 import ./play
 import ./stage { Stage }
-import ./tip { step_length, steps_in_a_season }
+import ./tip { steps_in_a_season }
+import ./words
 
 view Page() {
   <main class="dark">
@@ -18,14 +18,25 @@ view Page() {
 
 view SeasonBar() {
   live steps_left = steps_in_a_season - play.leading_tip.steps
+  live year = play.game.years_passed + if play.interlude is none { 1 } else { 0 }
+  live message = match play.interlude {
+    some(interlude) => words.monsoon(play.game, interlude.report)
+    none => words.advice(play.game)
+  }
 
   <div class="season-bar">
-    <h2>"Year {play.game.years_passed + 1}"</h2>
-    <label class="growth">
-      <span>"{(F64(@steps_left) * step_length / meter).to_fixed(1)} m left to grow"</span>
-      <progress max={steps_in_a_season} value={@steps_left}></progress>
-    </label>
-    <button on.click={play.end_season()}>
+    <h2>"Year {@year}"</h2>
+    <p role="status">{@message}</p>
+    // Skip has a place of its own, so that a double click on it can't cost a year.
+    if play.interlude is none {
+      <label class="growth">
+        <span>"{words.length_of(@steps_left)} left to grow"</span>
+        <progress max={steps_in_a_season} value={@steps_left}></progress>
+      </label>
+    } else {
+      <button class="skip" on.click={play.end_interlude()}>"Skip"</button>
+    }
+    <button disabled={play.interlude is not none} on.click={play.end_season()}>
       if play.game.tip is none { "Let a year pass" } else { "End the season" }
     </button>
   </div>

@@ -35,3 +35,12 @@ pub fn year(tab: BrowserTab) -> Text { text(tab, ".season-bar h2") }
 pub fn meters_left(tab: BrowserTab) -> F64 {
   text(tab, ".growth span").cut(' ').0.to_float() else panic("the growth isn't shown")
 }
+
+pub fn status(tab: BrowserTab) -> Text { text(tab, ".season-bar p") }
+
+pub fn pass_years(tab: BrowserTab, years: Int) {
+  for _ in 0..years {
+    tab.click("Let a year pass")
+    tab.click("Skip")
+  }
+}

@@ -5,6 +5,7 @@ import ./art/pen { Pen }
 import ./art/roots
 import ./art/weather
 import ./gorge { height, river_y, width }
+import ./interlude { Interlude }
 import ./play
 import ./point { Point }
 
@@ -13,7 +14,30 @@ pub fn draw(pen: Pen, seconds: F64) {
   pen.clear_rect(0, 0, width, height)
   weather.birds(pen, seconds)
   weather.mist(pen, seconds)
-  draw_growing_season(pen, seconds)
+  match play.interlude {
+    some(interlude) => draw_monsoon(pen, interlude, seconds)
+    none => draw_growing_season(pen, seconds)
+  }
+}
+
+fn draw_monsoon(pen: Pen, interlude: Interlude, seconds: F64) {
+  bridge = play.game.bridge
+  swept = interlude.report.swept_knots
+  aftermath = interlude.aftermath()
+  if aftermath == 0.0 {
+    roots.draw(pen, bridge, (bridge.living_knots() + swept).sorted(), years_back: 1.0)
+  } else {
+    roots.draw(pen, bridge, bridge.living_knots(), years_back: 1.0 - aftermath)
+    pen.save()
+    pen.translate(0, 150.0 * aftermath)
+    pen.global_alpha = 1.0 - aftermath
+    roots.draw(pen, bridge, swept, years_back: 1.0)
+    pen.restore()
+  }
+
+  crest = bridge.gorge.flood_y(play.game.years_passed - 1)
+  weather.river(pen, river_y + (crest - river_y) * interlude.flood_share(), seconds)
+  weather.rain(pen, interlude.flood_share(), seconds)
 }
 
 fn draw_growing_season(pen: Pen, seconds: F64) {

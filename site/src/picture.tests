@@ -1,5 +1,5 @@
 import test_tabs { BrowserTab, wait }
-import ./page_helpers { color, lead_east, open_game, point }
+import ./page_helpers { color, lead_east, open_game, pass_years, point }
 
 with test_tabs
 
@@ -26,4 +26,14 @@ test "dots show where the root will go, and it then grows there" {
   tab.pointer_down()
   wait(2s)
   expect color(tab, 419.5, 366.0).a == 255 and color(tab, 425.0, 367.0).a == 255
+}
+
+test "in the year of a great flood there's one mark, and the river rises to it" {
+  tab = open_game()
+  pass_years(tab, 4)
+  wait(300ms)
+  expect has_flood_mark(tab, 460.0) and not has_flood_mark(tab, 600.0)
+  tab.click("Let a year pass")
+  wait(1700ms)
+  expect color(tab, 600.0, 472.0).a > 220 and color(tab, 600.0, 448.0).a < 160
 }

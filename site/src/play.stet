@@ -2,6 +2,7 @@
 import ./frames { FrameClock }
 import ./game { Game }
 import ./gorge { Bud }
+import ./interlude { Interlude }
 import ./steering
 import ./tip { Tip }
 
@@ -9,6 +10,7 @@ const steps_a_second = 8.0
 const forecast_steps = 20
 
 pub var game = Game(:brook)
+pub var interlude: Interlude? = none
 pub var bud = Bud.west_foot
 
 // How far the tip has got toward its next knot, from 0 to 1.
@@ -33,7 +35,7 @@ pub fn forecast() -> List<Tip> {
 }
 
 task grow {
-  run while steering.is_leading
+  run while steering.is_leading and @interlude is none
 
   var clock = FrameClock()
   loop { grow_for(clock.tick(await Window.next_frame())) }
@@ -55,8 +57,25 @@ fn grow_for(seconds: F64) {
 }
 
 pub fn end_season() {
+  if @interlude is not none { return }
+
+  @step_share = 0.0
+  @interlude = Interlude { report: @game.end_season() }
+}
+
+task play_interlude {
+  run while @interlude is not none
+
+  var clock = FrameClock()
+  loop {
+    seconds = clock.tick(await Window.next_frame())
+    if edit @interlude is some(playing) { playing.seconds += seconds }
+    if @interlude?.is_over() == true { end_interlude() }
+  }
+}
+
+pub fn end_interlude() {
   // The next root needs a press of its own.
   steering.let_go()
-  @step_share = 0.0
-  _ = @game.end_season()
+  @interlude = none
 }

@@ -2,7 +2,7 @@
 import browser
 import ../gorge { height, river_y, width }
 import ../point { Point }
-import ./pen { Pen, fade, glow, line, outline, scatter }
+import ./pen { Pen, fade, glow, ink, line, outline, scatter }
 
 // The river runs clear when it's low, and brown as it rises.
 pub fn river(pen: Pen, level: F64, seconds: F64) {
@@ -55,4 +55,20 @@ pub fn birds(pen: Pen, seconds: F64) {
       "rgb(50 75 70 / 0.6)",
     )
   }
+}
+
+// `force` is from 0 to 1.
+pub fn rain(pen: Pen, force: F64, seconds: F64) {
+  pen.fill_style =
+    fade(pen, 0.0, "rgb(22 32 52 / {0.68 * force})", height, "rgb(22 32 52 / {0.1 * force})")
+  pen.fill_rect(0, 0, width, height)
+  pen.begin_path()
+  for i in 1..220 {
+    y = (scatter(i) * height + seconds * (750.0 + 400.0 * scatter(i + 7))).floor_mod(height)
+    x = scatter(-i) * (width + 150.0) - y * 0.2
+    pen.move_to(x, y)
+    pen.line_to(x + 5.0, y - 25.0)
+  }
+
+  ink(pen, 1.0, "rgb(220 235 245 / {0.4 * force})")
 }

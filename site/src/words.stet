@@ -1,0 +1,37 @@
+// What the page says about the season.
+import ./game { Game, Report }
+import ./gorge { meter }
+import ./tip { Ending, step_length }
+
+pub fn length_of(steps: Int) -> Text { "{(F64(steps) * step_length / meter).to_fixed(1)} m" }
+
+pub fn advice(game: Game) -> Text {
+  is_first_root = game.bridge.strands.all(strand => strand.age == 0)
+  match game.tip {
+    some(tip) if tip.can_climb() => "Hold to grow, and let go to think. There’s no hurry."
+    some(_) if is_first_root => "It droops, as a first root must. Next year’s can lean on it."
+    some(_) => "The tip is drooping. Press it against an older root to hold it up."
+    none if is_first_root => "Press a glowing bud, and lead its root out over the river."
+    none => "Lead a new root along the old ones, and it will reach further. Use both trees."
+  }
+}
+
+table ending_words(ending: Ending?) -> Str {
+  some(:spent)   => "The root has grown all it can."
+  some(:rooted)  => "The root takes hold in the bank."
+  some(:drowned) => "The root trails in the river."
+  some(:strayed) => "The root wanders into the forest."
+  none           => "The rains come."
+}
+
+// `game` is as the report's season left it.
+pub fn monsoon(game: Game, report: Report) -> Text {
+  rise = game.bridge.gorge.flood_meters(game.years_passed - 1)
+  taken = if report.swept_knots.is_empty() {
+    "nothing"
+  } else {
+    "{length_of(report.swept_knots.size)} of root"
+  }
+
+  "{ending_words(report.ending)} The flood rises {rise.to_fixed(1)} m, and takes {taken}."
+}

@@ -20,7 +20,8 @@ view SeasonBar() {
   live steps_left = steps_in_a_season - play.leading_tip.steps
   live year = play.game.years_passed + if play.interlude is none { 1 } else { 0 }
   live message = match play.interlude {
-    some(interlude) => words.monsoon(play.game, interlude.report)
+    some(interlude) if interlude.is_monsoon() => words.monsoon(play.game, interlude.report)
+    some(interlude) => words.crossing(interlude.report)
     none => words.advice(play.game)
   }
 

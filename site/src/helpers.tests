@@ -18,3 +18,14 @@ pub fn weave(edit game: Game, dip: F64 = 10.0) {
     game.grow(bud, Point(-bud.bank.side * 40.0, gorge.ground_y + dip - y).angle())
   }
 }
+
+// The brook after some years of steady play.
+pub fn woven_game(years: Int) -> Game {
+  var game = Game(:brook)
+  for _ in 0..years {
+    weave(edit game)
+    _ = game.end_season()
+  }
+
+  game
+}

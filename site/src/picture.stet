@@ -5,7 +5,9 @@ import ./art/pen { Pen }
 import ./art/roots
 import ./art/weather
 import ./gorge { height, river_y, width }
-import ./interlude { Interlude }
+import ./interlude { Interlude, pose_of }
+import ./villagers { Villager }
+import ./art/people
 import ./play
 import ./point { Point }
 
@@ -17,6 +19,10 @@ pub fn draw(pen: Pen, seconds: F64) {
   match play.interlude {
     some(interlude) => draw_monsoon(pen, interlude, seconds)
     none => draw_growing_season(pen, seconds)
+  }
+
+  for villager in Villager.all {
+    people.draw(pen, villager, pose_of(villager, play.game, play.interlude))
   }
 }
 

@@ -70,7 +70,7 @@ task play_interlude {
   loop {
     seconds = clock.tick(await Window.next_frame())
     if edit @interlude is some(playing) { playing.seconds += seconds }
-    if @interlude?.is_over() == true { end_interlude() }
+    if @interlude?.is_over(@game) == true { end_interlude() }
   }
 }
 

@@ -35,3 +35,9 @@ pub fn monsoon(game: Game, report: Report) -> Text {
 
   "{ending_words(report.ending)} The flood rises {rise.to_fixed(1)} m, and takes {taken}."
 }
+
+pub fn crossing(report: Report) -> Text {
+  names = report.walkers.map(walker => "{walker.label} ({walker.kilograms} kg)").join(" and ")
+  verb = if report.walkers.size == 1 { "sets" } else { "set" }
+  "{names} {verb} out along the strongest path, which bears {report.route?.strength else 0} kg."
+}

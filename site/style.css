@@ -1,23 +1,25 @@
 @import "stet/look";
 
-@palette { color: #9bbf5a }
+@palette { color: #7dbb7a }
 
 :root {
   --font-heading: "Iowan Old Style", "Palatino Linotype", Palatino, Georgia, "Liberation Serif", serif;
   --radius: 8px;
   --forest: #0e1a17;
   --panel: #162622;
+  --line: #2a3d37;
   --cream: #f1e8cf;
   --gold: #f0c869;
 }
 
-body { background: var(--forest) }
+body, main { background: var(--forest) }
+h1, h2, p { margin: 0 }
 h1, h2 { color: var(--cream); font-weight: 500; letter-spacing: 0 }
 
 /* The picture is as large as it can be while the bar under it stays in the window. */
 main {
   display: grid;
-  grid-template-columns: minmax(0, max(40rem, (100dvh - 10.5rem) * 1200 / 760));
+  grid-template-columns: minmax(0, max(40rem, (100dvh - 10.5rem) * 1200 / 760)) 15rem;
   justify-content: center;
   align-content: center;
   gap: 0.6rem 1.25rem;
@@ -41,7 +43,7 @@ main > header {
 .season-bar { display: flex; align-items: center; gap: 0.5rem 1.25rem; min-height: 5.5rem; padding: 0.5rem 1.1rem }
 .season-bar h2 { min-width: 5.2rem; font-size: 1.6rem; white-space: nowrap }
 .season-bar button { flex: none; min-width: 8.6rem }
-.season-bar p { flex: 1; color: var(--cream) }
+.season-bar p { flex: 1; font-size: 1.02rem; line-height: 1.35; color: var(--cream) }
 .season-bar .skip { min-width: 7.4rem }
 .growth { flex: none; width: 7.4rem; font-size: 0.8rem; font-variant-numeric: tabular-nums; color: var(--muted-foreground) }
 .growth progress { width: 100% }

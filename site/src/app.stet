@@ -1,4 +1,5 @@
 // A game in which the player grows a living bridge, one root a year.
+import ./panel { Panel }
 import ./play
 import ./stage { Stage }
 import ./tip { steps_in_a_season }
@@ -13,20 +14,20 @@ view Page() {
       <Stage/>
       <SeasonBar/>
     </section>
+    <Panel/>
   </main>
 }
 
 view SeasonBar() {
   live steps_left = steps_in_a_season - play.leading_tip.steps
-  live year = play.game.years_passed + if play.interlude is none { 1 } else { 0 }
   live message = match play.interlude {
     some(interlude) if interlude.is_monsoon() => words.monsoon(play.game, interlude.report)
     some(interlude) => words.crossing(interlude.report)
-    none => words.advice(play.game)
+    none => words.advice(play.game, play.survey)
   }
 
   <div class="season-bar">
-    <h2>"Year {@year}"</h2>
+    <h2>"Year {play.year}"</h2>
     <p role="status">{@message}</p>
     // Skip has a place of its own, so that a double click on it can't cost a year.
     if play.interlude is none {

@@ -26,6 +26,15 @@ pub fn Game.ending(self) -> Ending? { (try @tip).ending(@bridge) }
 // The year in which the last villager crossed.
 pub fn Game.finishing_year(self) -> Size? { @crossing_years.get(Villager.all.size - 1) }
 
+// The strongest route, and the knots on it that keep it from bearing more.
+pub data Survey { route: Route, weakest_knots: List<Size> }
+
+pub fn Game.survey(self) -> Survey? {
+  strengths = strength.of_knots(@bridge)
+  best = try route.strongest(@bridge, strengths)
+  Survey { route: best, weakest_knots: best.knots.filter(knot => strengths[knot] == best.strength) }
+}
+
 // Grows this season's root by a step, toward the angle `aim`. Its first step is from `bud`.
 pub fn Game.grow(edit self, bud: Bud, aim: F64) {
   // No time passes within a season.

@@ -39,3 +39,12 @@ test "steady weaving gets the whole village over each gorge within 25 years" {
     expect game.years_passed <= 25
   }
 }
+
+test "a survey names the knots that hold the route back" {
+  var bridge = Bridge(:brook)
+  lay(edit bridge, :west_foot, List.filled_by(8, i => (405 + 65 * i, 360)))
+  lay(edit bridge, :west_bough, [(405, 355)])
+  bridge.fuse(1)
+  bridge.add_a_year()
+  expect Game { bridge }.survey()?.weakest_knots == [6, 7, 8]
+}

@@ -44,3 +44,20 @@ pub fn pass_years(tab: BrowserTab, years: Int) {
     tab.click("Skip")
   }
 }
+
+// Plays a season at the brook, from each foot in turn, with the pointer kept ahead of the tip.
+// `sway` is how far it weaves up and down.
+pub fn lead_across(tab: BrowserTab, season: Int, sway: F64 = 0.0) {
+  (start, way) = if season % 2 == 0 { (340.0, 1.0) } else { (860.0, -1.0) }
+  point(tab, start, 360.0)
+  tab.pointer_down()
+  tab.set_frame_rate(4)
+  var lead = 40.0
+  while not tab.is_visible("Skip") {
+    lead += 40.0
+    point(tab, start + way * min(lead, 840.0), 325.0 + sway * (lead / 40.0 + F64(season)).sin())
+    wait(500ms)
+  }
+
+  tab.pointer_up()
+}

@@ -48,8 +48,10 @@ fn draw_monsoon(pen: Pen, interlude: Interlude, seconds: F64) {
 
 fn draw_growing_season(pen: Pen, seconds: F64) {
   bridge = play.game.bridge
+  weak_places = (play.survey?.weakest_knots else []).map(knot => bridge.knots[knot].place)
   roots.draw(pen, bridge, bridge.living_knots())
   roots.draw_grafts(pen, bridge)
+  guides.weak_stretch(pen, weak_places)
   weather.river(pen, river_y, seconds)
   guides.flood_marks(pen, bridge.gorge, play.game.years_passed)
   draw_steering(pen, seconds)

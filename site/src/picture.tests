@@ -3,9 +3,9 @@ import ./page_helpers { color, lead_east, open_game, pass_years, point }
 
 with test_tabs
 
-// A flood's label hangs just under its line.
+// A flood's label is on the east cliff, level with its line.
 fn has_flood_mark(tab: BrowserTab, y: F64) -> Bool {
-  color(tab, 600.0, y + 9.0).a > 190 and color(tab, 600.0, y - 9.0).a < 100
+  color(tab, 930.0, y + 9.0).a > 190 and color(tab, 930.0, y - 9.0).a > 190
 }
 
 test "the brook's first marks are 2 and 5.5 meters above the river" {

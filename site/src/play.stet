@@ -1,6 +1,6 @@
 // The game that's being played, and the moves that change it.
 import ./frames { FrameClock }
-import ./game { Game }
+import ./game { Game, Survey }
 import ./gorge { Bud }
 import ./interlude { Interlude }
 import ./steering
@@ -12,6 +12,13 @@ const forecast_steps = 20
 pub var game = Game(:brook)
 pub var interlude: Interlude? = none
 pub var bud = Bud.west_foot
+
+// A search is too slow for every step, and a root bears nothing until its season ends. So this is
+// worked out between seasons.
+pub var survey: Survey? = none
+
+// An interlude belongs to the year that it ends.
+pub live year = @game.years_passed + if @interlude is none { 1 } else { 0 }
 
 // How far the tip has got toward its next knot, from 0 to 1.
 pub var step_share = 0.0
@@ -61,6 +68,7 @@ pub fn end_season() {
 
   @step_share = 0.0
   @interlude = Interlude { report: @game.end_season() }
+  @survey = @game.survey()
 }
 
 task play_interlude {

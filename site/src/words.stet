@@ -1,19 +1,31 @@
 // What the page says about the season.
-import ./game { Game, Report }
+import ./game { Game, Report, Survey }
 import ./gorge { meter }
 import ./tip { Ending, step_length }
 
 pub fn length_of(steps: Int) -> Text { "{(F64(steps) * step_length / meter).to_fixed(1)} m" }
 
-pub fn advice(game: Game) -> Text {
+pub fn advice(game: Game, survey: Survey?) -> Text {
   is_first_root = game.bridge.strands.all(strand => strand.age == 0)
   match game.tip {
-    some(tip) if tip.can_climb() => "Hold to grow, and let go to think. There’s no hurry."
+    some(tip) if tip.can_climb() =>
+      "Hold to grow, and let go to think. Aim a little high, since the root will sag."
     some(_) if is_first_root => "It droops, as a first root must. Next year’s can lean on it."
     some(_) => "The tip is drooping. Press it against an older root to hold it up."
     none if is_first_root => "Press a glowing bud, and lead its root out over the river."
+    none if hangs_low(game, survey) =>
+      "The span dips under a flood mark. Lead the next root over it, higher up."
+    none if survey is not none =>
+      "Weave a new root through the weakest stretch. Fused roots share the load."
     none => "Lead a new root along the old ones, and it will reach further. Use both trees."
   }
+}
+
+// Whether the next great flood would cut the strongest route.
+fn hangs_low(game: Game, survey: Survey?) -> Bool {
+  land = game.bridge.gorge
+  flood_y = land.flood_y(land.next_great_flood(game.years_passed))
+  (survey?.route.knots else []).any(knot => game.bridge.knots[knot].place.y >= flood_y)
 }
 
 table ending_words(ending: Ending?) -> Str {

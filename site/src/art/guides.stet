@@ -1,7 +1,7 @@
 // Marks that help the player to steer and to plan.
 import browser
 import math { tau }
-import ../gorge { Bud, Gorge, middle }
+import ../gorge { Bud, Gorge }
 import ../point { Point }
 import ../tip { Tip }
 import ./pen { Pen, disc, glow, ink, line }
@@ -52,10 +52,10 @@ pub fn forecast(pen: Pen, tips: [Tip]) {
 pub fn flood_marks(pen: Pen, gorge: Gorge, years_passed: Size) {
   great = gorge.next_great_flood(years_passed)
   if great == years_passed {
-    flood_mark(pen, gorge, great, "Great flood this year", "#ffb3a0")
+    flood_mark(pen, gorge, great, "Great flood!", "#ffb3a0")
   } else {
-    flood_mark(pen, gorge, years_passed, "This year's flood", "#bfe9f5")
-    flood_mark(pen, gorge, great, "Great flood in year {great + 1}", "#f3cdb8")
+    flood_mark(pen, gorge, years_passed, "Next flood", "#bfe9f5")
+    flood_mark(pen, gorge, great, "Year {great + 1} flood", "#f3cdb8")
   }
 }
 
@@ -64,5 +64,12 @@ fn flood_mark(pen: Pen, gorge: Gorge, years: Size, text: Str, color: Str) {
   pen.set_line_dash([5.0, 9.0])
   line(pen, [gorge.cliff_at(:west, y), gorge.cliff_at(:east, y)], 1.2, color)
   pen.set_line_dash(List<F64>())
-  label(pen, Point(middle, y + 18.0), text, color)
+  label(pen, gorge.cliff_at(:east, y) + Point(90.0, 0.0), text, color)
+}
+
+pub fn weak_stretch(pen: Pen, places: [Point]) {
+  center = places.get(places.size / 2) else return
+  for place in places { glow(pen, place, 17.0, 17.0, "255 110 80", 0.4) }
+  line(pen, [center + Point(0.0, -12.0), center + Point(0.0, -52.0)], 1.2, "#ffc0ab")
+  label(pen, center + Point(0.0, -64.0), "Weakest", "#ffc0ab")
 }

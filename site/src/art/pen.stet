@@ -9,7 +9,9 @@ pub type Pen = CanvasRenderingContext2D
 pub fn between(edit rng: Rng, low: F64, high: F64) -> F64 { low + rng.float() * (high - low) }
 
 // A number from 0 to 1 that looks random, and is the same in every frame.
-pub fn scatter(index: Int) -> F64 { ((F64(index) * 12.9898).sin() * 43758.5453).floor_mod(1.0) }
+pub fn scatter(index: Int) -> F64 {
+  ((F64(index) * 12.9898 + 1.0).sin() * 43758.5453).floor_mod(1.0)
+}
 
 pub fn disc(pen: Pen, center: Point, radius: F64, color: Str) {
   oval(pen, center, radius, radius, 0.0, color)

@@ -1,0 +1,46 @@
+// The figures beside the picture.
+import ./interlude { pose_of }
+import ./play
+import ./villagers { Villager }
+
+pub view Panel() {
+  <aside aria-label="The bridge and the village">
+    <Figures/>
+    <section>
+      <h2>"The village"</h2>
+      <ul class="villagers">
+        for villager in Villager.all { <VillagerRow villager={villager}/> }
+      </ul>
+    </section>
+  </aside>
+}
+
+view Figures() {
+  live flood = play.game.bridge.gorge.flood_meters(play.year - 1)
+
+  <dl class="figures">
+    <div>
+      <dt>"The bridge bears"</dt>
+      <dd>
+        if play.survey is some(survey) { "{survey.route.strength} kg" } else { "No span" }
+      </dd>
+    </div>
+    <div><dt>"This year’s flood"</dt><dd>"{@flood.to_fixed(1)} m"</dd></div>
+  </dl>
+}
+
+view VillagerRow(villager: Villager) {
+  live stage = pose_of(villager, play.game, play.interlude).stage
+
+  <li class={@stage.name}>
+    <span class="dot" style.color={villager.color}></span>
+    <div>{villager.label}<small>{villager.errand}</small></div>
+    <b>
+      match (@stage, play.game.crossing_years.get(Int(villager))) {
+        (:across, some(year)) => "✓ Year {year}"
+        (:walking, _) => "Crossing"
+        else => "{villager.kilograms} kg"
+      }
+    </b>
+  </li>
+}

@@ -52,6 +52,10 @@ pub fn Bridge.pieces(self, knots: [Size]) -> List<List<Size>> {
   pieces
 }
 
+pub fn Bridge.places_of(self, knots: [Size]) -> List<Point> {
+  knots.map(knot => @knots[knot].place)
+}
+
 pub fn Bridge.age_at(self, knot: Size) -> Size { @strands[@knots[knot].strand].age }
 
 // Whether this join is where two living strands have fused.

@@ -1,6 +1,6 @@
 // Where the villagers stand, and the line that their feet follow.
 import ./bridge { Bridge }
-import ./gorge { Gorge, ground_y }
+import ./gorge { Bank, Gorge, ground_y }
 import ./point { Point }
 import ./route { Route }
 import ./villagers { Villager }
@@ -18,14 +18,23 @@ pub fn resting_place(gorge: Gorge, villager: Villager) -> Point {
 
 pub data Footpath { places: List<Point> }
 
-// It goes by the top of each cliff, where the ladders are.
 pub fn Footpath.new(bridge: Bridge, route: Route, villager: Villager) -> Footpath {
   land = bridge.gorge
-  var places: List<Point> = [waiting_place(land, villager), land.cliff_at(:west, ground_y)]
-  places += route.knots.map(knot => bridge.knots[knot].place)
-  places += [land.cliff_at(:east, ground_y), resting_place(land, villager)]
+  roots = bridge.places_of(route.knots)
+  var places: List<Point> = [waiting_place(land, villager), above(land, :west, roots[0])]
+  places += roots
+  places += [above(land, :east, roots[roots.size - 1]), resting_place(land, villager)]
   Footpath { places }
 }
+
+// The ground over a root's hold. For a hold on a cliff's face, that's the top of the ladder.
+fn above(gorge: Gorge, bank: Bank, hold: Point) -> Point {
+  edge = gorge.cliff_at(bank, ground_y)
+  if (hold.x - edge.x) * bank.side > 0.0 { Point(hold.x, ground_y) } else { edge }
+}
+
+expect above(:brook, :east, Point(850.0, 460.0)) == Point(860.0, 360.0)
+expect above(:brook, :west, Point(320.0, 364.0)) == Point(320.0, 360.0)
 
 // Where someone is who has walked this far, or none once they've arrived.
 pub fn Footpath.place_after(self, distance: F64) -> Point? {

@@ -12,6 +12,9 @@ pub const river_y = 680.0
 // The cliffs lean toward each other by this much for each unit of depth.
 pub const cliff_lean = 0.12
 
+// How far a tree's trunk stands back from its cliff.
+const trunk_setback = 50.0
+
 // `side` is the direction in which a bank lies from the middle.
 pub table Bank | side: F64 {
   west         | -1.0
@@ -42,6 +45,11 @@ pub fn Gorge.cliff_at(self, bank: Bank, y: F64) -> Point {
 pub fn Gorge.bank_at(self, place: Point) -> Bank? {
   if place.y < ground_y { return none }
   Bank.all.first_where(bank => (place.x - @cliff_at(bank, place.y).x) * bank.side >= 0.0)
+}
+
+// Whether a place is between the two trunks, and under the top of the trees.
+pub fn Gorge.is_in_clearing(self, place: Point) -> Bool {
+  (place.x - middle).abs() < F64(@span_meters) * meter / 2.0 + trunk_setback and place.y > meter
 }
 
 pub fn Gorge.place_of(self, bud: Bud) -> Point {

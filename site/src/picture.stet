@@ -17,7 +17,8 @@ pub fn draw(pen: Pen, seconds: F64) {
   weather.birds(pen, seconds)
   weather.mist(pen, seconds)
   match play.interlude {
-    some(interlude) => draw_monsoon(pen, interlude, seconds)
+    some(interlude) if interlude.is_monsoon() => draw_monsoon(pen, interlude, seconds)
+    some(interlude) => draw_crossing(pen, interlude, seconds)
     none => draw_growing_season(pen, seconds)
   }
 
@@ -46,12 +47,24 @@ fn draw_monsoon(pen: Pen, interlude: Interlude, seconds: F64) {
   weather.rain(pen, interlude.flood_share(), seconds)
 }
 
+fn draw_crossing(pen: Pen, interlude: Interlude, seconds: F64) {
+  bridge = play.game.bridge
+  roots.draw(pen, bridge, bridge.living_knots())
+  if interlude.report.route is some(route) {
+    guides.chosen_route(pen, bridge.places_of(route.knots))
+  }
+
+  weather.river(pen, river_y, seconds)
+}
+
 fn draw_growing_season(pen: Pen, seconds: F64) {
   bridge = play.game.bridge
-  weak_places = (play.survey?.weakest_knots else []).map(knot => bridge.knots[knot].place)
   roots.draw(pen, bridge, bridge.living_knots())
   roots.draw_grafts(pen, bridge)
-  guides.weak_stretch(pen, weak_places)
+  if play.survey is some(survey) {
+    guides.weak_stretch(pen, bridge.places_of(survey.weakest_knots))
+  }
+
   weather.river(pen, river_y, seconds)
   guides.flood_marks(pen, bridge.gorge, play.game.years_passed)
   draw_steering(pen, seconds)

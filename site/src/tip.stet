@@ -44,7 +44,7 @@ pub fn Tip.can_climb(self) -> Bool { sag(@overhang) < steepest_climb }
 pub fn Tip.ending(self, bridge: Bridge) -> Ending? {
   if @steps > 0 and bridge.gorge.bank_at(@place) is not none { return :rooted }
   if @place.y >= gorge.river_y { return :drowned }
-  if not (0.0 < @place.x < gorge.width and @place.y > meter) { return :strayed }
+  if not bridge.gorge.is_in_clearing(@place) { return :strayed }
   if @steps >= steps_in_a_season { :spent } else { none }
 }
 

@@ -98,12 +98,13 @@ test "a tip fuses with each older strand that it touches, and with nothing far o
   )
 }
 
-test "a season also ends in the rock, at the picture's edge, or after 18 meters" {
+test "a season also ends in the rock, in the trees, or after 18 meters" {
   bridge = Bridge(:brook)
   tip = Tip { place: Point(600.0, 300.0), heading: east, steps: 71 }
   expect tip.ending(bridge) is none
   expect Tip { ..tip, steps: 72 }.ending(bridge) == Ending.spent
   expect Tip { ..tip, place: Point(865.0, 370.0) }.ending(bridge) == Ending.rooted
   expect Tip { ..tip, place: Point(600.0, 20.0) }.ending(bridge) == Ending.strayed
+  expect Tip { ..tip, place: Point(910.0, 330.0) }.ending(bridge) == Ending.strayed
   expect Tip.at_bud(bridge, :east_foot).ending(bridge) is none
 }

@@ -32,7 +32,7 @@ table ending_words(ending: Ending?) -> Str {
   some(:spent)   => "The root has grown all it can."
   some(:rooted)  => "The root takes hold in the bank."
   some(:drowned) => "The root trails in the river."
-  some(:strayed) => "The root wanders into the forest."
+  some(:strayed) => "The root winds itself into the trees."
   none           => "The rains come."
 }
 

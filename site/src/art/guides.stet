@@ -73,3 +73,8 @@ pub fn weak_stretch(pen: Pen, places: [Point]) {
   line(pen, [center + Point(0.0, -12.0), center + Point(0.0, -52.0)], 1.2, "#ffc0ab")
   label(pen, center + Point(0.0, -64.0), "Weakest", "#ffc0ab")
 }
+
+pub fn chosen_route(pen: Pen, places: [Point]) {
+  line(pen, places, 9.0, "rgb(255 225 130 / 0.3)")
+  line(pen, places, 2.5, "#ffeaa6")
+}

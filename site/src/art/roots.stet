@@ -24,7 +24,7 @@ fn bark(age: F64, extra_light: F64) -> Text {
 
 // A knobbly ribbon, which narrows to a point unless it ends in a bank.
 pub fn body(pen: Pen, bridge: Bridge, piece: [Size], width: F64, color: Str) {
-  places = piece.map(knot => bridge.knots[knot].place)
+  places = bridge.places_of(piece)
   last = piece.size - 1
   is_rooted = bridge.knots[piece[last]].bank is not none
   var one_side = List<Point>(), other_side = List<Point>()

@@ -1,5 +1,6 @@
 // The roots that have been grown. Each season's strand is a row of knots, and a join is recorded
 // between each knot and the next, and wherever two strands have fused.
+import json { Json }
 import ./gorge { Bank, Bud, Gorge }
 import ./network { Access, Join, Mark, is_marked, is_walk, leads_back }
 import ./point { Point }
@@ -31,6 +32,10 @@ pub type Bridge {
       }
     }
   }
+
+pub Strand is Json
+pub Knot is Json
+pub Bridge is Json
 
 pub fn Bridge.new(gorge: Gorge) -> Bridge { Bridge { gorge } }
 

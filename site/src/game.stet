@@ -1,4 +1,5 @@
 // A whole game: a root grows, the year turns, and the villagers see whether they can cross.
+import json { Json }
 import ./bridge { Bridge }
 import ./gorge { Bud, Gorge }
 import ./route { Route, bears, is_crossing }
@@ -15,6 +16,8 @@ pub type Game {
   pub readonly crossing_years: List<Size> = [],
 }
   claim @tip is none or @bridge.has_living_tip()
+
+pub Game is Json
 
 // What happened as a season ended.
 pub data Report { ending: Ending?, swept_knots: List<Size>, route: Route?, walkers: List<Villager> }

@@ -1,4 +1,5 @@
 // The land and its weather: where the cliffs and the buds are, and how high each flood comes.
+import json { Json }
 import ./point { Point }
 
 // Lengths are in the picture's own units.
@@ -34,6 +35,10 @@ pub table Gorge | label: Str      | span_meters: Int {
   falls         | "Cloud Falls"   | 16
   chasm         | "Thunder Gorge" | 19
 }
+
+pub Bank is Json
+pub Bud is Json
+pub Gorge is Json
 
 // Where a bank's cliff is, at the height `y`.
 pub fn Gorge.cliff_at(self, bank: Bank, y: F64) -> Point {

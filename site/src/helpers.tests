@@ -1,3 +1,4 @@
+import json
 import ./bridge { Bridge }
 import ./game { Game }
 import ./gorge { Bud }
@@ -27,5 +28,17 @@ pub fn woven_game(years: Int) -> Game {
     _ = game.end_season()
   }
 
+  game
+}
+
+// A game whose only root runs level, from one bank of the brook to the other, and is this old.
+pub fn lone_span(age: Int) -> Game {
+  var bridge = Bridge(:brook)
+  lay(edit bridge, :west_foot, List.filled_by(52, i => (350 + 10 * i, 360)))
+  var game = json.decode<Game>("\{\"bridge\": {json.encode(bridge)}}") catch _ {
+    panic("it's a game")
+  }
+
+  for _ in 0..age { _ = game.end_season() }
   game
 }

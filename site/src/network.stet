@@ -1,8 +1,10 @@
 // Finds what can be reached along joins. Floods use this to learn which roots still lead to a tree,
 // and villagers use it to find a way across.
+import json { Json }
 
 // Two knots that have grown together, by their numbers. It can be followed either way.
 pub data Join { older: Size, newer: Size }
+pub Join is Json
 
 pub fn Join.links(self, a: Int, b: Int) -> Bool {
   (@older == a and @newer == b) or (@older == b and @newer == a)
@@ -13,6 +15,7 @@ pub type Access = closed | open | start
 
 // How a knot was reached: from which knot, along which join, and in how many steps from a start.
 pub data Mark { previous: Size = 0, join: Size = 0, steps: Size = 0 }
+pub Mark is Json
 
 pub fn is_marked(marks: [Mark?], knot: Size) -> Bool {
   knot < marks.size and marks[knot] is not none

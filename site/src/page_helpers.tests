@@ -1,5 +1,7 @@
 // Steps and questions for page tests. Places are in the picture's own units.
+import json
 import test_tabs { BrowserTab, TestColor, css, open_tab, role, wait }
+import ./game { Game }
 
 pub fn canvas() -> Text { role(:img, "The gorge") }
 
@@ -8,6 +10,13 @@ pub fn open_game() -> BrowserTab {
   tab = open_tab("/")
   tab.resize(1280, 800)
   tab.set_frame_rate(8)
+  tab
+}
+
+// Opens the page on a game that was saved earlier.
+pub fn resume(game: Game) -> BrowserTab {
+  tab = open_game()
+  tab.store(:local, "game", json.encode(game))
   tab
 }
 

@@ -1,5 +1,6 @@
-import test_tabs
-import ./page_helpers { lead_across, open_game, pass_years, status, text }
+import test_tabs { wait }
+import ./helpers { lone_span }
+import ./page_helpers { color, resume, lead_across, open_game, pass_years, status, text }
 
 with test_tabs
 
@@ -22,4 +23,22 @@ test "three roots span the brook, but so low that the great flood takes the span
   expect text(tab, "dd") == "3 kg | 3.5 m" and status(tab).starts_with("The span dips")
   pass_years(tab, 2)
   expect text(tab, "dd") == "No span | 2.0 m"
+}
+
+test "the dog waits at 9 kg, crosses at 12, and stays on the far bank" {
+  set_time_limit(2m)
+  tab = resume(lone_span(3))
+  expect text(tab, "dd") == "9 kg | 3.5 m"
+  tab.click("Let a year pass")
+  expect text(tab, ".villagers b").starts_with("12 kg | 27 kg")
+  wait(6s)
+  expect status(tab) == "Khlur (12 kg) sets out along the strongest path, which bears 12 kg."
+  expect text(tab, ".villagers b").starts_with("Crossing | 27 kg")
+
+  // He has walked for 2.4 seconds, from 295 to 571, and the path ahead of him is lit.
+  expect color(tab, 568.0, 346.0).r == 0xe0 and color(tab, 700.0, 360.0).r == 0xff
+  expect color(tab, 1040.0, 346.0).a == 0
+  wait(5s)
+  expect text(tab, ".villagers b").starts_with("✓ Year 4 | 27 kg")
+  expect color(tab, 1040.0, 346.0).r == 0xe0 and not tab.is_visible("Skip")
 }

@@ -1,4 +1,5 @@
 // The game that's being played, and the moves that change it.
+import storage
 import ./frames { FrameClock }
 import ./game { Game, Survey }
 import ./gorge { Bud }
@@ -9,13 +10,16 @@ import ./tip { Tip }
 const steps_a_second = 8.0
 const forecast_steps = 20
 
-pub var game = Game(:brook)
+// The game is saved whenever the player lets go, and at the end of each season.
+live saved = storage.slot("game", Game(:brook), on.outside_change: follow_other_tab())
+
+pub var game = @saved.value
 pub var interlude: Interlude? = none
 pub var bud = Bud.west_foot
 
 // A search is too slow for every step, and a root bears nothing until its season ends. So this is
 // worked out between seasons.
-pub var survey: Survey? = none
+pub var survey: Survey? = @game.survey()
 
 // An interlude belongs to the year that it ends.
 pub live year = @game.years_passed + if @interlude is none { 1 } else { 0 }
@@ -48,6 +52,14 @@ task grow {
   loop { grow_for(clock.tick(await Window.next_frame())) }
 }
 
+task save_on_letting_go {
+  loop {
+    await until steering.is_leading
+    await until not steering.is_leading
+    if @game.tip is not none { @saved.set(@game) }
+  }
+}
+
 fn grow_for(seconds: F64) {
   var due = @step_share + seconds * steps_a_second
   while steering.aim_from(@leading_tip.place) is some(aim) {
@@ -69,6 +81,7 @@ pub fn end_season() {
   @step_share = 0.0
   @interlude = Interlude { report: @game.end_season() }
   @survey = @game.survey()
+  @saved.set(@game)
 }
 
 task play_interlude {
@@ -86,4 +99,14 @@ pub fn end_interlude() {
   // The next root needs a press of its own.
   steering.let_go()
   @interlude = none
+}
+
+fn follow_other_tab() { take_up(@saved.value) }
+
+// Drops whatever was going on, and plays this game instead.
+fn take_up(other: Game) {
+  end_interlude()
+  @game = other
+  @survey = other.survey()
+  @step_share = 0.0
 }

@@ -1,5 +1,9 @@
+import json
 import test_tabs { becomes_true, wait }
-import ./page_helpers { color, lead_east, meters_left, open_game, point, status, year }
+import ./helpers { lone_span }
+import ./page_helpers {
+  pass_years, resume, text, color, lead_east, meters_left, open_game, point, status, year,
+}
 
 with test_tabs
 
@@ -40,4 +44,42 @@ test "the advice follows the first root as it starts to droop" {
   expect status(tab).starts_with("Hold to grow")
   wait(1s)
   expect status(tab).starts_with("It droops")
+}
+
+test "a half-grown root is still there after a reload, and grows on" {
+  tab = open_game()
+  lead_east(tab, 1060ms)
+  tab.pointer_up()
+  tab.reload()
+  expect meters_left(tab) == 16.0
+  lead_east(tab, 1s)
+  expect meters_left(tab) < 15.0 and year(tab) == "Year 1"
+}
+
+test "a reload in the monsoon neither loses the year nor repeats it" {
+  tab = resume(lone_span(3))
+  tab.click("Let a year pass")
+  tab.reload()
+  expect year(tab) == "Year 5" and text(tab, "dd") == "12 kg | 5.5 m"
+  expect text(tab, ".villagers b").starts_with("✓ Year 4 | 27 kg")
+}
+
+test "two tabs share one game, even while one is growing a root" {
+  first = open_game()
+  second = open_game()
+  lead_east(first, 500ms)
+  pass_years(second, 1)
+  wait(500ms)
+  expect year(first) == "Year 2" and meters_left(first) == 18.0
+  first.pointer_up()
+  pass_years(first, 1)
+  expect year(second) == "Year 3"
+}
+
+test "a saved game is refused if a living root in it has no tree" {
+  tab = resume(lone_span(3))
+  expect year(tab) == "Year 4"
+  tab.store(:local, "game", json.encode(lone_span(3)).replace("true", "false"))
+  tab.reload()
+  expect year(tab) == "Year 1"
 }

@@ -1,4 +1,5 @@
 // How a root's tip grows: it turns toward where it's led, sags, and fuses with older roots.
+import json { Json }
 import math { pi, tau }
 import ./bridge { Bridge }
 import ./gorge { Bud, meter }
@@ -21,6 +22,7 @@ pub type Ending = spent | rooted | drowned | strayed
 
 // `overhang` is how far the tip is from support.
 pub data Tip { place: Point, heading: F64, overhang: Size = 0, steps: Size = 0 }
+pub Tip is Json
 
 pub fn Tip.at_bud(bridge: Bridge, bud: Bud) -> Tip {
   Tip { place: bridge.gorge.place_of(bud), heading: if bud.bank == :west { 0.0 } else { pi } }

@@ -36,8 +36,8 @@ main > header {
   gap: 0 1rem;
 }
 
-.scene { align-self: start; overflow: hidden; border-radius: 12px; background: var(--panel) }
-.stage { display: grid }
+.scene { display: grid; grid-template-columns: minmax(0, 1fr); align-self: start; overflow: hidden; border-radius: 12px; background: var(--panel) }
+.stage { grid-area: 1 / 1; display: grid }
 .stage canvas { grid-area: 1 / 1; width: 100%; height: auto; touch-action: none; user-select: none; cursor: crosshair }
 
 .season-bar { display: flex; align-items: center; gap: 0.5rem 1.25rem; min-height: 5.5rem; padding: 0.5rem 1.1rem }

@@ -1,4 +1,5 @@
 // A game in which the player grows a living bridge, one root a year.
+import ./finale { Finale }
 import ./panel { Panel }
 import ./play
 import ./stage { Stage }
@@ -12,6 +13,7 @@ view Page() {
     </header>
     <section class="scene" aria-label="The season">
       <Stage/>
+      if play.is_celebrating { <Finale/> }
       <SeasonBar/>
     </section>
     <Panel/>
@@ -23,6 +25,8 @@ view SeasonBar() {
   live message = match play.interlude {
     some(interlude) if interlude.is_monsoon() => words.monsoon(play.game, interlude.report)
     some(interlude) => words.crossing(interlude.report)
+    none if play.is_celebrating =>
+      "The whole village has crossed. The bridge will go on growing long after you."
     none => words.advice(play.game, play.survey)
   }
 
@@ -30,15 +34,15 @@ view SeasonBar() {
     <h2>"Year {play.year}"</h2>
     <p role="status">{@message}</p>
     // Skip has a place of its own, so that a double click on it can't cost a year.
-    if play.interlude is none {
+    if play.can_grow {
       <label class="growth">
         <span>"{words.length_of(@steps_left)} left to grow"</span>
         <progress max={steps_in_a_season} value={@steps_left}></progress>
       </label>
-    } else {
+    } else if play.interlude is not none {
       <button class="skip" on.click={play.end_interlude()}>"Skip"</button>
     }
-    <button disabled={play.interlude is not none} on.click={play.end_season()}>
+    <button disabled={not play.can_grow} on.click={play.end_season()}>
       if play.game.tip is none { "Let a year pass" } else { "End the season" }
     </button>
   </div>

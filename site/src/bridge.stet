@@ -63,6 +63,8 @@ pub fn Bridge.places_of(self, knots: [Size]) -> List<Point> {
 
 pub fn Bridge.age_at(self, knot: Size) -> Size { @strands[@knots[knot].strand].age }
 
+pub fn Bridge.oldest_age(self) -> Size { @strands.first()?.age else 0 }
+
 // Whether this join is where two living strands have fused.
 pub fn Bridge.is_graft(self, join: Join) -> Bool {
   @knots[join.older].strand != @knots[join.newer].strand

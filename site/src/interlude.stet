@@ -38,7 +38,7 @@ pub type Stage = waiting | walking | across
 pub data Pose { stage: Stage, place: Point, distance: F64 = 0.0 }
 
 // Where a villager is shown, during an interlude or outside one.
-pub fn pose_of(villager: Villager, game: Game, interlude: Interlude?) -> Pose {
+pub fn pose_of(villager: Villager, game: Game, interlude: read Interlude?) -> Pose {
   waiting = Pose { stage: :waiting, place: waiting_place(game.bridge.gorge, villager) }
   across = Pose { stage: :across, place: resting_place(game.bridge.gorge, villager) }
   if Int(villager) >= game.crossing_years.size { return waiting }

@@ -1,5 +1,6 @@
 // The figures beside the picture.
 import ./interlude { pose_of }
+import ./legend { Legend }
 import ./play
 import ./villagers { Villager }
 
@@ -11,6 +12,10 @@ pub view Panel() {
       <ul class="villagers">
         for villager in Villager.all { <VillagerRow villager={villager}/> }
       </ul>
+    </section>
+    <section>
+      <h2>"The roots"</h2>
+      <Legend/>
     </section>
   </aside>
 }

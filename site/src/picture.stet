@@ -1,13 +1,15 @@
 // Draws one frame of everything that moves, over the scenery.
 import browser
+import ./art/ages
 import ./art/guides
 import ./art/pen { Pen }
 import ./art/roots
 import ./art/weather
 import ./gorge { height, river_y, width }
-import ./interlude { Interlude, pose_of }
+import ./interlude { Interlude, Pose, pose_of }
 import ./villagers { Villager }
 import ./art/people
+import ./legend
 import ./play
 import ./point { Point }
 
@@ -16,6 +18,9 @@ pub fn draw(pen: Pen, seconds: F64) {
   pen.clear_rect(0, 0, width, height)
   weather.birds(pen, seconds)
   weather.mist(pen, seconds)
+  if legend.is_showing { weather.dusk(pen, seconds) }
+  if play.is_celebrating { return draw_finale(pen, seconds) }
+
   match play.interlude {
     some(interlude) if interlude.is_monsoon() => draw_monsoon(pen, interlude, seconds)
     some(interlude) => draw_crossing(pen, interlude, seconds)
@@ -27,45 +32,70 @@ pub fn draw(pen: Pen, seconds: F64) {
   }
 }
 
+fn draw_roots(pen: Pen, knots: [Size], years_back: F64 = 0.0) {
+  if legend.is_showing {
+    ages.draw(pen, play.game.bridge, knots, legend.picked)
+  } else {
+    roots.draw(pen, play.game.bridge, knots, years_back: years_back)
+  }
+}
+
+// Everyone stands along the route that has just borne the heaviest of them.
+fn draw_finale(pen: Pen, seconds: F64) {
+  bridge = play.game.bridge
+  draw_roots(pen, bridge.living_knots())
+  weather.river(pen, river_y, true, seconds)
+  places = bridge.places_of((play.survey else return).route.knots)
+  for i, villager in Villager.all {
+    place = places[(Villager.all.size - i) * places.size / (Villager.all.size + 1)]
+    people.draw(pen, villager, Pose { stage: :walking, place })
+  }
+}
+
 fn draw_monsoon(pen: Pen, interlude: Interlude, seconds: F64) {
   bridge = play.game.bridge
   swept = interlude.report.swept_knots
   aftermath = interlude.aftermath()
   if aftermath == 0.0 {
-    roots.draw(pen, bridge, (bridge.living_knots() + swept).sorted(), years_back: 1.0)
+    draw_roots(pen, (bridge.living_knots() + swept).sorted(), years_back: 1.0)
   } else {
-    roots.draw(pen, bridge, bridge.living_knots(), years_back: 1.0 - aftermath)
+    draw_roots(pen, bridge.living_knots(), years_back: 1.0 - aftermath)
     pen.save()
     pen.translate(0, 150.0 * aftermath)
     pen.global_alpha = 1.0 - aftermath
-    roots.draw(pen, bridge, swept, years_back: 1.0)
+    draw_roots(pen, swept, years_back: 1.0)
     pen.restore()
   }
 
   crest = bridge.gorge.flood_y(play.game.years_passed - 1)
-  weather.river(pen, river_y + (crest - river_y) * interlude.flood_share(), seconds)
+  weather.river(
+    pen,
+    river_y + (crest - river_y) * interlude.flood_share(),
+    legend.is_showing,
+    seconds,
+  )
   weather.rain(pen, interlude.flood_share(), seconds)
 }
 
 fn draw_crossing(pen: Pen, interlude: Interlude, seconds: F64) {
   bridge = play.game.bridge
-  roots.draw(pen, bridge, bridge.living_knots())
+  draw_roots(pen, bridge.living_knots())
   if interlude.report.route is some(route) {
     guides.chosen_route(pen, bridge.places_of(route.knots))
   }
 
-  weather.river(pen, river_y, seconds)
+  weather.river(pen, river_y, legend.is_showing, seconds)
 }
 
 fn draw_growing_season(pen: Pen, seconds: F64) {
   bridge = play.game.bridge
-  roots.draw(pen, bridge, bridge.living_knots())
-  roots.draw_grafts(pen, bridge)
+  draw_roots(pen, bridge.living_knots())
+  if not legend.is_showing { roots.draw_grafts(pen, bridge) }
   if play.survey is some(survey) {
     guides.weak_stretch(pen, bridge.places_of(survey.weakest_knots))
   }
 
-  weather.river(pen, river_y, seconds)
+  weather.river(pen, river_y, legend.is_showing, seconds)
   guides.flood_marks(pen, bridge.gorge, play.game.years_passed)
   draw_steering(pen, seconds)
 }

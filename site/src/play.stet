@@ -21,8 +21,17 @@ pub var bud = Bud.west_foot
 // worked out between seasons.
 pub var survey: Survey? = @game.survey()
 
-// An interlude belongs to the year that it ends.
-pub live year = @game.years_passed + if @interlude is none { 1 } else { 0 }
+var has_left_finale = false
+
+pub live is_celebrating = @game.finishing_year() == @game.years_passed
+  and @game.tip is none
+  and @interlude is none
+  and not @has_left_finale
+
+pub live can_grow = @interlude is none and not @is_celebrating
+
+// An interlude, or the finale, belongs to the year that it ends.
+pub live year = @game.years_passed + if @can_grow { 1 } else { 0 }
 
 // How far the tip has got toward its next knot, from 0 to 1.
 pub var step_share = 0.0
@@ -46,7 +55,7 @@ pub fn forecast() -> List<Tip> {
 }
 
 task grow {
-  run while steering.is_leading and @interlude is none
+  run while steering.is_leading and @can_grow
 
   var clock = FrameClock()
   loop { grow_for(clock.tick(await Window.next_frame())) }
@@ -76,7 +85,7 @@ fn grow_for(seconds: F64) {
 }
 
 pub fn end_season() {
-  if @interlude is not none { return }
+  if not @can_grow { return }
 
   @step_share = 0.0
   @interlude = Interlude { report: @game.end_season() }
@@ -101,12 +110,15 @@ pub fn end_interlude() {
   @interlude = none
 }
 
+pub fn keep_growing() { @has_left_finale = true }
+
 fn follow_other_tab() { take_up(@saved.value) }
 
 // Drops whatever was going on, and plays this game instead.
 fn take_up(other: Game) {
   end_interlude()
   @game = other
+  @has_left_finale = false
   @survey = other.survey()
   @step_share = 0.0
 }

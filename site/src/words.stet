@@ -1,4 +1,5 @@
 // What the page says about the season.
+import ./bridge { Bridge }
 import ./game { Game, Report, Survey }
 import ./gorge { meter }
 import ./tip { Ending, step_length }
@@ -52,4 +53,11 @@ pub fn crossing(report: Report) -> Text {
   names = report.walkers.map(walker => "{walker.label} ({walker.kilograms} kg)").join(" and ")
   verb = if report.walkers.size == 1 { "sets" } else { "set" }
   "{names} {verb} out along the strongest path, which bears {report.route?.strength else 0} kg."
+}
+
+pub fn summary(bridge: Bridge) -> Text {
+  roots = bridge.strands.size.with_noun("root", "roots")
+  length = length_of(bridge.living_knots().count(knot => not bridge.knots[knot].is_on_tree))
+  grafts = bridge.joins.count(join => bridge.is_graft(join)).with_noun("place", "places")
+  "{roots}, with {length} of living wood, fused in {grafts}."
 }

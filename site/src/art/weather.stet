@@ -2,10 +2,10 @@
 import browser
 import ../gorge { height, river_y, width }
 import ../point { Point }
-import ./pen { Pen, fade, glow, ink, line, outline, scatter }
+import ./pen { Pen, disc, fade, glow, ink, line, outline, scatter }
 
 // The river runs clear when it's low, and brown as it rises.
-pub fn river(pen: Pen, level: F64, seconds: F64) {
+pub fn river(pen: Pen, level: F64, is_dusk: Bool, seconds: F64) {
   silt = min((river_y - level) / 70.0, 1.0)
   surface = List.filled_by(101, i => {
     x = F64(i) * 12.0
@@ -14,7 +14,9 @@ pub fn river(pen: Pen, level: F64, seconds: F64) {
   })
 
   tint = "{174.0 - 125.0 * silt} {46.0 - 20.0 * silt}%"
-  pen.fill_style = fade(pen, level, "hsl({tint} 47% / 0.88)", height, "hsl({tint} 17%)")
+  lightness = if is_dusk { 20 } else { 47 }
+  pen.fill_style =
+    fade(pen, level, "hsl({tint} {lightness}% / 0.88)", height, "hsl({tint} {lightness / 3}%)")
   outline(pen, surface + [Point(width, height), Point(0.0, height)])
   pen.fill()
   line(pen, surface, 1.5 + 2.0 * silt, "rgb(235 252 245 / 0.6)")
@@ -71,4 +73,19 @@ pub fn rain(pen: Pen, force: F64, seconds: F64) {
   }
 
   ink(pen, 1.0, "rgb(220 235 245 / {0.4 * force})")
+}
+
+pub fn dusk(pen: Pen, seconds: F64) {
+  pen.fill_style = fade(pen, 0.0, "rgb(26 18 66 / 0.8)", 460.0, "rgb(8 14 38 / 0.82)")
+  pen.fill_rect(0, 0, width, height)
+  glow(pen, Point(590.0, 72.0), 110.0, 110.0, "255 244 214", 0.25)
+  disc(pen, Point(590.0, 72.0), 19.0, "#fdf3d6")
+  for i in 1..40 {
+    phase = seconds * 0.4 + F64(i)
+    firefly = Point(
+      scatter(i) * width + 18.0 * phase.cos(),
+      130.0 + scatter(-i) * 500.0 + 12.0 * (phase * 1.7).sin(),
+    )
+    glow(pen, firefly, 5.0, 5.0, "230 255 140", max((phase * 3.0).sin(), 0.0))
+  }
 }

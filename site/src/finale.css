@@ -1,0 +1,15 @@
+.finale {
+  z-index: 1;
+  grid-area: 1 / 1;
+  place-self: end center;
+  display: grid;
+  justify-items: center;
+  gap: 0.6rem;
+  margin: 1.25rem;
+  padding: 1rem 1.75rem;
+  border-radius: 12px;
+  background: rgb(10 16 32 / 0.8);
+  text-align: center;
+}
+
+h2 { font-size: 1.7rem }

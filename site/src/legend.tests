@@ -1,0 +1,32 @@
+import test_tabs { TestColor, css, wait }
+import ./helpers { woven_game }
+import ./page_helpers { color, pass_years, resume, text }
+
+with test_tabs
+
+// These are hsl(210 90% 68%) and hsl(335 90% 68%).
+const blue = TestColor { r: 100, g: 173, b: 247, a: 255 }
+const pink = TestColor { r: 247, g: 100, b: 161, a: 255 }
+
+test "each strand is drawn in the color that the key gives for its age" {
+  tab = resume(woven_game(2))
+  tab.click("Color by age")
+  wait(300ms)
+  expect text(tab, ".key button") == "2 | 1"
+  expect tab.attribute(css(".key > :first-child"), "style")
+    == "background-color: rgb(100, 173, 247);"
+  expect tab.attribute(css(".key > :last-child"), "style")
+    == "background-color: rgb(247, 100, 161);"
+  expect color(tab, 389.0, 368.0) == blue and color(tab, 811.0, 368.0) == pink
+
+  tab.click("1 year old")
+  wait(300ms)
+  expect color(tab, 389.0, 368.0).b < 150 and color(tab, 811.0, 368.0) == pink
+}
+
+test "every age goes up by one when a year passes" {
+  tab = resume(woven_game(3))
+  tab.click("Color by age")
+  pass_years(tab, 1)
+  expect text(tab, ".key button") == "4 | 3 | 2"
+}

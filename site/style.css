@@ -16,6 +16,10 @@ body, main { background: var(--forest) }
 h1, h2, p { margin: 0 }
 h1, h2 { color: var(--cream); font-weight: 500; letter-spacing: 0 }
 
+h1 small { margin-left: 0.5rem; font-size: 1.05rem; font-style: italic; white-space: nowrap }
+dialog { width: 32rem }
+dialog h2 { margin-bottom: 0.6rem; font-size: 1.5rem }
+
 /* The picture is as large as it can be while the bar under it stays in the window. */
 main {
   display: grid;

@@ -1,5 +1,7 @@
 // A game in which the player grows a living bridge, one root a year.
+import icons { Icon }
 import ./finale { Finale }
+import ./new_bridge { NewBridge }
 import ./panel { Panel }
 import ./play
 import ./stage { Stage }
@@ -9,7 +11,12 @@ import ./words
 view Page() {
   <main class="dark">
     <header>
-      <h1>"Roots Across the Gorge"</h1>
+      <h1>"Roots Across the Gorge " <small>{play.game.bridge.gorge.label}</small></h1>
+      <div class="row">
+        <button class="ghost" on.click={new_bridge.open()}>
+          <Icon name={icons.sprout}/>"New bridge"
+        </button>
+      </div>
     </header>
     <section class="scene" aria-label="The season">
       <Stage/>
@@ -17,6 +24,7 @@ view Page() {
       <SeasonBar/>
     </section>
     <Panel/>
+    <NewBridge/>
   </main>
 }
 

@@ -1,4 +1,5 @@
 // The card that's shown under the bridge once the whole village has crossed.
+import ./new_bridge
 import ./play
 import ./words
 
@@ -8,6 +9,7 @@ pub view Finale() {
     <p>{words.summary(play.game.bridge)}</p>
     <div class="row">
       <button autofocus on.click={play.keep_growing()}>"Keep growing"</button>
+      <button class="primary" on.click={new_bridge.open()}>"Try another gorge"</button>
     </div>
   </div>
 }

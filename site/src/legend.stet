@@ -5,14 +5,15 @@ import ./play
 var is_switched_on = false
 
 // The strand that's been picked out from the rest, by its number.
-var last_picked: Size? = none
+pub var picked: Size? = none
 
 pub live is_showing = @is_switched_on or play.is_celebrating
 
-pub live picked = if @last_picked is some(strand) and strand < play.game.bridge.strands.size {
-  some(strand)
-} else {
-  none
+// A new root shouldn't start out dimmed, and a new bridge has other strands.
+task forget_pick {
+  restart on play.game.bridge.strands.size
+
+  @picked = none
 }
 
 pub view Legend() {
@@ -44,7 +45,7 @@ view Chip(strand: Size, age: Size) {
     style.background-color="hsl({ages.hue(age, play.game.bridge.oldest_age())} 90% 68%)"
     aria-label="{age.with_noun("year", "years")} old"
     aria-pressed={@picked == strand}
-    on.click={@last_picked = if @picked == strand { none } else { some(strand) }}
+    on.click={@picked = if @picked == strand { none } else { some(strand) }}
   >
     "{age}"
   </button>

@@ -2,8 +2,9 @@
 import storage
 import ./frames { FrameClock }
 import ./game { Game, Survey }
-import ./gorge { Bud }
+import ./gorge { Bud, Gorge }
 import ./interlude { Interlude }
+import ./records
 import ./steering
 import ./tip { Tip }
 
@@ -91,6 +92,7 @@ pub fn end_season() {
   @interlude = Interlude { report: @game.end_season() }
   @survey = @game.survey()
   @saved.set(@game)
+  if @game.finishing_year() is some(years) { records.note(@game.bridge.gorge, years) }
 }
 
 task play_interlude {
@@ -111,6 +113,11 @@ pub fn end_interlude() {
 }
 
 pub fn keep_growing() { @has_left_finale = true }
+
+pub fn start_over(gorge: Gorge) {
+  take_up(Game(gorge))
+  @saved.set(@game)
+}
 
 fn follow_other_tab() { take_up(@saved.value) }
 

@@ -1,0 +1,44 @@
+// The dialog in which to choose a gorge and start again.
+import widgets/dialog
+import ./gorge { Gorge }
+import ./play
+import ./records
+
+var is_open = false
+
+pub fn open() { @is_open = true }
+
+table character(gorge: Gorge) -> Str {
+  :brook => "Mild floods"
+  :falls => "High floods"
+  :chasm => "Fierce floods"
+}
+
+fn start(gorge: Gorge) {
+  @is_open = false
+  play.start_over(gorge)
+}
+
+pub view NewBridge() {
+  if @is_open {
+    <dialog.Dialog aria-label="Choose a gorge" on.close={@is_open = false}>
+      <h2>"Choose a gorge"</h2>
+      if not play.game.bridge.strands.is_empty() {
+        <p>"This replaces the bridge that you have now."</p>
+      }
+      <div class="gorges">
+        for gorge in Gorge.all {
+          <button on.click={start(gorge)}>
+            <b>{gorge.label}</b>
+            <small>"{gorge.span_meters} m wide"</small>
+            <small>{character(gorge)}</small>
+            <em>
+              if records.best(gorge) is some(years) { "Best: {years} years" } else { "Not bridged" }
+            </em>
+          </button>
+        }
+      </div>
+      <footer><button autofocus on.click={@is_open = false}>"Cancel"</button></footer>
+    </dialog.Dialog>
+  }
+}

@@ -1,0 +1,21 @@
+// The fewest years in which each gorge has been bridged.
+import json { Json }
+import storage
+import ./gorge { Gorge }
+
+data Record { gorge: Gorge, years: Size }
+Record is Json
+
+live saved = storage.slot("records", List<Record>())
+
+pub fn best(gorge: Gorge) -> Size? {
+  @saved.value.first_where(record => record.gorge == gorge)?.years
+}
+
+pub fn note(gorge: Gorge, years: Size) {
+  if best(gorge) is some(fewest) and fewest <= years { return }
+  @saved.change(records => {
+    records.retain(record => record.gorge != gorge)
+    records.push(Record { gorge, years })
+  })
+}

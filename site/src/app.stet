@@ -1,18 +1,24 @@
 // A game in which the player grows a living bridge, one root a year.
 import icons { Icon }
 import ./finale { Finale }
+import ./help { Help }
+import ./keys
 import ./new_bridge { NewBridge }
 import ./panel { Panel }
 import ./play
 import ./stage { Stage }
+import ./steering
 import ./tip { steps_in_a_season }
 import ./words
 
 view Page() {
-  <main class="dark">
+  <main class="dark" on.keydown={keys.press(event)} on.keyup={steering.lift_key(event)}>
     <header>
       <h1>"Roots Across the Gorge " <small>{play.game.bridge.gorge.label}</small></h1>
       <div class="row">
+        <button class="ghost" on.click={help.open()}>
+          <Icon name={icons.book_open}/>"How to play"
+        </button>
         <button class="ghost" on.click={new_bridge.open()}>
           <Icon name={icons.sprout}/>"New bridge"
         </button>
@@ -24,6 +30,7 @@ view Page() {
       <SeasonBar/>
     </section>
     <Panel/>
+    <Help/>
     <NewBridge/>
   </main>
 }

@@ -23,11 +23,11 @@ pub table Bank | side: F64 {
 }
 
 // The places on the two fig trees where a root can start.
-pub table Bud | label: Str   | bank: Bank | is_on_ground: Bool {
-  west_foot   | "West foot"  | :west      | true
-  west_bough  | "West bough" | :west      | false
-  east_bough  | "East bough" | :east      | false
-  east_foot   | "East foot"  | :east      | true
+pub table Bud | bank: Bank | is_on_ground: Bool {
+  west_foot   | :west      | true
+  west_bough  | :west      | false
+  east_bough  | :east      | false
+  east_foot   | :east      | true
 }
 
 pub table Gorge | label: Str      | span_meters: Int {

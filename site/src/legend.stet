@@ -9,6 +9,10 @@ pub var picked: Size? = none
 
 pub live is_showing = @is_switched_on or play.is_celebrating
 
+pub fn toggle() {
+  if not play.is_celebrating { @is_switched_on = not @is_switched_on }
+}
+
 // A new root shouldn't start out dimmed, and a new bridge has other strands.
 task forget_pick {
   restart on play.game.bridge.strands.size

@@ -3,10 +3,14 @@ import widgets/dialog
 import ./gorge { Gorge }
 import ./play
 import ./records
+import ./steering
 
 var is_open = false
 
-pub fn open() { @is_open = true }
+pub fn open() {
+  steering.let_go()
+  @is_open = true
+}
 
 table character(gorge: Gorge) -> Str {
   :brook => "Mild floods"

@@ -1,4 +1,4 @@
-// Where the player is leading the root. It grows only while the pointer is held down.
+// Where the player is leading the root. It grows only while the pointer or an arrow is held down.
 import ./gorge
 import ./point { Point }
 
@@ -10,7 +10,9 @@ var pointer: Point? = none
 // The pointer that's down. Any other finger is ignored.
 var pressing_id: Int? = none
 
-pub live is_leading = @pressing_id is not none
+var held_arrows = Set<Text>()
+
+pub live is_leading = @pressing_id is not none or not @held_arrows.is_empty()
 
 pub fn place_of(event: PointerEvent) -> Point {
   Point(event.x, event.y) * (gorge.width / event.width)
@@ -18,9 +20,28 @@ pub fn place_of(event: PointerEvent) -> Point {
 
 // The angle in which the player is pointing from this place.
 pub fn aim_from(place: Point) -> F64? {
+  if not @held_arrows.is_empty() {
+    direction = Point(axis("ArrowLeft", "ArrowRight"), axis("ArrowUp", "ArrowDown"))
+    return if direction == Point {} { none } else { direction.angle() }
+  }
+
   target = try @pointer
   if target.distance_to(place) < slack { none } else { (target - place).angle() }
 }
+
+fn axis(backward: Str, forward: Str) -> F64 {
+  F64(Int(@held_arrows.has(forward)) - Int(@held_arrows.has(backward)))
+}
+
+pub fn press_key(event: KeyEvent) {
+  if not event.key.starts_with("Arrow") or event.alt or event.ctrl or event.meta { return }
+  event.prevent_default()
+
+  // A key that's been down since last season still repeats, and mustn't start a new root.
+  if not event.repeat { @held_arrows.add(event.key) }
+}
+
+pub fn lift_key(event: KeyEvent) { @held_arrows.swap_remove(event.key) }
 
 pub fn press(event: PointerEvent) {
   if event.button != 0 or @pressing_id is not none { return }
@@ -40,7 +61,10 @@ pub fn leave() {
   if @pressing_id is none { @pointer = none }
 }
 
-pub fn let_go() { @pressing_id = none }
+pub fn let_go() {
+  @pressing_id = none
+  @held_arrows.clear()
+}
 
 // Whatever is let go in another window is never reported.
 task let_go_on_blur {

@@ -1,0 +1,33 @@
+// The keyboard. Arrows steer for as long as they're held, and the rest are shortcuts.
+import widgets/shortcuts { Command }
+import ./gorge { Bud }
+import ./help
+import ./legend
+import ./play
+import ./steering
+
+pub type Shortcut = choose(Bud) | end_season | skip | color_by_age | help
+
+pub const commands: List<Command<Shortcut>> = [
+  Command { id: :choose(:west_foot), label: "Start from the west foot", keys: "1" },
+  Command { id: :choose(:west_bough), label: "Start from the west bough", keys: "2" },
+  Command { id: :choose(:east_bough), label: "Start from the east bough", keys: "3" },
+  Command { id: :choose(:east_foot), label: "Start from the east foot", keys: "4" },
+  Command { id: :end_season, label: "End the season", keys: "e" },
+  Command { id: :skip, label: "Skip the monsoon or a crossing", keys: "s" },
+  Command { id: :color_by_age, label: "Color by age", keys: "c" },
+  Command { id: :help, label: "How to play", keys: "?" },
+]
+
+var listener = shortcuts.Listener()
+
+pub fn press(event: KeyEvent) {
+  steering.press_key(event)
+  match @listener.press(event, commands) else return {
+    :choose(bud) => play.choose_bud(bud)
+    :end_season => play.end_season()
+    :skip => if play.interlude is not none { play.end_interlude() }
+    :color_by_age => legend.toggle()
+    :help => help.open()
+  }
+}

@@ -1,0 +1,40 @@
+import test_tabs { wait }
+import ./page_helpers { color, meters_left, open_game, year }
+
+with test_tabs
+
+test "a season can be played with the keys alone" {
+  tab = open_game()
+  tab.press("3")
+  tab.key_down("left")
+  wait(1060ms)
+  tab.key_up("left")
+  wait(1s)
+  expect meters_left(tab) == 16.0 and color(tab, 820.0, 210.0).a == 255
+  tab.press("e")
+  tab.press("e")
+  tab.press("s")
+  tab.press("c")
+  expect year(tab) == "Year 2" and tab.is_checked("Color by age")
+}
+
+test "opposite arrows cancel out" {
+  tab = open_game()
+  tab.key_down("left")
+  tab.key_down("right")
+  wait(1s)
+  expect meters_left(tab) == 18.0
+}
+
+test "nothing grows behind the help, even if an arrow was held as it opened" {
+  tab = open_game()
+  tab.key_down("right")
+  wait(560ms)
+  tab.press("?")
+  tab.press("e")
+  wait(1s)
+  tab.key_up("right")
+  tab.click("Back to the gorge")
+  wait(1s)
+  expect meters_left(tab) == 17.0 and year(tab) == "Year 1"
+}

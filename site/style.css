@@ -41,7 +41,7 @@ main > header {
 }
 
 .scene { display: grid; grid-template-columns: minmax(0, 1fr); align-self: start; overflow: hidden; border-radius: 12px; background: var(--panel) }
-.stage { grid-area: 1 / 1; display: grid }
+.stage { grid-area: 1 / 1; display: grid; grid-template-columns: 100%; justify-content: center }
 .stage canvas { grid-area: 1 / 1; width: 100%; height: auto; touch-action: none; user-select: none; cursor: crosshair }
 
 .season-bar { display: flex; align-items: center; gap: 0.5rem 1.25rem; min-height: 5.5rem; padding: 0.5rem 1.1rem }
@@ -51,3 +51,23 @@ main > header {
 .season-bar .skip { min-width: 7.4rem }
 .growth { flex: none; width: 7.4rem; font-size: 0.8rem; font-variant-numeric: tabular-nums; color: var(--muted-foreground) }
 .growth progress { width: 100% }
+
+@media (max-width: 60rem) {
+  main { grid-template-columns: minmax(0, 1fr); align-content: start; row-gap: 0.9rem }
+}
+
+/* An upright phone shows only the gorge and the two trees. The whole picture is 30 meters wide. */
+@media (max-width: 40rem) {
+  main { padding-inline: 0.9rem }
+  h1 { font-size: 1.45rem }
+  .scene { margin-inline: -0.9rem; border-radius: 0 }
+  .stage { grid-template-columns: calc(100% * 30 / (var(--span) + 7.5)) }
+  .season-bar { flex-wrap: wrap; justify-content: space-between; column-gap: 0.4rem; padding: 0.7rem 0.9rem }
+  .season-bar h2 { flex: 1; min-width: 0; font-size: 1.3rem }
+  .season-bar p { order: 1; flex-basis: 100%; min-height: 2.7em }
+}
+
+/* On a phone that's on its side, the picture mustn't fill the window, or there's nowhere to scroll by. */
+@media (max-height: 30rem) and (orientation: landscape) {
+  .stage { grid-template-columns: min(100%, 85dvh * 1200 / 760) }
+}

@@ -1,4 +1,5 @@
 import test_tabs { css, open_tab }
+import ./page_helpers { canvas, open_game, scale }
 
 with test_tabs
 
@@ -11,10 +12,22 @@ test "the valley is painted, with a sky that's lighter than its floor" {
 test "each bank has a dark cliff, under a green tree" {
   tab = open_tab("/")
   scenery = css("canvas[aria-hidden]")
-  scale = tab.bounding_box(scenery).width / 1200.0
   for x in [280.0, 920.0] {
-    leaves = tab.color_at(scenery, x * scale, 70.0 * scale)
+    leaves = tab.color_at(scenery, x * scale(tab), 70.0 * scale(tab))
     expect leaves.g > leaves.r + 15
-    expect tab.color_at(scenery, x * scale, 670.0 * scale).g < 70
+    expect tab.color_at(scenery, x * scale(tab), 670.0 * scale(tab)).g < 70
   }
+}
+
+test "the page fits a phone, with both cliffs in reach" {
+  tab = open_game()
+  tab.resize(360, 740)
+  expect not tab.overflows_horizontally(css("html"))
+  left = tab.bounding_box(canvas()).x
+  expect left + 340.0 * scale(tab) > 40.0 and left + 860.0 * scale(tab) < 320.0
+}
+
+test "random clicks, keys and reloads break nothing" {
+  set_time_limit(3m)
+  open_game().run_random_steps(40)
 }

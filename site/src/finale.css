@@ -13,3 +13,8 @@
 }
 
 h2 { font-size: 1.7rem }
+
+/* On a small screen it would hide the bridge, so it goes underneath. */
+@media (max-width: 40rem), (max-height: 30rem) {
+  .finale { grid-area: 2 / 1; justify-self: stretch; margin: 0; padding-inline: 0.9rem; border-radius: 0 }
+}

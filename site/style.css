@@ -14,7 +14,7 @@
 
 body, main { background: var(--forest) }
 h1, h2, p { margin: 0 }
-h1, h2 { color: var(--cream); font-weight: 500; letter-spacing: 0 }
+h1, h2 { color: var(--cream); font-family: var(--font-heading); font-weight: 500; letter-spacing: 0 }
 
 h1 small { margin-left: 0.5rem; font-size: 1.05rem; font-style: italic; white-space: nowrap }
 dialog { width: 32rem }

@@ -1,6 +1,6 @@
-aside { display: flex; flex-direction: column; gap: 1rem }
+aside { display: flex; flex-direction: column; gap: 1rem; padding-top: 0.6rem }
 section { border-top: 1px solid var(--line); padding-top: 0.8rem }
-h2 { margin-bottom: 0.5rem; font-size: 1.2rem }
+h2 { margin-bottom: 0.5rem; font-size: 1.3rem }
 ul { margin: 0; padding: 0; list-style: none }
 
 .figures { display: grid; grid-template-columns: 1fr 1fr; gap: 0.5rem; margin: 0 }

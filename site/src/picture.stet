@@ -3,15 +3,15 @@ import browser
 import ./art/ages
 import ./art/guides
 import ./art/pen { Pen }
+import ./art/people
 import ./art/roots
 import ./art/weather
 import ./gorge { height, river_y, width }
 import ./interlude { Interlude, Pose, pose_of }
-import ./villagers { Villager }
-import ./art/people
 import ./legend
 import ./play
 import ./point { Point }
+import ./villagers { Villager }
 
 // `seconds` moves the water, the mist and the birds.
 pub fn draw(pen: Pen, seconds: F64) {
@@ -19,11 +19,11 @@ pub fn draw(pen: Pen, seconds: F64) {
   weather.birds(pen, seconds)
   weather.mist(pen, seconds)
   if legend.is_showing { weather.dusk(pen, seconds) }
-  if play.is_celebrating { return draw_finale(pen, seconds) }
 
   match play.interlude {
     some(interlude) if interlude.is_monsoon() => draw_monsoon(pen, interlude, seconds)
     some(interlude) => draw_crossing(pen, interlude, seconds)
+    none if play.is_celebrating => draw_finale(pen, seconds)
     none => draw_growing_season(pen, seconds)
   }
 
@@ -40,15 +40,12 @@ fn draw_roots(pen: Pen, knots: [Size], years_back: F64 = 0.0) {
   }
 }
 
-// Everyone stands along the route that has just borne the heaviest of them.
+// The village looks back at the bridge by lantern light.
 fn draw_finale(pen: Pen, seconds: F64) {
-  bridge = play.game.bridge
-  draw_roots(pen, bridge.living_knots())
-  weather.river(pen, river_y, true, seconds)
-  places = bridge.places_of((play.survey else return).route.knots)
-  for i, villager in Villager.all {
-    place = places[(Villager.all.size - i) * places.size / (Villager.all.size + 1)]
-    people.draw(pen, villager, Pose { stage: :walking, place })
+  draw_roots(pen, play.game.bridge.living_knots())
+  weather.river(pen, river_y, legend.is_showing, seconds)
+  for villager in [Villager.child, Villager.teacher, Villager.mason] {
+    people.lantern(pen, pose_of(villager, play.game, none).place, seconds)
   }
 }
 

@@ -70,6 +70,9 @@ fn flood_mark(pen: Pen, gorge: Gorge, years: Size, text: Str, color: Str) {
 pub fn weak_stretch(pen: Pen, places: [Point]) {
   center = places.get(places.size / 2) else return
   for place in places { glow(pen, place, 17.0, 17.0, "255 110 80", 0.4) }
+  pen.begin_path()
+  pen.arc(center.x, center.y, 12, 0, tau)
+  ink(pen, 2.0, "#ff9c80")
   line(pen, [center + Point(0.0, -12.0), center + Point(0.0, -52.0)], 1.2, "#ffc0ab")
   label(pen, center + Point(0.0, -64.0), "Weakest", "#ffc0ab")
 }

@@ -3,7 +3,7 @@ import browser
 import ../interlude { Pose }
 import ../point { Point }
 import ../villagers { Villager }
-import ./pen { Pen, disc, line, oval, shape }
+import ./pen { Pen, disc, glow, line, oval, shape }
 
 const skin = "#c08c62"
 const hair = "#231a16"
@@ -16,6 +16,14 @@ pub fn draw(pen: Pen, villager: Villager, pose: Pose) {
   pen.scale(if pose.stage == :across { -size } else { size }, size)
   if villager == :dog { dog(pen, stride) } else { person(pen, villager, stride) }
   pen.restore()
+}
+
+pub fn lantern(pen: Pen, feet: Point, seconds: F64) {
+  hook = feet + Point(-16.0, -84.0)
+  lamp = hook + Point(1.5 * (seconds * 1.4 + feet.x).sin() - 4.0, 11.0)
+  glow(pen, lamp, 75.0, 75.0, "255 180 80", 0.35)
+  line(pen, [feet + Point(-4.0, -20.0), hook, lamp], 1.3, "#b79b5e")
+  oval(pen, lamp, 4.5, 6.0, 0.0, "#ffe2a0")
 }
 
 fn points(pairs: [(F64, F64)]) -> List<Point> { pairs.map(((x, y)) => Point(x, y)) }

@@ -3,7 +3,7 @@ import browser
 import ../bridge { Bridge }
 import ../point { Point }
 import ../tip { thickness }
-import ./pen { Pen, ink, line, oval, scatter, shape }
+import ./pen { Pen, disc, ink, line, oval, scatter, shape }
 
 // `years_back` draws them a little younger than they are, so that they can be seen to thicken.
 pub fn draw(pen: Pen, bridge: Bridge, knots: [Size], years_back: F64 = 0.0) {
@@ -39,6 +39,7 @@ pub fn body(pen: Pen, bridge: Bridge, piece: [Size], width: F64, color: Str) {
 
   shape(pen, one_side + other_side.reversed(), color)
   ink(pen, 0.9, "rgb(28 20 12 / 0.75)")
+  disc(pen, places[0], width / 2.0, color)
 }
 
 // Threads that hang from a strand, and lengthen with the years. They're only decoration.

@@ -76,7 +76,7 @@ pub fn rain(pen: Pen, force: F64, seconds: F64) {
 }
 
 pub fn dusk(pen: Pen, seconds: F64) {
-  pen.fill_style = fade(pen, 0.0, "rgb(26 18 66 / 0.8)", 460.0, "rgb(8 14 38 / 0.82)")
+  pen.fill_style = fade(pen, 0.0, "rgb(26 18 66 / 0.76)", 460.0, "rgb(8 14 38 / 0.7)")
   pen.fill_rect(0, 0, width, height)
   glow(pen, Point(590.0, 72.0), 110.0, 110.0, "255 244 214", 0.25)
   disc(pen, Point(590.0, 72.0), 19.0, "#fdf3d6")

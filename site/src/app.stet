@@ -10,20 +10,11 @@ import ./stage { Stage }
 import ./steering
 import ./tip { steps_in_a_season }
 import ./words
+import ./sound
 
 view Page() {
   <main class="dark" on.keydown={keys.press(event)} on.keyup={steering.lift_key(event)}>
-    <header>
-      <h1>"Roots Across the Gorge " <small>{play.game.bridge.gorge.label}</small></h1>
-      <div class="row">
-        <button class="ghost" on.click={help.open()}>
-          <Icon name={icons.book_open}/>"How to play"
-        </button>
-        <button class="ghost" on.click={new_bridge.open()}>
-          <Icon name={icons.sprout}/>"New bridge"
-        </button>
-      </div>
-    </header>
+    <Header/>
     <section class="scene" aria-label="The season">
       <Stage/>
       if play.is_celebrating { <Finale/> }
@@ -33,6 +24,28 @@ view Page() {
     <Help/>
     <NewBridge/>
   </main>
+}
+
+view Header() {
+  <header>
+    <h1>"Roots Across the Gorge " <small>{play.game.bridge.gorge.label}</small></h1>
+    <div class="row">
+      <button
+        class="ghost icon"
+        aria-label="Sound"
+        aria-pressed={sound.is_on}
+        on.click={sound.toggle()}
+      >
+        <Icon name={if sound.is_on { icons.volume_2 } else { icons.volume_x }}/>
+      </button>
+      <button class="ghost" on.click={help.open()}>
+        <Icon name={icons.book_open}/>"How to play"
+      </button>
+      <button class="ghost" on.click={new_bridge.open()}>
+        <Icon name={icons.sprout}/>"New bridge"
+      </button>
+    </div>
+  </header>
 }
 
 view SeasonBar() {

@@ -5,8 +5,9 @@ import ./game { Game, Survey }
 import ./gorge { Bud, Gorge }
 import ./interlude { Interlude }
 import ./records
+import ./sound
 import ./steering
-import ./tip { Tip }
+import ./tip { Tip, steps_in_a_season }
 
 const steps_a_second = 8.0
 const forecast_steps = 20
@@ -81,6 +82,10 @@ fn grow_for(seconds: F64) {
     due -= 1.0
     @step_share = 0.0
     @game.grow(@bud, aim)
+    if @game.bridge.joins.last() is some(join) and @game.bridge.is_graft(join) {
+      sound.graft(F64(@leading_tip.steps) / F64(steps_in_a_season))
+    }
+
     if @game.ending() is not none { return end_season() }
   }
 }
@@ -89,7 +94,9 @@ pub fn end_season() {
   if not @can_grow { return }
 
   @step_share = 0.0
-  @interlude = Interlude { report: @game.end_season() }
+  report = @game.end_season()
+  sound.season_ends(not report.walkers.is_empty())
+  @interlude = Interlude { report }
   @survey = @game.survey()
   @saved.set(@game)
   if @game.finishing_year() is some(years) { records.note(@game.bridge.gorge, years) }
@@ -112,7 +119,10 @@ pub fn end_interlude() {
   @interlude = none
 }
 
-pub fn keep_growing() { @has_left_finale = true }
+pub fn keep_growing() {
+  steering.let_go()
+  @has_left_finale = true
+}
 
 pub fn start_over(gorge: Gorge) {
   take_up(Game(gorge))

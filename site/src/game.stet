@@ -55,6 +55,20 @@ pub fn Game.end_season(edit self) -> Report {
   claim @years_passed == old @years_passed + 1 and @bridge.strands.size == old @bridge.strands.size
   claim every i, strand in old @bridge.strands { @bridge.strands[i].age == strand.age + 1 }
 
+  // The year's flood takes just the roots that are low, or that it cuts off from both trees.
+  spec flood_y = (old @bridge).gorge.flood_y(old @years_passed)
+  claim every knot in 0..@bridge.knots.size {
+    if @bridge.is_alive(knot) {
+      (old @bridge).is_alive(knot) and @bridge.knots[knot].place.y < flood_y
+    }
+  }
+
+  claim every walk: List<Size> {
+    if (old @bridge).is_dry_line(walk, flood_y) {
+      every knot in walk { @bridge.is_alive(knot) }
+    }
+  }
+
   // The villagers' route is continuous, and no way across is stronger.
   claim if result.route is some(route) {
     is_crossing(@bridge, route.knots)

@@ -68,6 +68,8 @@ pub fn presses_on(bridge: Bridge, place: Point, knot: Size) -> Bool {
 }
 
 fn pressed_knots(bridge: Bridge, place: Point) -> List<Size> {
+  claim every knot in 0..bridge.knots.size { result.has(knot) == presses_on(bridge, place, knot) }
+
   List
     .filled_by(bridge.knots.size, knot => Size(knot))
     .filter(knot => presses_on(bridge, place, knot))
@@ -88,17 +90,46 @@ pub fn Tip.stepped(self, bridge: Bridge, aim: F64) -> Tip {
 
 // Takes that step, and records it in the bridge.
 pub fn Tip.grow(edit self, edit bridge: Bridge, aim: F64) {
-  claim identical(bridge.strands, old bridge.strands)
+  claim identical(bridge.strands, old bridge.strands) and bridge.has_living_tip()
+  claim every knot in 0..old bridge.knots.size {
+    bridge.is_alive(knot) == (old bridge).is_alive(knot)
+  }
+
+  // The tip is joined, within its last meter, to every older strand that it presses on.
+  claim every knot in 0..old bridge.knots.size {
+    if presses_on(old bridge, @place, knot) {
+      has_just_fused(
+        bridge,
+        bridge.knots[knot].strand,
+        bridge.knots.size - min(graft_spacing, @steps),
+      )
+    }
+  }
 
   self = @stepped(bridge, aim)
   pressed = pressed_knots(bridge, @place)
   bridge.extend(@place)
-  first_recent = bridge.knots.size - min(graft_spacing, @steps)
-  for knot in pressed {
+  fuse_with(edit bridge, pressed, bridge.knots.size - min(graft_spacing, @steps))
+}
+
+fn fuse_with(edit bridge: Bridge, pressed: [Size], first_recent: Int) {
+  proved require first_recent < bridge.knots.size
+  claim identical(bridge.knots, old bridge.knots) and identical(bridge.strands, old bridge.strands)
+  claim every knot in 0..bridge.knots.size { bridge.is_alive(knot) == (old bridge).is_alive(knot) }
+  claim every knot in pressed {
+    has_just_fused(bridge, bridge.knots[knot].strand, first_recent)
+  }
+
+  for i, knot in pressed {
+    invariant every done in pressed[..i] {
+      has_just_fused(bridge, bridge.knots[done].strand, first_recent)
+    }
+
     if not has_just_fused(bridge, bridge.knots[knot].strand, first_recent) { bridge.fuse(knot) }
   }
 }
 
+// Whether a knot from `first_recent` on has a join to this strand.
 fn has_just_fused(bridge: Bridge, strand: Size, first_recent: Int) -> Bool {
   bridge.joins.any(join => join.newer >= first_recent and bridge.knots[join.older].strand == strand)
 }

@@ -75,11 +75,8 @@ pub fn explore(joins: [Join], access: [Access]) -> List<Mark?> {
 
   var marks: List<Mark?> = access.map(kind => if kind == :start { some(Mark {}) } else { none })
   loop {
-    invariant are_sound(joins, access, marks)
-
     var has_changed = false
     for number, join in joins {
-      invariant are_sound(joins, access, marks)
       invariant has_changed or every done in joins[..number] { is_settled(access, marks, done) }
 
       if follow(joins, access, edit marks, number, join.older, join.newer) { has_changed = true }

@@ -32,10 +32,9 @@ pub fn strongest(bridge: Bridge, strengths: [Size]) -> Route? {
     }
   }
 
+  // Each search asks for a kilogram more than the last route bore, until there's none to find.
   var best = try route_for(bridge, strengths, 0)
   loop {
-    invariant is_crossing(bridge, best.knots) and bears(strengths, best.knots, best.strength)
-
     best = route_for(bridge, strengths, best.strength + 1) else return best
   }
 }

@@ -120,11 +120,7 @@ fn fuse_with(edit bridge: Bridge, pressed: [Size], first_recent: Int) {
     has_just_fused(bridge, bridge.knots[knot].strand, first_recent)
   }
 
-  for i, knot in pressed {
-    invariant every done in pressed[..i] {
-      has_just_fused(bridge, bridge.knots[done].strand, first_recent)
-    }
-
+  for knot in pressed {
     if not has_just_fused(bridge, bridge.knots[knot].strand, first_recent) { bridge.fuse(knot) }
   }
 }

@@ -35,6 +35,9 @@ pub data Survey { route: Route, weakest_knots: List<Size> }
 pub fn Game.survey(self) -> Survey? {
   strengths = strength.of_knots(@bridge)
   best = try route.strongest(@bridge, strengths)
+
+  // A way over this season's own root isn't a span yet.
+  if best.strength == 0 { return none }
   Survey { route: best, weakest_knots: best.knots.filter(knot => strengths[knot] == best.strength) }
 }
 

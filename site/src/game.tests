@@ -48,3 +48,9 @@ test "a survey names the knots that hold the route back" {
   bridge.add_a_year()
   expect Game { bridge }.survey()?.weakest_knots == [6, 7, 8]
 }
+
+test "a root that has only just reached across isn't surveyed as a span" {
+  var bridge = Bridge(:brook)
+  lay(edit bridge, :west_foot, [(600, 380), (860, 370)])
+  expect Game { bridge }.survey() is none
+}

@@ -6,11 +6,11 @@ import ./keys
 import ./new_bridge { NewBridge }
 import ./panel { Panel }
 import ./play
+import ./sound
 import ./stage { Stage }
 import ./steering
 import ./tip { steps_in_a_season }
 import ./words
-import ./sound
 
 view Page() {
   <main class="dark" on.keydown={keys.press(event)} on.keyup={steering.lift_key(event)}>

@@ -7,7 +7,7 @@ import ./art/people
 import ./art/roots
 import ./art/weather
 import ./gorge { height, river_y, width }
-import ./interlude { Interlude, Pose, pose_of }
+import ./interlude { Interlude, pose_of }
 import ./legend
 import ./play
 import ./point { Point }

@@ -25,7 +25,8 @@ pub fn season_ends(has_walkers: Bool) {
 }
 
 fn pluck(frequency: F64, delay: F64) {
-  if not @is_on { return }
+  // Until the first touch ends, notes would pile up unheard and then all sound at once.
+  if not @is_on or not window.navigator.user_activation.has_been_active { return }
   if @audio is none and window.supports("AudioContext") { @audio = AudioContext() }
   context = @audio else return
   start = context.current_time + delay

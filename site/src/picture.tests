@@ -1,5 +1,6 @@
 import test_tabs { BrowserTab, wait }
-import ./page_helpers { color, lead_east, open_game, pass_years, point }
+import ./helpers { lone_span }
+import ./page_helpers { color, lead_east, open_game, pass_years, point, resume }
 
 with test_tabs
 
@@ -36,4 +37,18 @@ test "in the year of a great flood there's one mark, and the river rises to it" 
   tab.click("Let a year pass")
   wait(1700ms)
   expect color(tab, 600.0, 472.0).a > 220 and color(tab, 600.0, 448.0).a < 160
+}
+
+test "a root is drawn thicker as it ages" {
+  (age, is_covered) = each((1, false), (30, true))
+  tab = resume(lone_span(age))
+  wait(300ms)
+  expect (color(tab, 500.0, 364.5).a == 255) == is_covered
+}
+
+test "a lone root is weakest all along, so its middle is labeled" {
+  tab = resume(lone_span(1))
+  wait(300ms)
+  expect color(tab, 600.0, 287.0).a > 190 and color(tab, 500.0, 287.0).a == 0
+  expect color(tab, 450.0, 353.0).r > 240
 }

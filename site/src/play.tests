@@ -1,11 +1,15 @@
 import json
-import test_tabs { becomes_true, wait }
+import test_tabs { BrowserTab, becomes_true, wait }
 import ./helpers { lone_span }
 import ./page_helpers {
   pass_years, resume, text, color, lead_east, meters_left, open_game, point, status, year,
 }
 
 with test_tabs
+
+fn has_root_at_depth(tab: BrowserTab, y: F64) -> Bool {
+  List.filled_by(45, i => 370.0 + F64(i)).any(x => color(tab, x, y).a > 200)
+}
 
 test "a flood takes the part of a root that hangs under its mark" {
   tab = open_game()
@@ -18,7 +22,9 @@ test "a flood takes the part of a root that hangs under its mark" {
   expect status(tab)
     == "The root trails in the river. The flood rises 2.0 m, and takes 2.3 m of root."
   expect year(tab) == "Year 1"
+  expect has_root_at_depth(tab, 620.0)
   wait(4s)
+  expect has_root_at_depth(tab, 520.0) and not has_root_at_depth(tab, 620.0)
   expect year(tab) == "Year 2" and color(tab, 349.0, 363.0).a == 255
 }
 

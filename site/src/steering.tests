@@ -50,3 +50,14 @@ test "a second finger neither takes the root nor stops it" {
   wait(3s)
   expect meters_left(tab) == 16.0 and color(tab, 365.0, 360.0).a == 255
 }
+
+test "leaving the tab lets go of the root" {
+  tab = open_game()
+  tab.key_down("right")
+  wait(560ms)
+  tab.hide()
+  wait(1s)
+  tab.show()
+  wait(1s)
+  expect meters_left(tab) == 17.0
+}

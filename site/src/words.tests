@@ -1,7 +1,18 @@
-import ./helpers { woven_game }
+import ./helpers { lay, woven_game }
 
 test "the advice moves on as a span is made, and is then raised above the floods" {
   (years, opening) = each((1, "Lead a new root"), (3, "The span dips"), (8, "Weave a new root"))
   game = woven_game(years)
   expect advice(game, game.survey()).starts_with(opening)
+}
+
+test "the summary counts only the wood and the grafts that are alive" {
+  var bridge = Bridge(:brook)
+  lay(edit bridge, :west_foot, [(400, 360), (450, 360), (450, 520)])
+  lay(edit bridge, :west_bough, [(400, 355)])
+  bridge.fuse(1)
+  lay(edit bridge, :east_foot, [(600, 400), (455, 520)])
+  bridge.fuse(3)
+  bridge.flood(500.0)
+  expect summary(bridge) == "3 roots, with 1.0 m of living wood, fused in 1 place."
 }

@@ -31,3 +31,15 @@ test "random clicks, keys and reloads break nothing" {
   set_time_limit(3m)
   open_game().run_random_steps(40)
 }
+
+test "a wider gorge is painted with open air where the brook had rock" {
+  tab = open_game()
+  scenery = css("canvas[aria-hidden]")
+  rock = tab.color_at(scenery, 320.0 * scale(tab), 400.0 * scale(tab))
+  tab.click("New bridge")
+  tab.click(css("b", text: "Thunder Gorge"))
+  air = tab.color_at(scenery, 320.0 * scale(tab), 400.0 * scale(tab))
+
+  // The hills behind Thunder Gorge are blue.
+  expect rock.b < rock.g and air.b > air.g
+}

@@ -1,7 +1,7 @@
 // What the page says about the season.
 import ./bridge { Bridge }
 import ./game { Game, Report, Survey }
-import ./gorge { meter }
+import ./gorge { Gorge, meter }
 import ./tip { Ending, step_length }
 
 pub fn length_of(steps: Int) -> Text { "{(F64(steps) * step_length / meter).to_fixed(1)} m" }
@@ -27,6 +27,13 @@ fn hangs_low(game: Game, survey: Survey?) -> Bool {
   land = game.bridge.gorge
   flood_y = land.flood_y(land.next_great_flood(game.years_passed))
   (survey?.route.knots else []).any(knot => game.bridge.knots[knot].place.y >= flood_y)
+}
+
+// This year's flood, and the next great one if that's later, each with the years passed by then.
+pub fn flood_warnings(gorge: Gorge, years_passed: Size) -> List<(Size, Text)> {
+  great = gorge.next_great_flood(years_passed)
+  if great == years_passed { return [(great, "Great flood!")] }
+  [(years_passed, "Next flood"), (great, "Year {great + 1} flood")]
 }
 
 table ending_words(ending: Ending?) -> Str {

@@ -16,3 +16,8 @@ test "the summary counts only the wood and the grafts that are alive" {
   bridge.flood(500.0)
   expect summary(bridge) == "3 roots, with 1.0 m of living wood, fused in 1 place."
 }
+
+test "a great flood is announced by the year that the page will show" {
+  expect flood_warnings(:brook, 0) == [(0, "Next flood"), (4, "Year 5 flood")]
+  expect flood_warnings(:brook, 4) == [(4, "Great flood!")]
+}

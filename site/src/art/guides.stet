@@ -4,6 +4,7 @@ import math { tau }
 import ../gorge { Bud, Gorge }
 import ../point { Point }
 import ../tip { Tip }
+import ../words
 import ./pen { Pen, disc, glow, ink, line }
 
 pub fn label(pen: Pen, center: Point, text: Str, color: Str) {
@@ -48,14 +49,15 @@ pub fn forecast(pen: Pen, tips: [Tip]) {
   pen.global_alpha = 1.0
 }
 
-// This year's flood, and the next great one if that's later.
 pub fn flood_marks(pen: Pen, gorge: Gorge, years_passed: Size) {
-  great = gorge.next_great_flood(years_passed)
-  if great == years_passed {
-    flood_mark(pen, gorge, great, "Great flood!", "#ffb3a0")
-  } else {
-    flood_mark(pen, gorge, years_passed, "Next flood", "#bfe9f5")
-    flood_mark(pen, gorge, great, "Year {great + 1} flood", "#f3cdb8")
+  for (years, text) in words.flood_warnings(gorge, years_passed) {
+    flood_mark(
+      pen,
+      gorge,
+      years,
+      text,
+      if gorge.is_great_flood(years) { "#ffc4b0" } else { "#bfe9f5" },
+    )
   }
 }
 

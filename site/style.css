@@ -37,7 +37,7 @@ main > header {
   flex-wrap: wrap;
   align-items: center;
   justify-content: space-between;
-  gap: 0 1rem;
+  gap: 0.4rem 1rem;
 }
 
 .scene { display: grid; grid-template-columns: minmax(0, 1fr); align-self: start; overflow: hidden; border-radius: 12px; background: var(--panel) }

@@ -30,3 +30,13 @@ test "every age goes up by one when a year passes" {
   pass_years(tab, 1)
   expect text(tab, ".key button") == "4 | 3 | 2"
 }
+
+test "strands that were led along the same line don't all hide behind the newest" {
+  set_time_limit(2m)
+  tab = resume(woven_game(13))
+  wait(300ms)
+
+  // The newest is lime, and only strands that are several years older have so little green.
+  above_line = List.filled_by(20, i => color(tab, 500.0 + 10.0 * F64(i), 365.0))
+  expect above_line.count(pixel => pixel.a == 255 and pixel.r > 200 and pixel.g < 170) >= 2
+}

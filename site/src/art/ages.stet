@@ -8,8 +8,8 @@ pub fn hue(age: Size, oldest: Size) -> Int { (100 - 250 * age / max(oldest, 1)).
 
 expect hue(0, 0) == 100 and hue(10, 10) == 210
 
-// They're drawn slimmer than they are, so that fewer are hidden. One that's picked is drawn in
-// front.
+// They're drawn slimmer and looser than they are, so that fewer are hidden. One that's picked is
+// drawn in front.
 pub fn draw(pen: Pen, bridge: Bridge, knots: [Size], picked: Size?) {
   pen.save()
   if picked is not none { pen.global_alpha = pen.global_alpha * 0.2 }
@@ -27,6 +27,7 @@ fn strands(pen: Pen, bridge: Bridge, knots: [Size]) {
   for piece in pieces {
     age = bridge.age_at(piece[0])
     color = "hsl({hue(age, bridge.oldest_age())} 90% 68%)"
-    roots.body(pen, bridge, piece, min(4.0 + F64(age) * 0.25, 8.0), color)
+    places = roots.twined(bridge, piece, F64(age), looseness: 2.0)
+    roots.body(pen, bridge, piece, places, min(4.0 + F64(age) * 0.25, 8.0), color)
   }
 }

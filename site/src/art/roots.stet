@@ -9,12 +9,27 @@ import ./pen { Pen, disc, ink, line, oval, scatter, shape }
 pub fn draw(pen: Pen, bridge: Bridge, knots: [Size], years_back: F64 = 0.0) {
   for piece in bridge.pieces(knots) {
     age = max(F64(bridge.age_at(piece[0])) - years_back, 0.0)
-    rootlets(pen, bridge, piece, age)
-    body(pen, bridge, piece, thickness(age), bark(age, 0.0))
-    lit_side = piece.map(knot => bridge.knots[knot].place + Point(0.0, -0.2 * thickness(age)))
+    places = twined(bridge, piece, age)
+    rootlets(pen, piece, places, age)
+    body(pen, bridge, piece, places, thickness(age), bark(age, 0.0))
+    lit_side = places.map(place => place + Point(0.0, -0.2 * thickness(age)))
     line(pen, lit_side[..max(piece.size - 3, 0)], thickness(age) * 0.22, bark(age, 11.0))
-    if age > 4.0 { moss(pen, bridge, piece, age) }
+    if age > 4.0 { moss(pen, piece, places, age) }
   }
+}
+
+// Where a piece's knots are drawn. Later strands wind a little as they harden, so that those which
+// were led along the same line can all be seen.
+pub fn twined(bridge: Bridge, piece: [Size], age: F64, looseness: F64 = 1.0) -> List<Point> {
+  strand = F64(bridge.knots[piece[0]].strand)
+  sway = (strand - 1.0).clamp(0.0, 7.0) * min(age, 1.0) * looseness
+  var places = bridge.places_of(piece)
+  for i, knot in piece {
+    freedom = F64(min(min(i, piece.size - 1 - i), 4)) / 4.0
+    places[i].y += sway * freedom * (F64(knot) * 0.45 + strand * 2.4).sin()
+  }
+
+  places
 }
 
 fn bark(age: F64, extra_light: F64) -> Text {
@@ -23,8 +38,7 @@ fn bark(age: F64, extra_light: F64) -> Text {
 }
 
 // A knobbly ribbon, which narrows to a point unless it ends in a bank.
-pub fn body(pen: Pen, bridge: Bridge, piece: [Size], width: F64, color: Str) {
-  places = bridge.places_of(piece)
+pub fn body(pen: Pen, bridge: Bridge, piece: [Size], places: [Point], width: F64, color: Str) {
   last = piece.size - 1
   is_rooted = bridge.knots[piece[last]].bank is not none
   var one_side = List<Point>(), other_side = List<Point>()
@@ -43,11 +57,11 @@ pub fn body(pen: Pen, bridge: Bridge, piece: [Size], width: F64, color: Str) {
 }
 
 // Threads that hang from a strand, and lengthen with the years. They're only decoration.
-fn rootlets(pen: Pen, bridge: Bridge, piece: [Size], age: F64) {
+fn rootlets(pen: Pen, piece: [Size], places: [Point], age: F64) {
   pen.begin_path()
-  for knot in piece {
+  for i, knot in piece {
     if scatter(knot) > 0.09 { continue }
-    top = bridge.knots[knot].place
+    top = places[i]
     length = min(age, 12.0) * (1.5 + 5.0 * scatter(-knot))
     pen.move_to(top.x, top.y)
     pen.quadratic_curve_to(top.x + 4.0, top.y + length / 2.0, top.x - 1.0, top.y + length)
@@ -56,11 +70,11 @@ fn rootlets(pen: Pen, bridge: Bridge, piece: [Size], age: F64) {
   ink(pen, 0.9, "rgb(70 52 32 / 0.8)")
 }
 
-fn moss(pen: Pen, bridge: Bridge, piece: [Size], age: F64) {
+fn moss(pen: Pen, piece: [Size], places: [Point], age: F64) {
   size = min(age - 4.0, 5.0)
-  for knot in piece {
+  for i, knot in piece {
     if scatter(knot) < 0.8 { continue }
-    top = bridge.knots[knot].place + Point(0.0, -0.4 * thickness(age))
+    top = places[i] + Point(0.0, -0.4 * thickness(age))
     oval(pen, top, size * 1.2, size * 0.45, scatter(-knot) - 0.5, "#5f8a3a")
   }
 }

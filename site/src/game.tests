@@ -1,4 +1,4 @@
-import ./helpers { lay, weave }
+import ./helpers { lay, stretch, weave }
 
 test "a lone root gains 3 kg a year, and each villager crosses once, when it just bears them" {
   var bridge = Bridge(:brook)
@@ -12,11 +12,16 @@ test "a lone root gains 3 kg a year, and each villager crosses once, when it jus
 
 test "the flood comes before anyone crosses" {
   // The brook's flood reaches 540 in the fourth year, just as this root could bear the dog.
+  // Knot 30 is the lowest.
   var bridge = Bridge(:brook)
-  lay(edit bridge, :west_foot, [(600, 545), (860, 370)])
+  lay(edit bridge, :west_foot, [(580, 540), (860, 370)])
   var game = Game { bridge }
   for _ in 0..3 { expect game.end_season().route is not none }
-  expect game.end_season() == Report { ending: none, swept_knots: [1, 2], route: none, walkers: [] }
+  expect game.end_season()
+    == Report { ending: none, swept_knots: stretch(30, 63), route: none, walkers: [] }
+
+  // The next flood reaches 460, and the one after it 600. No knot is swept twice.
+  expect game.end_season().swept_knots == stretch(17, 29)
   expect game.end_season().swept_knots.is_empty()
 }
 
@@ -42,11 +47,11 @@ test "steady weaving gets the whole village over each gorge within 25 years" {
 
 test "a survey names the knots that hold the route back" {
   var bridge = Bridge(:brook)
-  lay(edit bridge, :west_foot, List.filled_by(8, i => (405 + 65 * i, 360)))
-  lay(edit bridge, :west_bough, [(405, 355)])
+  lay(edit bridge, :west_foot, [(860, 360)])
+  lay(edit bridge, :west_bough, [(350, 355)])
   bridge.fuse(1)
   bridge.add_a_year()
-  expect Game { bridge }.survey()?.weakest_knots == [6, 7, 8]
+  expect Game { bridge }.survey()?.weakest_knots == stretch(6, 52)
 }
 
 test "a root that has only just reached across isn't surveyed as a span" {

@@ -3,11 +3,25 @@ import ./bridge { Bridge }
 import ./game { Game }
 import ./gorge { Bud }
 import ./point { Point }
+import ./tip { step_length }
 
-// Grows a strand through exactly these places, without fusing it to anything.
+// Grows a strand through exactly these places, without fusing it to anything. Where two of them are
+// more than a step apart, it adds knots along the line between them.
 pub fn lay(edit bridge: Bridge, bud: Bud, places: [(Int, Int)]) {
   bridge.sprout(bud)
-  for (x, y) in places { bridge.extend(Point(F64(x), F64(y))) }
+  var from = bridge.gorge.place_of(bud)
+  for (x, y) in places {
+    to = Point(F64(x), F64(y))
+    steps = (from.distance_to(to) / step_length).ceil().to_int_clamped()
+    for step in 1..=steps { bridge.extend(from.toward(to, F64(step) / F64(steps))) }
+    from = to
+  }
+}
+
+// The knots from one to another, counting up or down, with both ends.
+pub fn stretch(first: Size, last: Size) -> List<Size> {
+  direction = if first <= last { 1 } else { -1 }
+  List.filled_by((last - first).abs() + 1, i => Size(first + direction * i))
 }
 
 // Plays a season as a steady player would: from each foot in turn, along a line `dip` below the
@@ -34,7 +48,7 @@ pub fn woven_game(years: Int) -> Game {
 // A game whose only root runs level, from one bank of the brook to the other, and is this old.
 pub fn lone_span(age: Int) -> Game {
   var bridge = Bridge(:brook)
-  lay(edit bridge, :west_foot, List.filled_by(52, i => (350 + 10 * i, 360)))
+  lay(edit bridge, :west_foot, [(860, 360)])
   var game = json.decode<Game>("\{\"bridge\": {json.encode(bridge)}}") catch _ {
     panic("it's a game")
   }

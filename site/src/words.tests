@@ -8,13 +8,15 @@ test "the advice moves on as a span is made, and is then raised above the floods
 
 test "the summary counts only the wood and the grafts that are alive" {
   var bridge = Bridge(:brook)
-  lay(edit bridge, :west_foot, [(400, 360), (450, 360), (450, 520)])
-  lay(edit bridge, :west_bough, [(400, 355)])
-  bridge.fuse(1)
-  lay(edit bridge, :east_foot, [(600, 400), (455, 520)])
-  bridge.fuse(3)
-  bridge.flood(500.0)
-  expect summary(bridge) == "3 roots, with 1.0 m of living wood, fused in 1 place."
+  lay(edit bridge, :west_foot, [(450, 360), (450, 520)])
+  lay(edit bridge, :west_bough, [(360, 360)])
+  bridge.fuse(2)
+  lay(edit bridge, :east_foot, [(460, 360), (460, 520)])
+  bridge.fuse(27)
+  bridge.flood(495.0)
+
+  // The three roots keep 24, 15 and 53 steps.
+  expect summary(bridge) == "3 roots, with 23.0 m of living wood, fused in 1 place."
 }
 
 test "a great flood is announced by the year that the page will show" {

@@ -1,9 +1,12 @@
 // The roots that have been grown. Each season's strand is a row of knots, and a join is recorded
 // between each knot and the next, and wherever two strands have fused.
 import json { Json }
-import ./gorge { Bank, Bud, Gorge }
+import ./gorge { Bank, Bud, Gorge, meter }
 import ./network { Access, Join, Mark, is_marked, is_walk, leads_back }
 import ./point { Point }
+
+// No join is longer than this, even between the middles of two thick roots.
+pub const longest_join: F64 = 0.4 * meter
 
 pub data Strand { bud: Bud, age: Size = 0 }
 
@@ -22,6 +25,25 @@ pub type Bridge {
   claim @lifelines.size == @knots.size
   claim every knot in @knots { knot.strand < @strands.size }
   claim every join in @joins { join.older < join.newer < @knots.size }
+  // A knot is on a tree only if it's at its strand's bud, and in a bank just if that's where it
+  // lies.
+  claim every knot in @knots {
+    if knot.is_on_tree { knot.place == @gorge.place_of(@strands[knot.strand].bud) }
+  }
+  claim every knot in @knots { knot.bank == @gorge.bank_at(knot.place) }
+  // No join leaps a gap.
+  claim every join in @joins {
+    are_close(@knots[join.older].place, @knots[join.newer].place)
+  }
+  // Each strand is one unbroken row of knots, of which just the first is on a tree.
+  claim if @knots.size == 0 {
+    @strands.size == 0
+  } else {
+    @knots[0].is_on_tree
+      and @knots[0].strand == 0
+      and @knots[@knots.size - 1].strand == @strands.size - 1
+  }
+  claim every knot in 1..@knots.size { @knots[knot].can_follow(@knots[knot - 1]) }
   // Every living knot is on a tree, or has a recorded join to a living knot that's nearer to one.
   claim every knot in 0..@knots.size {
     if @lifelines[knot] is some(mark) {
@@ -36,6 +58,13 @@ pub type Bridge {
 pub Strand is Json
 pub Knot is Json
 pub Bridge is Json
+
+pub fn are_close(older: Point, newer: Point) -> Bool { newer.distance_to(older) <= longest_join }
+
+fn Knot.can_follow(self, before: Knot) -> Bool {
+  if @is_on_tree { return @strand - 1 == before.strand }
+  @strand == before.strand and are_close(before.place, @place)
+}
 
 pub fn Bridge.new(gorge: Gorge) -> Bridge { Bridge { gorge } }
 
@@ -97,6 +126,7 @@ pub fn Bridge.has_living_tip(self) -> Bool { @knots.size > 0 and @is_alive(@knot
 // Adds a knot to the end of the newest strand.
 pub fn Bridge.extend(edit self, place: Point) {
   require @has_living_tip()
+  require are_close(@knots[@knots.size - 1].place, place)
 
   tip = @knots.size - 1
   lifeline = @lifelines[tip] else panic("the tip is alive")
@@ -108,6 +138,7 @@ pub fn Bridge.extend(edit self, place: Point) {
 // Records that the newest knot has fused with an older one.
 pub fn Bridge.fuse(edit self, older: Size) {
   require older < @knots.size - 1
+  require are_close(@knots[older].place, @knots[@knots.size - 1].place)
 
   @joins.push(Join { older, newer: @knots.size - 1 })
 }

@@ -48,6 +48,22 @@ pub fn Gorge.cliff_at(self, bank: Bank, y: F64) -> Point {
 
 // The bank whose rock or soil holds this place, or none for the open air.
 pub fn Gorge.bank_at(self, place: Point) -> Bank? {
+  // Above the river, a bank is on its own side, and reaches less than a meter past its cliff's top.
+  spec from_middle = place.x - middle
+  spec half_span = F64(@span_meters) * meter / 2.0
+  claim if result is some(bank) and place.y <= river_y and 0.0 <= place.x <= width {
+    place.y >= ground_y and from_middle * bank.side > half_span - meter
+  }
+
+  // All the ground behind a cliff's top is in its bank.
+  claim every bank: Bank {
+    if ground_y <= place.y <= river_y
+        and 0.0 <= place.x <= width
+        and from_middle * bank.side > half_span + 0.001 {
+      result == bank
+    }
+  }
+
   if place.y < ground_y { return none }
   Bank.all.first_where(bank => (place.x - @cliff_at(bank, place.y).x) * bank.side >= 0.0)
 }

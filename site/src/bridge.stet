@@ -126,6 +126,7 @@ pub fn Bridge.has_living_tip(self) -> Bool { @knots.size > 0 and @is_alive(@knot
 // Adds a knot to the end of the newest strand.
 pub fn Bridge.extend(edit self, place: Point) {
   require @has_living_tip()
+  require not place.x.is_nan() and not place.y.is_nan()
   require are_close(@knots[@knots.size - 1].place, place)
 
   tip = @knots.size - 1

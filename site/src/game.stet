@@ -16,6 +16,18 @@ pub type Game {
   pub readonly crossing_years: List<Size> = [],
 }
   claim @tip is none or @bridge.has_living_tip()
+  // The tip is at the end of the newest strand, which has grown no more than a season allows.
+  claim if @tip is some(tip) { tip.is_at_end_of(@bridge) }
+  // No strand is older than the game, and no two sprouted in the same year.
+  claim every strand in @bridge.strands { strand.age <= @years_passed }
+  claim every i in 1..@bridge.strands.size { @bridge.strands[i].age < @bridge.strands[i - 1].age }
+  claim (@tip is not none) == (@bridge.strands.last()?.age == 0)
+  // Each villager has crossed at most once, in turn, in a year that has ended and that had a root.
+  claim @crossing_years.size <= Villager.all.size
+  claim every i in 1..@crossing_years.size { @crossing_years[i - 1] <= @crossing_years[i] }
+  claim every year in @crossing_years {
+    @years_passed - @bridge.oldest_age() < year <= @years_passed
+  }
 
 pub Game is Json
 

@@ -1,9 +1,9 @@
-import ./helpers { lay, stretch, weave }
+import ./helpers { game_with, lay, stretch, weave }
 
 test "a lone root gains 3 kg a year, and each villager crosses once, when it just bears them" {
   var bridge = Bridge(:brook)
   lay(edit bridge, :west_foot, [(600, 380), (860, 370)])
-  var game = Game { bridge }, walkers = List<Villager>()
+  var game = game_with(bridge), walkers = List<Villager>()
   for _ in 0..41 { walkers += game.end_season().walkers }
   expect game.crossing_years == [4, 9, 16, 23, 31] and game.finishing_year() is none
   for _ in 0..3 { walkers += game.end_season().walkers }
@@ -15,7 +15,7 @@ test "the flood comes before anyone crosses" {
   // Knot 30 is the lowest.
   var bridge = Bridge(:brook)
   lay(edit bridge, :west_foot, [(580, 540), (860, 370)])
-  var game = Game { bridge }
+  var game = game_with(bridge)
   for _ in 0..3 { expect game.end_season().route is not none }
   expect game.end_season()
     == Report { ending: none, swept_knots: stretch(30, 63), route: none, walkers: [] }
@@ -48,14 +48,15 @@ test "steady weaving gets the whole village over each gorge within 25 years" {
 test "a survey names the knots that hold the route back" {
   var bridge = Bridge(:brook)
   lay(edit bridge, :west_foot, [(860, 360)])
+  bridge.add_a_year()
   lay(edit bridge, :west_bough, [(350, 355)])
   bridge.fuse(1)
   bridge.add_a_year()
-  expect Game { bridge }.survey()?.weakest_knots == stretch(6, 52)
+  expect game_with(bridge).survey()?.weakest_knots == stretch(6, 52)
 }
 
 test "a root that has only just reached across isn't surveyed as a span" {
   var bridge = Bridge(:brook)
   lay(edit bridge, :west_foot, [(600, 380), (860, 370)])
-  expect Game { bridge }.survey() is none
+  expect game_with(bridge).survey() is none
 }

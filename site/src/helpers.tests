@@ -3,7 +3,7 @@ import ./bridge { Bridge }
 import ./game { Game }
 import ./gorge { Bud }
 import ./point { Point }
-import ./tip { step_length }
+import ./tip { Tip, step_length }
 
 // Grows a strand through exactly these places, without fusing it to anything. Where two of them are
 // more than a step apart, it adds knots along the line between them.
@@ -45,14 +45,31 @@ pub fn woven_game(years: Int) -> Game {
   game
 }
 
+// A game that began with this bridge's oldest strand, in which nobody has crossed. If the newest
+// strand isn't a year old, it's this season's.
+pub fn game_with(bridge: Bridge) -> Game {
+  newest = bridge.knots.size - 1
+  end = bridge.knots[newest]
+  steps = bridge.knots.count(knot => knot.strand == end.strand) - 1
+  growing = if bridge.age_at(newest) == 0 {
+    some(Tip { place: end.place, heading: 0.0, steps })
+  } else {
+    none
+  }
+
+  fields = [
+    `"bridge":` + json.encode(bridge),
+    `"tip":` + json.encode(growing),
+    `"years_passed":` + json.encode(bridge.oldest_age()),
+  ]
+  json.try_decode<Game>("\{{fields.join(",")}}") else panic("no game could have this bridge")
+}
+
 // A game whose only root runs level, from one bank of the brook to the other, and is this old.
 pub fn lone_span(age: Int) -> Game {
   var bridge = Bridge(:brook)
   lay(edit bridge, :west_foot, [(860, 360)])
-  var game = json.decode<Game>("\{\"bridge\": {json.encode(bridge)}}") catch _ {
-    panic("it's a game")
-  }
-
+  var game = game_with(bridge)
   for _ in 0..age { _ = game.end_season() }
   game
 }

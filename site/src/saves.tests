@@ -46,3 +46,41 @@ test "a knot can't borrow another strand's age" {
     edited(sample, `"strand":3,"is_on_tree":false`, `"strand":0,"is_on_tree":false`)
   )
 }
+
+// The sample's strands are 5, 4, 1 and 0 years old.
+test "the strands' ages have to fit the calendar" {
+  (from, to) = each(
+    (`"age":5`, `"age":50`),
+    (`"age":5`, `"age":6`),
+    (`"age":4`, `"age":5`),
+    (`"age":1`, `"age":0`),
+    (`"years_passed":5`, `"years_passed":0`),
+    (`"tip":`, `"no_tip":`),
+  )
+  expect not is_read(edited(sample, from, to))
+}
+
+fn is_read_with_crossings(years_passed: Int, years: Str) -> Bool {
+  is_read(edited(sample, `5,"crossing_years":[]`, "{years_passed},\"crossing_years\":{years}"))
+}
+
+test is_read_with_crossings {
+  5, "[1, 3, 3, 5, 5, 5]"    => true
+  5, "[1, 3, 3, 5, 5, 5, 5]" => false
+  5, "[6]"                   => false
+  5, "[0]"                   => false
+  5, "[4, 3]"                => false
+  // Here the first root sprouted in year 4.
+  8, "[4]"                   => true
+  8, "[3]"                   => false
+}
+
+test "the tip has to be where its root has got to" {
+  (from, to) = each(
+    (`"tip":{"place":{"x":389`, `"tip":{"place":{"x":850`),
+    (`"overhang":1,"steps":5`, `"overhang":1,"steps":4`),
+    (`"overhang":1,"steps":5`, `"overhang":1,"steps":20`),
+    (`"overhang":1,"steps":5`, `"overhang":6,"steps":5`),
+  )
+  expect not is_read(edited(sample, from, to))
+}

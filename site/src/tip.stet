@@ -28,6 +28,16 @@ pub fn Tip.at_bud(bridge: Bridge, bud: Bud) -> Tip {
   Tip { place: bridge.gorge.place_of(bud), heading: if bud.bank == :west { 0.0 } else { pi } }
 }
 
+// Whether this tip is at the newest knot, and its steps count back from there to that strand's bud.
+pub fn Tip.is_at_end_of(self, bridge: Bridge) -> Bool {
+  newest = bridge.knots.last() else return false
+  first = bridge.knots.get(bridge.knots.size - 1 - @steps) else return false
+  @place == newest.place
+    and first.is_on_tree
+    and first.strand == newest.strand
+    and @overhang <= @steps <= steps_in_a_season
+}
+
 pub fn sag(overhang: Size) -> F64 { (F64(overhang) / limp_overhang).powi(2) }
 
 // A young root bends under a tip that rests on it, which counts as this much overhang.
@@ -77,6 +87,8 @@ fn pressed_knots(bridge: Bridge, place: Point) -> List<Size> {
 
 // Where the tip is after one more step toward the angle `aim`.
 pub fn Tip.stepped(self, bridge: Bridge, aim: F64) -> Tip {
+  claim result.steps == @steps + 1 and result.overhang <= @overhang + 1
+
   turn = (pull(aim, @overhang) - @heading + pi).floor_mod(tau) - pi
   heading = @heading + turn.clamp(-sharpest_turn, sharpest_turn)
   exact = @place + Point.at_angle(heading) * step_length
@@ -91,6 +103,10 @@ pub fn Tip.stepped(self, bridge: Bridge, aim: F64) -> Tip {
 // Takes that step, and records it in the bridge.
 pub fn Tip.grow(edit self, edit bridge: Bridge, aim: F64) {
   claim identical(bridge.strands, old bridge.strands) and bridge.has_living_tip()
+  claim if (old self).is_at_end_of(old bridge) and old @steps < steps_in_a_season {
+    @is_at_end_of(bridge)
+  }
+
   claim every knot in 0..old bridge.knots.size {
     bridge.is_alive(knot) == (old bridge).is_alive(knot)
   }

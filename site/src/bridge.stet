@@ -111,6 +111,18 @@ pub fn Bridge.sap_line(self, knot: Size) -> List<Size> {
   network.walk_to(@joins, @lifelines, knot)
 }
 
+// Whether this has all of an earlier bridge as it was, and whatever has been added is alive.
+pub spec fn Bridge.has_grown_from(self, before: Bridge) -> Bool {
+  @gorge == before.gorge
+    and @knots.size >= before.knots.size
+    and @joins.size >= before.joins.size
+    and (every knot in 0..before.knots.size { identical(@knots[knot], before.knots[knot]) })
+    and (every join in 0..before.joins.size { @joins[join] == before.joins[join] })
+    and every knot in 0..@knots.size {
+      @is_alive(knot) == (knot >= before.knots.size or before.is_alive(knot))
+    }
+}
+
 // Starts a new strand.
 pub fn Bridge.sprout(edit self, bud: Bud) {
   claim @strands == old @strands + [Strand { bud, age: 0 }]
@@ -189,7 +201,9 @@ fn Bridge.access_in_flood(self, knot: Size, flood_y: F64) -> Access {
 pub fn Bridge.add_a_year(edit self) {
   claim identical(self, Bridge { ..old self, strands: @strands })
   claim @strands.size == old @strands.size
-  claim every i in 0..@strands.size { @strands[i].age == (old @strands)[i].age + 1 }
+  claim every i in 0..@strands.size {
+    @strands[i].age == (old @strands)[i].age + 1 and @strands[i].bud == (old @strands)[i].bud
+  }
 
   for edit strand in @strands { strand.age += 1 }
 }

@@ -1,6 +1,6 @@
 // A whole game: a root grows, the year turns, and the villagers see whether they can cross.
 import json { Json }
-import ./bridge { Bridge }
+import ./bridge { Bridge, Strand }
 import ./gorge { Bud, Gorge }
 import ./route { Route, bears, is_crossing }
 import ./strength
@@ -56,8 +56,21 @@ pub fn Game.survey(self) -> Survey? {
 // Grows this season's root by a step, toward the angle `aim`. Its first step is from `bud`.
 pub fn Game.grow(edit self, bud: Bud, aim: F64) {
   // No time passes within a season.
-  claim @years_passed == old @years_passed
+  claim @years_passed == old @years_passed and @crossing_years == old @crossing_years
   claim every i, strand in old @bridge.strands { @bridge.strands.get(i) == strand }
+
+  // Nothing that was there moves, comes apart, dies or comes back to life.
+  claim @bridge.has_grown_from(old @bridge)
+
+  // A root starts at the chosen bud, and gains a knot with each call, until it has ended.
+  claim if old @tip is none {
+    @bridge.strands == old @bridge.strands + [Strand { bud, age: 0 }]
+      and @bridge.knots.size == old @bridge.knots.size + 2
+  } else if (old self).ending() is none {
+    @bridge.strands == old @bridge.strands and @bridge.knots.size == old @bridge.knots.size + 1
+  } else {
+    identical(self, old self)
+  }
 
   if @tip is none { @bridge.sprout(bud) }
   var tip = @tip else Tip.at_bud(@bridge, bud)
@@ -69,6 +82,18 @@ pub fn Game.end_season(edit self) -> Report {
   // Each season adds exactly one year to every strand.
   claim @years_passed == old @years_passed + 1 and @bridge.strands.size == old @bridge.strands.size
   claim every i, strand in old @bridge.strands { @bridge.strands[i].age == strand.age + 1 }
+
+  // No knot or join is added, lost or moved, and the next root starts afresh.
+  claim identical(@bridge.knots, old @bridge.knots) and identical(@bridge.joins, old @bridge.joins)
+  claim every i, strand in old @bridge.strands { @bridge.strands[i].bud == strand.bud }
+  claim @bridge.gorge == old @bridge.gorge and @tip is none
+
+  // The report has just the knots that died this year, each once and in order.
+  claim every knot: Size {
+    result.swept_knots.has(knot) == ((old @bridge).is_alive(knot) and not @bridge.is_alive(knot))
+  }
+
+  claim every i in 1..result.swept_knots.size { result.swept_knots[i - 1] < result.swept_knots[i] }
 
   // The year's flood takes just the roots that are low, or that it cuts off from both trees.
   spec flood_y = (old @bridge).gorge.flood_y(old @years_passed)
@@ -103,6 +128,13 @@ pub fn Game.end_season(edit self) -> Report {
   }
 
   claim @crossing_years.size == old @crossing_years.size + result.walkers.size
+
+  // The walkers are the next in line, and are recorded under this year. Earlier crossings stand.
+  claim every turn, walker in result.walkers {
+    Int(walker) == old @crossing_years.size + turn and @crossing_years[Int(walker)] == @years_passed
+  }
+
+  claim every i, year in old @crossing_years { @crossing_years[i] == year }
 
   // Nobody is kept waiting by a bridge that would bear them.
   claim every villager: Villager {

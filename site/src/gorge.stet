@@ -96,7 +96,12 @@ pub fn Gorge.flood_meters(self, years: Size) -> F64 {
   }
 }
 
-pub fn Gorge.flood_y(self, years: Size) -> F64 { river_y - @flood_meters(years) * meter }
+pub fn Gorge.flood_y(self, years: Size) -> F64 {
+  // Every flood takes a root that trails in the river, and none reaches the trees or the village.
+  claim ground_y < result < river_y
+
+  river_y - @flood_meters(years) * meter
+}
 
 pub fn Gorge.is_great_flood(self, years: Size) -> Bool { @flood_meters(years) > 5.0 }
 

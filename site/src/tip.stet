@@ -1,7 +1,7 @@
 // How a root's tip grows: it turns toward where it's led, sags, and fuses with older roots.
 import json { Json }
 import math { pi, tau }
-import ./bridge { Bridge }
+import ./bridge { Bridge, are_close }
 import ./gorge { Bud, meter }
 import ./point { Point }
 
@@ -71,6 +71,11 @@ fn pull(aim: F64, overhang: Size) -> F64 {
 // Whether a tip at this place presses on a living knot from an earlier season. It reaches further
 // than half the diagonal of a step, so a tip can't slip through a strand between two knots.
 pub fn presses_on(bridge: Bridge, place: Point, knot: Size) -> Bool {
+  // It presses on all such knots within a fifth of a meter, and on none that's too far to join.
+  spec is_older_wood = bridge.is_alive(knot) and bridge.age_at(knot) > 0
+  claim if is_older_wood and place.distance_to(bridge.knots[knot].place) <= 0.2 * meter { result }
+  claim if result { is_older_wood and are_close(bridge.knots[knot].place, place) }
+
   age = bridge.age_at(knot)
   bridge.is_alive(knot)
     and age > 0
@@ -79,6 +84,7 @@ pub fn presses_on(bridge: Bridge, place: Point, knot: Size) -> Bool {
 
 fn pressed_knots(bridge: Bridge, place: Point) -> List<Size> {
   claim every knot in 0..bridge.knots.size { result.has(knot) == presses_on(bridge, place, knot) }
+  claim every knot in result { knot < bridge.knots.size }
 
   List
     .filled_by(bridge.knots.size, knot => Size(knot))
@@ -107,9 +113,7 @@ pub fn Tip.grow(edit self, edit bridge: Bridge, aim: F64) {
     @is_at_end_of(bridge)
   }
 
-  claim every knot in 0..old bridge.knots.size {
-    bridge.is_alive(knot) == (old bridge).is_alive(knot)
-  }
+  claim bridge.has_grown_from(old bridge) and bridge.knots.size == old bridge.knots.size + 1
 
   // The tip is joined, within its last meter, to every older strand that it presses on.
   claim every knot in 0..old bridge.knots.size {
@@ -122,6 +126,13 @@ pub fn Tip.grow(edit self, edit bridge: Bridge, aim: F64) {
     }
   }
 
+  // The new knot is joined to the one before it, and otherwise only to knots that it presses on.
+  claim bridge.joins.get(old bridge.joins.size) is some(stem) and stem.older == stem.newer - 1
+  claim every i in old bridge.joins.size..bridge.joins.size {
+    bridge.joins[i].newer == old bridge.knots.size
+      and (i == old bridge.joins.size or presses_on(old bridge, @place, bridge.joins[i].older))
+  }
+
   self = @stepped(bridge, aim)
   pressed = pressed_knots(bridge, @place)
   bridge.extend(@place)
@@ -131,7 +142,11 @@ pub fn Tip.grow(edit self, edit bridge: Bridge, aim: F64) {
 fn fuse_with(edit bridge: Bridge, pressed: [Size], first_recent: Int) {
   proved require first_recent < bridge.knots.size
   claim identical(bridge.knots, old bridge.knots) and identical(bridge.strands, old bridge.strands)
-  claim every knot in 0..bridge.knots.size { bridge.is_alive(knot) == (old bridge).is_alive(knot) }
+  claim bridge.has_grown_from(old bridge)
+  claim every i in old bridge.joins.size..bridge.joins.size {
+    bridge.joins[i].newer == bridge.knots.size - 1 and pressed.has(bridge.joins[i].older)
+  }
+
   claim every knot in pressed {
     has_just_fused(bridge, bridge.knots[knot].strand, first_recent)
   }

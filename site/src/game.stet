@@ -55,6 +55,8 @@ pub fn Game.survey(self) -> Survey? {
 
 // Grows this season's root by a step, toward the angle `aim`. Its first step is from `bud`.
 pub fn Game.grow(edit self, bud: Bud, aim: F64) {
+  claim terminates
+
   // No time passes within a season.
   claim @years_passed == old @years_passed and @crossing_years == old @crossing_years
   claim every i, strand in old @bridge.strands { @bridge.strands.get(i) == strand }
@@ -79,6 +81,8 @@ pub fn Game.grow(edit self, bud: Bud, aim: F64) {
 }
 
 pub fn Game.end_season(edit self) -> Report {
+  claim terminates
+
   // Each season adds exactly one year to every strand.
   claim @years_passed == old @years_passed + 1 and @bridge.strands.size == old @bridge.strands.size
   claim every i, strand in old @bridge.strands { @bridge.strands[i].age == strand.age + 1 }

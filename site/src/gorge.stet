@@ -107,7 +107,23 @@ pub fn Gorge.is_great_flood(self, years: Size) -> Bool { @flood_meters(years) > 
 
 // How many years will have passed when the next great flood comes, which may be `years` itself.
 pub fn Gorge.next_great_flood(self, years: Size) -> Size {
+  claim terminates
+  claim result >= years and @is_great_flood(result)
+  claim every sooner in years..result { not @is_great_flood(sooner) }
+
+  // Each gorge's floods end with a great one.
+  spec period = match self {
+    :brook => brook_floods.size
+    :falls => falls_floods.size
+    :chasm => chasm_floods.size
+  }
+
   var later = years
-  while not @is_great_flood(later) { later += 1 }
+  while not @is_great_flood(later) {
+    decreases period - later % period
+
+    later += 1
+  }
+
   later
 }

@@ -68,15 +68,30 @@ pub spec fn is_settled(access: [Access], marks: [Mark?], join: Join) -> Bool {
   }
 }
 
+spec fn unmarked_count(marks: [Mark?]) -> Int { marks.count(mark => mark is none) }
+spec fn total_steps(marks: [Mark?]) -> Int { marks.sum(mark => Int(mark?.steps else 0)) }
+
+// More knots have been reached, or the same number in fewer steps. That can't go on for ever.
+spec fn has_improved(marks: [Mark?], before: [Mark?]) -> Bool {
+  unmarked_count(marks) < unmarked_count(before)
+    or (unmarked_count(marks) == unmarked_count(before)
+      and total_steps(marks) < total_steps(before))
+}
+
 // Marks each knot that can be reached from a start, with a shortest way there.
 pub fn explore(joins: [Join], access: [Access]) -> List<Mark?> {
+  claim terminates
   claim are_sound(joins, access, result)
   claim every join in joins { is_settled(access, result, join) }
 
   var marks: List<Mark?> = access.map(kind => if kind == :start { some(Mark {}) } else { none })
   loop {
+    decreases (unmarked_count(marks), total_steps(marks))
+
+    spec before = marks
     var has_changed = false
     for number, join in joins {
+      invariant if has_changed { has_improved(marks, before) } else { identical(marks, before) }
       invariant has_changed or every done in joins[..number] { is_settled(access, marks, done) }
 
       if follow(joins, access, edit marks, number, join.older, join.newer) { has_changed = true }
@@ -99,7 +114,7 @@ fn follow(
   proved require are_sound(joins, access, marks)
   proved require join < joins.size and joins[join].links(from, to)
   claim are_sound(joins, access, marks)
-  claim result or identical(marks, old marks)
+  claim if result { has_improved(marks, old marks) } else { identical(marks, old marks) }
   claim if is_marked(old marks, from) and is_open(access, to) { is_marked(marks, to) }
 
   steps = (marks[from] else return false).steps + 1

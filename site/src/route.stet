@@ -21,6 +21,7 @@ pub spec fn bears(strengths: [Size], walk: [Size], load: Int) -> Bool {
 // Of the routes that are equally strong, this gives one with the fewest steps.
 pub fn strongest(bridge: Bridge, strengths: [Size]) -> Route? {
   proved require strengths.size == bridge.knots.size
+  claim terminates
   claim if result is some(route) {
     is_crossing(bridge, route.knots) and bears(strengths, route.knots, route.strength)
   }
@@ -35,6 +36,8 @@ pub fn strongest(bridge: Bridge, strengths: [Size]) -> Route? {
   // Each search asks for a kilogram more than the last route bore, until there's none to find.
   var best = try route_for(bridge, strengths, 0)
   loop {
+    decreases (strengths.max() else 0) - best.strength
+
     best = route_for(bridge, strengths, best.strength + 1) else return best
   }
 }
@@ -42,8 +45,11 @@ pub fn strongest(bridge: Bridge, strengths: [Size]) -> Route? {
 // The shortest route that can bear this load.
 fn route_for(bridge: Bridge, strengths: [Size], load: Int) -> Route? {
   proved require strengths.size == bridge.knots.size
+  claim terminates
   claim if result is some(route) {
-    is_crossing(bridge, route.knots) and bears(strengths, route.knots, route.strength)
+    is_crossing(bridge, route.knots)
+      and bears(strengths, route.knots, route.strength)
+      and route.strength >= load
   }
 
   claim every walk: List<Size> {
@@ -93,7 +99,7 @@ fn nearest_landing(bridge: Bridge, marks: [Mark?]) -> Size? {
 }
 
 fn weakest(strengths: [Size], walk: [Size]) -> Int {
-  claim bears(strengths, walk, result)
+  claim bears(strengths, walk, result) and any knot in walk { strengths[knot] == result }
 
   walk.map(knot => strengths[knot]).min() else panic("a walk has at least one knot")
 }

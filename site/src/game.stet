@@ -2,7 +2,7 @@
 import json { Json }
 import ./bridge { Bridge, Strand }
 import ./gorge { Bud, Gorge }
-import ./route { Route, bears, is_crossing }
+import ./route { Route, bears, is_crossing, is_shortest }
 import ./strength
 import ./tip { Ending, Tip }
 import ./villagers { Villager }
@@ -125,6 +125,9 @@ pub fn Game.end_season(edit self) -> Report {
         and not bears(strength.of_knots(@bridge), walk, route.strength + 1)
     }
   }
+
+  // Of the ways that are as strong, none has fewer steps.
+  claim if result.route is some(route) { is_shortest(@bridge, strength.of_knots(@bridge), route) }
 
   // Nobody steps on a knot that's too weak for them, or gets over in any other way.
   claim every walker in result.walkers {

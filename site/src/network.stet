@@ -59,10 +59,15 @@ pub spec fn are_sound(joins: [Join], access: [Access], marks: [Mark?]) -> Bool {
   }
 }
 
-// There's nothing more to be reached along this join.
+pub spec fn steps_to(marks: [Mark?], knot: Size) -> Int {
+  if knot < marks.size and marks[knot] is some(mark) { mark.steps } else { 0 }
+}
+
+// There's nothing more to be reached along this join, and it's no short cut.
 pub spec fn is_settled(access: [Access], marks: [Mark?], join: Join) -> Bool {
   if is_open(access, join.older) and is_open(access, join.newer) {
     is_marked(marks, join.older) == is_marked(marks, join.newer)
+      and -1 <= steps_to(marks, join.older) - steps_to(marks, join.newer) <= 1
   } else {
     true
   }
@@ -123,12 +128,12 @@ fn follow(
   true
 }
 
-// A search misses nothing: it marks every knot of every open walk.
+// A search misses nothing: it marks every knot of every open walk, with a way that's no longer.
 pub proof fn marks_cover(joins: [Join], access: [Access], marks: [Mark?], walk: [Size]) {
   require are_sound(joins, access, marks)
   require every join in joins { is_settled(access, marks, join) }
   require is_open_walk(joins, access, walk)
-  claim every i in 0..walk.size { is_marked(marks, walk[i]) }
+  claim every i in 0..walk.size { is_marked(marks, walk[i]) and steps_to(marks, walk[i]) <= i }
 }
 
 // Reads from the marks a walk that goes from a start to `end`.
@@ -142,10 +147,12 @@ pub fn walk_to(joins: [Join], marks: [Mark?], end: Size) -> List<Size> {
   claim is_walk(joins, result) and result[result.size - 1] == end
   claim every knot in result { is_marked(marks, knot) }
   claim marks[result[0]] is some(mark) and mark.steps == 0
+  claim result.size <= steps_to(marks, end) + 1
 
   var walk: List<Size> = [end]
   while marks[walk[0]] is some(mark) and mark.steps > 0 {
     decreases marks[walk[0]]?.steps else 0
+    invariant walk.size + steps_to(marks, walk[0]) <= steps_to(marks, end) + 1
 
     walk.insert(0, mark.previous)
   }

@@ -1,7 +1,7 @@
 // Finds the strongest way across. A way is only as strong as its weakest knot.
 import ./bridge { Bridge }
 import ./gorge { Bank }
-import ./network { Access, Mark, is_marked, is_walk }
+import ./network { Access, Mark, is_marked, is_walk, steps_to }
 
 // The knots to step on, from west to east, and the load in kilograms that all of them can bear.
 pub data Route { knots: List<Size>, strength: Int }
@@ -18,7 +18,14 @@ pub spec fn bears(strengths: [Size], walk: [Size], load: Int) -> Bool {
   every knot in walk { strengths[knot] >= load }
 }
 
-// Of the routes that are equally strong, this gives one with the fewest steps.
+pub spec fn is_shortest(bridge: Bridge, strengths: [Size], route: Route) -> Bool {
+  every walk: List<Size> {
+    if is_crossing(bridge, walk) and bears(strengths, walk, route.strength) {
+      route.knots.size <= walk.size
+    }
+  }
+}
+
 pub fn strongest(bridge: Bridge, strengths: [Size]) -> Route? {
   proved require strengths.size == bridge.knots.size
   claim terminates
@@ -32,6 +39,9 @@ pub fn strongest(bridge: Bridge, strengths: [Size]) -> Route? {
       result is some(route) and not bears(strengths, walk, route.strength + 1)
     }
   }
+
+  // No way that's as strong has fewer steps.
+  claim if result is some(route) { is_shortest(bridge, strengths, route) }
 
   // Each search asks for a kilogram more than the last route bore, until there's none to find.
   var best = try route_for(bridge, strengths, 0)
@@ -50,6 +60,7 @@ fn route_for(bridge: Bridge, strengths: [Size], load: Int) -> Route? {
     is_crossing(bridge, route.knots)
       and bears(strengths, route.knots, route.strength)
       and route.strength >= load
+      and is_shortest(bridge, strengths, route)
   }
 
   claim every walk: List<Size> {
@@ -60,7 +71,7 @@ fn route_for(bridge: Bridge, strengths: [Size], load: Int) -> Route? {
   marks = network.explore(bridge.joins, access)
   prove every walk: List<Size> {
     if is_crossing(bridge, walk) and bears(strengths, walk, load) {
-      is_marked(marks, walk[walk.size - 1])
+      is_marked(marks, walk[walk.size - 1]) and steps_to(marks, walk[walk.size - 1]) < walk.size
     }
   } by {
     network.marks_cover(bridge.joins, access, marks, walk)
@@ -83,11 +94,20 @@ fn nearest_landing(bridge: Bridge, marks: [Mark?]) -> Size? {
   }
 
   claim every knot in 0..marks.size {
-    if is_marked(marks, knot) and bridge.knots[knot].bank == Bank.east { result is not none }
+    if is_marked(marks, knot) and bridge.knots[knot].bank == Bank.east {
+      result is some(nearest) and steps_to(marks, nearest) <= steps_to(marks, knot)
+    }
   }
 
   var nearest: Size? = none, fewest_steps = 0
   for knot in 0..marks.size {
+    invariant if nearest is some(best) { fewest_steps == steps_to(marks, best) }
+    invariant every seen in 0..knot {
+      if is_marked(marks, seen) and bridge.knots[seen].bank == Bank.east {
+        nearest is not none and fewest_steps <= steps_to(marks, seen)
+      }
+    }
+
     mark = marks[knot] else continue
     if bridge.knots[knot].bank == Bank.east and (nearest is none or mark.steps < fewest_steps) {
       nearest = knot

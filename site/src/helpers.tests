@@ -3,7 +3,7 @@ import ./bridge { Bridge }
 import ./game { Game }
 import ./gorge { Bud }
 import ./point { Point }
-import ./tip { Tip, step_length }
+import ./tip { Tip, step_length, steps_in_a_season }
 
 // Grows a strand through exactly these places, without fusing it to anything. Where two of them are
 // more than a step apart, it adds knots along the line between them.
@@ -31,6 +31,18 @@ pub fn weave(edit game: Game, dip: F64 = 10.0) {
   while game.ending() is none {
     y = game.tip?.place.y else gorge.ground_y
     game.grow(bud, Point(-bud.bank.side * 40.0, gorge.ground_y + dip - y).angle())
+  }
+}
+
+// One season of a careless player, who leads a root along a wavy line, and may stop it early. With
+// no steps, the year has no root.
+pub data Plan { bud: Bud, dip: i8, sway: u8, steps_left_out: u8 }
+
+pub fn follow(edit game: Game, plan: Plan) {
+  for step in 0..steps_in_a_season - Int(plan.steps_left_out) / 3 {
+    line = gorge.ground_y + F64(plan.dip) / 2.0 + F64(plan.sway) / 4.0 * (F64(step) / 3.0).sin()
+    y = game.tip?.place.y else gorge.ground_y
+    game.grow(plan.bud, Point(-plan.bud.bank.side * 40.0, line - y).angle())
   }
 }
 

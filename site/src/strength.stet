@@ -1,17 +1,72 @@
 // What each knot can bear. Wood gets stronger every year, and fused strands share a load.
 import ./bridge { Bridge }
+import ./network { Join }
+
+part proofs/strength
 
 pub const kilograms_a_year = 3
 
 // A graft helps the knots within a meter of it, along each of its strands.
 const graft_reach = 4
 
+// Whether two knots are at most four steps apart on one strand, which is alive from one to the
+// other.
+pub spec fn are_within_a_meter(bridge: Bridge, graft: Int, knot: Int) -> Bool {
+  0 <= graft < bridge.knots.size
+    and 0 <= knot < bridge.knots.size
+    and -4 <= knot - graft <= 4
+    and every between in min(graft, knot)..=max(graft, knot) {
+      bridge.is_alive(between) and bridge.knots[between].strand == bridge.knots[graft].strand
+    }
+}
+
+// Whether this join fuses a living knot of another strand to this knot's, within a meter of it.
+pub spec fn lends(bridge: Bridge, join: Join, strand: Int, knot: Int) -> Bool {
+  older = bridge.knots.get(join.older) else return false
+  newer = bridge.knots.get(join.newer) else return false
+  older.strand != newer.strand
+    and bridge.is_alive(join.older)
+    and bridge.is_alive(join.newer)
+    and ((older.strand == strand and are_within_a_meter(bridge, join.newer, knot))
+      or (newer.strand == strand and are_within_a_meter(bridge, join.older, knot)))
+}
+
+pub spec fn is_partner(bridge: Bridge, strand: Int, knot: Int) -> Bool {
+  any join in bridge.joins { lends(bridge, join, strand, knot) }
+}
+
+// The ages of this knot's partners, added up.
+pub spec fn lent_years(bridge: Bridge, knot: Int) -> Int {
+  range_list(0, bridge.strands.size)
+    .sum(strand => if is_partner(bridge, strand, knot) { age_of(bridge, strand) } else { 0 })
+}
+
+pub spec fn age_of(bridge: Bridge, strand: Int) -> Int { bridge.strands.get(strand)?.age else 0 }
+
 // The load in kilograms for each of the bridge's knots.
 pub fn of_knots(bridge: Bridge) -> List<Size> {
   claim result.size == bridge.knots.size
   claim every knot in 0..result.size { bridge.is_alive(knot) or result[knot] == 0 }
 
+  // A living knot bears 3 kg for each year of its own strand, and of each partner, counted once.
+  claim every knot in 0..result.size {
+    if bridge.is_alive(knot) {
+      result[knot] == 3 * (bridge.age_at(knot) + lent_years(bridge, knot))
+    }
+  }
+
   partners = partners_of_knots(bridge)
+  prove every knot in 0..partners.size {
+    partners[knot].sum(strand => Int(bridge.strands[strand].age)) == lent_years(bridge, knot)
+  } by {
+    adds_each_once(bridge, partners[knot])
+    sum_same(
+      range_list(0, bridge.strands.size),
+      strand => listed_age(bridge, partners[knot], strand),
+      strand => if is_partner(bridge, strand, knot) { age_of(bridge, strand) } else { 0 },
+    )
+  }
+
   List.filled_by(bridge.knots.size, knot => strength(bridge, knot, partners[knot]))
 }
 
@@ -22,24 +77,64 @@ fn strength(bridge: Bridge, knot: Size, partners: [Size]) -> Size {
 
 // For each knot, the other strands that share its load.
 fn partners_of_knots(bridge: Bridge) -> List<List<Size>> {
+  claim result.size == bridge.knots.size and every strands in result { has_no_repeats(strands) }
+  claim every knot in 0..result.size {
+    every strand: Size { result[knot].has(strand) == is_partner(bridge, strand, knot) }
+  }
+
   var partners = List.filled(bridge.knots.size, List<Size>())
-  for join in bridge.joins {
+  for number, join in bridge.joins {
+    invariant every knot in 0..partners.size {
+      every strand: Size {
+        partners[knot].has(strand)
+          == any done in 0..number { lends(bridge, bridge.joins[done], strand, knot) }
+      }
+    }
+
     if not bridge.is_graft(join) { continue }
-    lend(bridge, edit partners, bridge.knots[join.older].strand, join.newer)
-    lend(bridge, edit partners, bridge.knots[join.newer].strand, join.older)
+    (older, newer) = (bridge.knots[join.older].strand, bridge.knots[join.newer].strand)
+    lend(bridge, edit partners, older, join.newer, -1)
+    lend(bridge, edit partners, older, join.newer, 1)
+    lend(bridge, edit partners, newer, join.older, -1)
+    lend(bridge, edit partners, newer, join.older, 1)
   }
 
   partners
 }
 
-// Makes `strand` a partner of the knots on both sides of a graft, as far as any break.
-fn lend(bridge: Bridge, edit partners: List<List<Size>>, strand: Size, graft: Size) {
-  for direction in [-1, 1] {
-    for distance in 0..=graft_reach {
-      knot = graft + direction * distance
-      is_same_strand = bridge.knots.get(knot)?.strand == bridge.knots[graft].strand
-      if not (is_same_strand and bridge.is_alive(knot)) { break }
-      if not partners[knot].has(strand) { partners[knot].push(strand) }
+// Makes `strand` a partner of the knots on one side of a graft, as far as any break.
+fn lend(
+  bridge: Bridge,
+  edit partners: List<List<Size>>,
+  strand: Size,
+  graft: Size,
+  direction: Int,
+) {
+  proved require partners.size == bridge.knots.size and graft < bridge.knots.size
+  proved require direction == 1 or direction == -1
+  proved require every strands in partners { has_no_repeats(strands) }
+  claim partners.size == old partners.size and every strands in partners { has_no_repeats(strands) }
+  claim every knot in 0..partners.size {
+    is_helped = away_from(graft, knot, direction) >= 0 and are_within_a_meter(bridge, graft, knot)
+    has_gained(partners[knot], (old partners)[knot], strand, is_helped)
+  }
+
+  for distance in 0..=graft_reach {
+    invariant distance == 0
+      or are_within_a_meter(
+        bridge,
+        graft,
+        if direction == 1 { graft + distance - 1 } else { graft - distance + 1 },
+      )
+    invariant every knot in 0..partners.size {
+      is_helped = 0 <= away_from(graft, knot, direction) < distance
+        and are_within_a_meter(bridge, graft, knot)
+      has_gained(partners[knot], (old partners)[knot], strand, is_helped)
     }
+
+    knot = graft + direction * distance
+    is_same_strand = bridge.knots.get(knot)?.strand == bridge.knots[graft].strand
+    if not (is_same_strand and bridge.is_alive(knot)) { break }
+    if not partners[knot].has(strand) { partners[knot].push(strand) }
   }
 }

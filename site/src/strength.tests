@@ -1,4 +1,4 @@
-import ./helpers { lay }
+import ./helpers { Plan, follow, lay, woven_game }
 
 // Knots 0 to 11 are three years old. Knots 12 to 28 are one year old, and 28 is fused to 6.
 // Knot 8 hangs lower than the rest.
@@ -35,3 +35,41 @@ test "a dead knot bears nothing, and help doesn't pass through it" {
 }
 
 test "an empty gorge has no strengths" { expect of_knots(Bridge(:brook)).is_empty() }
+
+// Works from each knot outward, where the code works from each graft.
+fn plain_strengths(bridge: Bridge) -> List<Int> {
+  var touching = List.filled(bridge.knots.size, List<Size>())
+  for join in bridge.joins {
+    if not (bridge.is_alive(join.older) and bridge.is_alive(join.newer)) { continue }
+    touching[join.older].push(join.newer)
+    touching[join.newer].push(join.older)
+  }
+
+  var strengths = List.filled(bridge.knots.size, 0)
+  for knot in bridge.living_knots() {
+    own = bridge.knots[knot].strand
+    var near: List<Size> = [knot]
+    for _ in 0..4 {
+      for next in near.flat_map(one => touching[one]) {
+        if bridge.knots[next].strand == own and not near.has(next) { near.push(next) }
+      }
+    }
+
+    fused = near.flat_map(one => touching[one]).map(one => bridge.knots[one].strand)
+    for number, strand in bridge.strands {
+      if number == own or fused.has(number) { strengths[knot] += 3 * strand.age }
+    }
+  }
+
+  strengths
+}
+
+test "on bridges that players grow, every knot bears what a plain count gives" (plans: [Plan; 6]) {
+  set_time_limit(2m)
+  var game = woven_game(3)
+  for plan in plans {
+    follow(edit game, plan)
+    _ = game.end_season()
+    expect of_knots(game.bridge).map(load => Int(load)) == plain_strengths(game.bridge)
+  }
+}

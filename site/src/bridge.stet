@@ -179,7 +179,8 @@ pub fn Bridge.flood(edit self, flood_y: F64) {
     }
   }
 
-  access = List.filled_by(@knots.size, knot => @access_in_flood(knot, flood_y))
+  access =
+    List.filled_by(@knots.size, knot => @access_for_sap(knot, @knots[knot].place.y < flood_y))
   marks = network.explore(@joins, access)
   prove every walk: List<Size> {
     if @is_dry_line(walk, flood_y) {
@@ -192,10 +193,20 @@ pub fn Bridge.flood(edit self, flood_y: F64) {
   @lifelines = marks
 }
 
-fn Bridge.access_in_flood(self, knot: Size, flood_y: F64) -> Access {
-  is_dry = @knots[knot].place.y < flood_y
-  if not (@is_alive(knot) and is_dry) { return :closed }
+fn Bridge.access_for_sap(self, knot: Size, is_spared: Bool) -> Access {
+  if not (@is_alive(knot) and is_spared) { return :closed }
   if @knots[knot].is_on_tree { :start } else { :open }
+}
+
+// The bridge as it would be if this season's root had died.
+pub fn Bridge.without_new_growth(self) -> Bridge {
+  claim identical(result, Bridge { ..self, lifelines: result.lifelines })
+  claim every knot in 0..@knots.size {
+    if result.is_alive(knot) { @is_alive(knot) and @age_at(knot) > 0 }
+  }
+
+  access = List.filled_by(@knots.size, knot => @access_for_sap(knot, @age_at(knot) > 0))
+  Bridge { ..self, lifelines: network.explore(@joins, access) }
 }
 
 pub fn Bridge.add_a_year(edit self) {

@@ -45,11 +45,20 @@ pub fn Game.finishing_year(self) -> Size? { @crossing_years.get(Villager.all.siz
 pub data Survey { route: Route, weakest_knots: List<Size> }
 
 pub fn Game.survey(self) -> Survey? {
-  strengths = strength.of_knots(@bridge)
-  best = try route.strongest(@bridge, strengths)
+  claim terminates
 
   // A way over this season's own root isn't a span yet.
-  if best.strength == 0 { return none }
+  claim if result is some(survey) {
+    is_crossing(@bridge, survey.route.knots)
+      and every knot in survey.route.knots { @bridge.age_at(knot) > 0 }
+  }
+
+  if @tip is none { survey_of(@bridge) } else { survey_of(@bridge.without_new_growth()) }
+}
+
+fn survey_of(bridge: Bridge) -> Survey? {
+  strengths = strength.of_knots(bridge)
+  best = try route.strongest(bridge, strengths)
   Survey { route: best, weakest_knots: best.knots.filter(knot => strengths[knot] == best.strength) }
 }
 

@@ -1,4 +1,4 @@
-import ./helpers { game_with, lay, stretch, weave }
+import ./helpers { Plan, follow, game_with, lay, stretch, weave, woven_game }
 
 test "a lone root gains 3 kg a year, and each villager crosses once, when it just bears them" {
   var bridge = Bridge(:brook)
@@ -59,4 +59,30 @@ test "a root that has only just reached across isn't surveyed as a span" {
   var bridge = Bridge(:brook)
   lay(edit bridge, :west_foot, [(600, 380), (860, 370)])
   expect game_with(bridge).survey() is none
+}
+
+test "a root that's still growing doesn't raise what the bridge is said to bear" {
+  var game = Game(:chasm)
+  for _ in 0..9 {
+    weave(edit game)
+    _ = game.end_season()
+  }
+
+  expect game.survey()?.route.strength == 3
+  weave(edit game)
+  expect game.survey()?.route.strength == 3
+}
+
+test "all through a season, the survey shows the route that the villagers last chose" (
+  plans: [Plan; 4],
+) {
+  set_time_limit(2m)
+  var game = woven_game(3)
+  for plan in plans {
+    chosen = game.end_season().route
+    survey = game.survey()
+    expect survey?.route == chosen
+    follow(edit game, plan)
+    expect game.survey() == survey
+  }
 }

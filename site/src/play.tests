@@ -1,6 +1,7 @@
 import json
 import test_tabs { BrowserTab, becomes_true, wait }
-import ./helpers { lone_span }
+import ./bridge { Bridge }
+import ./helpers { game_with, lay, lone_span }
 import ./page_helpers {
   pass_years, resume, text, color, lead_east, meters_left, open_game, point, status, year,
 }
@@ -60,6 +61,22 @@ test "a half-grown root is still there after a reload, and grows on" {
   expect meters_left(tab) == 16.0
   lead_east(tab, 1s)
   expect meters_left(tab) < 15.0 and year(tab) == "Year 1"
+}
+
+test "after a reload, a gap that this season's root has closed still isn't a span" {
+  var bridge = Bridge(:brook)
+  lay(edit bridge, :west_foot, [(590, 360)])
+  bridge.add_a_year()
+  lay(edit bridge, :east_foot, [(610, 360)])
+  bridge.add_a_year()
+  lay(edit bridge, :west_bough, [(600, 360)])
+  bridge.fuse(25)
+  bridge.fuse(51)
+  tab = resume(game_with(bridge))
+  tab.reload()
+  expect text(tab, "dd") == "No span | 2.5 m"
+  tab.click("End the season")
+  expect text(tab, "dd") == "6 kg | 2.5 m"
 }
 
 test "a reload in the monsoon neither loses the year nor repeats it" {

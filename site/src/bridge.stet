@@ -165,6 +165,7 @@ pub spec fn Bridge.is_dry_line(self, walk: [Size], flood_y: F64) -> Bool {
 
 // The flood takes every knot that it reaches, and whatever then has no way to a tree.
 pub fn Bridge.flood(edit self, flood_y: F64) {
+  claim never panics
   claim identical(self, Bridge { ..old self, lifelines: @lifelines })
 
   // Nothing survives under water, and nothing comes back to life.

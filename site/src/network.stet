@@ -76,6 +76,13 @@ pub spec fn is_settled(access: [Access], marks: [Mark?], join: Join) -> Bool {
 spec fn unmarked_count(marks: [Mark?]) -> Int { marks.count(mark => mark is none) }
 spec fn total_steps(marks: [Mark?]) -> Int { marks.sum(mark => Int(mark?.steps else 0)) }
 
+// No way has more steps than there are marked knots, so counting them can't overflow.
+spec fn has_few_steps(marks: [Mark?]) -> Bool {
+  every one in marks {
+    if one is some(mark) { mark.steps < marks.size - unmarked_count(marks) }
+  }
+}
+
 // More knots have been reached, or the same number in fewer steps. That can't go on for ever.
 spec fn has_improved(marks: [Mark?], before: [Mark?]) -> Bool {
   unmarked_count(marks) < unmarked_count(before)
@@ -85,7 +92,9 @@ spec fn has_improved(marks: [Mark?], before: [Mark?]) -> Bool {
 
 // Marks each knot that can be reached from a start, with a shortest way there.
 pub fn explore(joins: [Join], access: [Access]) -> List<Mark?> {
+  proved require every join in joins { join.older < access.size and join.newer < access.size }
   claim terminates
+  claim never panics
   claim are_sound(joins, access, result)
   claim every join in joins { is_settled(access, result, join) }
 
@@ -118,12 +127,15 @@ fn follow(
 ) -> Bool {
   proved require are_sound(joins, access, marks)
   proved require join < joins.size and joins[join].links(from, to)
-  claim are_sound(joins, access, marks)
+  proved require has_few_steps(marks) and from < marks.size and to < marks.size
+  claim never panics
+  claim are_sound(joins, access, marks) and has_few_steps(marks)
   claim if result { has_improved(marks, old marks) } else { identical(marks, old marks) }
   claim if is_marked(old marks, from) and is_open(access, to) { is_marked(marks, to) }
 
   steps = (marks[from] else return false).steps + 1
   if access[to] == :closed or (marks[to] is some(known) and known.steps <= steps) { return false }
+  prove unmarked_count(marks) >= 0 and steps <= marks.size
   marks[to] = Mark { previous: from, join, steps }
   true
 }

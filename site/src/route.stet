@@ -29,6 +29,7 @@ pub spec fn is_shortest(bridge: Bridge, strengths: [Size], route: Route) -> Bool
 pub fn strongest(bridge: Bridge, strengths: [Size]) -> Route? {
   proved require strengths.size == bridge.knots.size
   claim terminates
+  claim never panics
   claim if result is some(route) {
     is_crossing(bridge, route.knots) and bears(strengths, route.knots, route.strength)
   }
@@ -119,6 +120,8 @@ fn nearest_landing(bridge: Bridge, marks: [Mark?]) -> Size? {
 }
 
 fn weakest(strengths: [Size], walk: [Size]) -> Int {
+  proved require walk.size > 0 and every knot in walk { knot < strengths.size }
+  claim never panics
   claim bears(strengths, walk, result) and any knot in walk { strengths[knot] == result }
 
   walk.map(knot => strengths[knot]).min() else panic("a walk has at least one knot")

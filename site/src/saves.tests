@@ -1,6 +1,9 @@
 // A saved game is outside input. It's read only if it keeps the claims on Bridge and Game.
 import json
+import math { pi }
 import ./game { Game }
+import ./gorge { Bud, Gorge }
+import ./helpers { weave }
 
 // The first version of the page saved this in year 6, five steps into its fourth root.
 const sample: Str = embed "samples/first_version.json"
@@ -83,4 +86,43 @@ test "the tip has to be where its root has got to" {
     (`"overhang":1,"steps":5`, `"overhang":6,"steps":5`),
   )
   expect not is_read(edited(sample, from, to))
+}
+
+// This also tries the test in Bridge.extend, that a step is short enough to join.
+test "however wildly a root is steered, it grows by quarter meters, and its game reads back" (
+  gorge: Gorge,
+  seasons: [(Bud, [i8; 18]); 6],
+) {
+  set_time_limit(2m)
+  var game = Game(gorge)
+  for (bud, aims) in seasons {
+    for aim in aims.flat_map(aim => List.filled(4, F64(aim) / 128.0 * pi)) {
+      if game.ending() is not none { break }
+      before = game.tip?.place else gorge.place_of(bud)
+      game.grow(bud, aim)
+      expect game.tip is some(tip) and tip.place.distance_to(before).is_near(10.0, 0.08)
+    }
+
+    expect json.try_decode<Game>(json.encode(game)) == game
+    _ = game.end_season()
+    expect json.try_decode<Game>(json.encode(game)) == game
+  }
+}
+
+test "a save with any one digit changed is either refused, or can be played on" {
+  set_time_limit(2m)
+  var read_count = 0
+  for at, byte in sample.bytes {
+    if not byte.is_digit() { continue }
+    for digit in ["0", "2", "9"] {
+      var game = json.try_decode<Game>("{sample[..at]}{digit}{sample[at + 1..]}") else continue
+      read_count += 1
+      _ = game.survey()
+      weave(edit game)
+      _ = game.end_season()
+      expect is_read(json.encode(game))
+    }
+  }
+
+  expect read_count > 100
 }

@@ -19,6 +19,12 @@ pub fn resting_place(gorge: Gorge, villager: Villager) -> Point {
 pub data Footpath { places: List<Point> }
 
 pub fn Footpath.new(bridge: Bridge, route: Route, villager: Villager) -> Footpath {
+  // Between two places on each bank, it has the route's knots, in order.
+  claim result.places.size == route.knots.size + 4
+  claim every i, knot in route.knots {
+    bridge.knots.get(knot) is some(step) and identical(result.places[i + 2], step.place)
+  }
+
   land = bridge.gorge
   roots = bridge.places_of(route.knots)
   var places: List<Point> = [waiting_place(land, villager), above(land, :west, roots[0])]

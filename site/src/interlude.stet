@@ -39,6 +39,13 @@ pub data Pose { stage: Stage, place: Point, distance: F64 = 0.0 }
 
 // Where a villager is shown, during an interlude or outside one.
 pub fn pose_of(villager: Villager, game: Game, interlude: read Interlude?) -> Pose {
+  // Only this year's walkers are shown walking, and only those who have crossed are shown across.
+  claim if result.stage == :walking {
+    interlude is some(playing) and playing.report.walkers.has(villager)
+  }
+
+  claim if result.stage == :across { Int(villager) < game.crossing_years.size }
+
   waiting = Pose { stage: :waiting, place: waiting_place(game.bridge.gorge, villager) }
   across = Pose { stage: :across, place: resting_place(game.bridge.gorge, villager) }
   if Int(villager) >= game.crossing_years.size { return waiting }

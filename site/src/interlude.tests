@@ -1,4 +1,6 @@
-import ./helpers { woven_game }
+import ./bridge { Bridge }
+import ./gorge { Bank, Gorge, ground_y, meter }
+import ./helpers { Plan, follow, game_with, lay, woven_game }
 import ./strength
 
 test "over the river, a walker is always drawn at a living knot that bears them" {
@@ -29,4 +31,98 @@ test "roots tear loose only once the flood is at its full height" {
   expect crest.flood_share() == 1.0 and crest.aftermath() == 0.0
   end = Interlude { ..crest, seconds: monsoon_time }
   expect end.flood_share() == 0.0 and end.aftermath() == 1.0 and end.is_over(game)
+}
+
+// On top of a bank, or on the ladder that covers the outer 17 units of its cliff.
+fn is_on_land(land: Gorge, feet: Point) -> Bool {
+  Bank.all.any(bank => {
+    depth = (feet.x - land.cliff_at(bank, feet.y).x) * bank.side
+    feet.y >= ground_y and depth > -0.001 and (depth <= 17.0 or feet.y <= ground_y + 10.0)
+  })
+}
+
+// On a join whose knots both bear this load.
+fn is_on_sound_wood(bridge: Bridge, strengths: [Size], feet: Point, load: Int) -> Bool {
+  bridge.joins.any(join => {
+    if min(strengths[join.older], strengths[join.newer]) < load { return false }
+    (from, to) = (bridge.knots[join.older].place, bridge.knots[join.newer].place)
+    from.distance_to(feet) + feet.distance_to(to) < from.distance_to(to) + 0.001
+  })
+}
+
+// Ends the season, and follows all six villagers through its interlude.
+fn watch_season(edit game: Game) -> Report {
+  crossed_count = game.crossing_years.size
+  report = game.end_season()
+  strengths = strength.of_knots(game.bridge)
+  for villager in Villager.all {
+    var playing = Interlude { report }
+    var last = pose_of(villager, game, playing)
+    var stages: List<Stage> = [last.stage]
+    while not playing.is_over(game) {
+      playing.seconds += 0.07
+      pose = pose_of(villager, game, playing)
+      expect is_on_land(game.bridge.gorge, pose.place)
+        or is_on_sound_wood(game.bridge, strengths, pose.place, villager.kilograms)
+
+      // Nobody skips a knot between two looks.
+      expect pose.place.distance_to(last.place) < 10.0
+      if pose.stage != last.stage { stages.push(pose.stage) }
+      last = pose
+    }
+
+    if report.walkers.has(villager) {
+      expect stages == [:waiting, :walking, :across]
+    } else {
+      expect stages == [if Int(villager) < crossed_count { Stage.across } else { Stage.waiting }]
+    }
+  }
+
+  report
+}
+
+test "two walkers both take the old arch, though a shorter root would bear the first" {
+  var bridge = Bridge(:brook)
+  lay(edit bridge, :east_foot, [(800, 300), (400, 300), (340, 360)])
+  for _ in 0..4 { bridge.add_a_year() }
+  lay(edit bridge, :west_foot, [(860, 360)])
+  for _ in 0..4 { bridge.add_a_year() }
+  var game = game_with(bridge)
+  var playing = Interlude { report: watch_season(edit game) }
+  expect playing.report.walkers == [Villager.dog, Villager.child]
+
+  // Each is weighed alone, so over the river they keep two meters apart.
+  while not playing.is_over(game) {
+    playing.seconds += 0.1
+    (dog, child) = (pose_of(:dog, game, playing).place, pose_of(:child, game, playing).place)
+    if 400.0 < dog.x < 800.0 {
+      expect dog.y == 300.0 and dog.distance_to(child) > 2.0 * meter
+    }
+  }
+}
+
+test "the whole village keeps to the ladder or the ground, wherever a root has taken hold" {
+  set_time_limit(2m)
+  (bud, turn, hold) = each(
+    (gorge.Bud.west_foot, (800, 590), (835, 590)),
+    (gorge.Bud.east_foot, (400, 590), (359, 590)),
+    (gorge.Bud.west_foot, (900, 330), (900, 368)),
+    (gorge.Bud.east_foot, (292, 330), (292, 368)),
+  )
+  var bridge = Bridge(:brook)
+  lay(edit bridge, bud, [turn, hold])
+  for _ in 0..50 { bridge.add_a_year() }
+  var game = game_with(bridge)
+  expect watch_season(edit game).walkers == Villager.all
+}
+
+test "on bridges that players grow, nobody is drawn in the air or on weak wood" (plans: [Plan; 5]) {
+  set_time_limit(2m)
+  var game = woven_game(5)
+  for plan in plans {
+    follow(edit game, plan)
+    _ = watch_season(edit game)
+  }
+
+  expect game.crossing_years.size >= 2
 }

@@ -1,5 +1,6 @@
 import test_tabs { wait }
-import ./helpers { lone_span }
+import ./bridge { Bridge }
+import ./helpers { game_with, lay, lone_span }
 import ./page_helpers { color, resume, lead_across, open_game, pass_years, status, text }
 
 with test_tabs
@@ -41,4 +42,26 @@ test "the dog waits at 9 kg, crosses at 12, and stays on the far bank" {
   wait(5s)
   expect text(tab, ".villagers b").starts_with("✓ Year 4 | 27 kg")
   expect color(tab, 1040.0, 346.0).r == 0xe0 and not tab.is_visible("Skip")
+}
+
+test "two who cross in one year are both drawn on the root, and climb the ladder from its end" {
+  set_time_limit(2m)
+  var bridge = Bridge(:brook)
+  lay(edit bridge, :west_foot, [(400, 440), (852, 440)])
+  for _ in 0..8 { bridge.add_a_year() }
+  tab = resume(game_with(bridge))
+  tab.click("Let a year pass")
+  wait(8s)
+  expect status(tab)
+    == "Khlur (12 kg) and Iba (27 kg) set out along the strongest path, which bears 27 kg."
+  expect text(tab, ".villagers b").starts_with("Crossing | Crossing | 48 kg")
+
+  // After 4.4 and 3.2 seconds of walking, the dog is near 761 and the child near 596.
+  expect color(tab, 756.0, 426.0).r == 0xe0 and color(tab, 592.0, 420.0).r == 0xee
+
+  // The root ends after 597 units of his walk, so after 650 his feet are 53 up the ladder.
+  wait(1250ms)
+  expect color(tab, 857.0, 373.0).r == 0xe0
+  wait(4s)
+  expect text(tab, ".villagers b").starts_with("✓ Year 9 | ✓ Year 9 | 48 kg")
 }

@@ -1,4 +1,4 @@
-import test_tabs { BrowserTab, wait }
+import test_tabs { BrowserTab, TestColor, wait }
 import ./helpers { lone_span }
 import ./page_helpers { color, lead_east, open_game, pass_years, point, resume }
 
@@ -51,4 +51,27 @@ test "a lone root is weakest all along, so its middle is labeled" {
   wait(300ms)
   expect color(tab, 600.0, 287.0).a > 190 and color(tab, 500.0, 287.0).a == 0
   expect color(tab, 450.0, 353.0).r > 240
+}
+
+// Pixels on the river's surface, in the mist, and on the chosen bud's ring.
+fn restless_pixels(tab: BrowserTab) -> List<TestColor> {
+  [(500.0, 680.0), (700.0, 680.0), (470.0, 470.0), (340.0, 341.0)].map(((x, y)) => color(tab, x, y))
+}
+
+test "with reduced motion the scenery is still, and a root still grows" {
+  is_reloaded = each(true, false)
+  tab = open_game()
+  wait(300ms)
+  moving = restless_pixels(tab)
+  wait(1500ms)
+  for i, pixel in restless_pixels(tab) { expect pixel != moving[i] }
+
+  tab.set_reduced_motion(true)
+  if is_reloaded { tab.reload() }
+  wait(300ms)
+  still = restless_pixels(tab)
+  wait(1500ms)
+  expect restless_pixels(tab) == still and color(tab, 419.5, 366.0).a < 100
+  lead_east(tab, 2s)
+  expect color(tab, 419.5, 366.0).a == 255
 }

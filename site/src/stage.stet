@@ -20,9 +20,9 @@ fn pen_for(canvas: HTMLCanvasElement) -> Pen? {
 
 fn animate(canvas: HTMLCanvasElement) {
   pen = pen_for(canvas) else return
-  is_still = Window.matches_media("(prefers-reduced-motion: reduce)")
   loop {
     milliseconds = await Window.next_frame()
+    is_still = Window.matches_media("(prefers-reduced-motion: reduce)")
     picture.draw(pen, if is_still { 0.0 } else { milliseconds / 1000.0 })
   }
 }

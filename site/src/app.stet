@@ -1,6 +1,7 @@
 // A game in which the player grows a living bridge, one root a year.
 import icons { Icon }
 import ./finale { Finale }
+import ./game { Game }
 import ./help { Help }
 import ./keys
 import ./new_bridge { NewBridge }
@@ -11,6 +12,9 @@ import ./stage { Stage }
 import ./steering
 import ./tip { steps_in_a_season }
 import ./words
+
+// No handler or task can pass a year in any other way.
+claim never uses Game.end_season except [play.end_season]
 
 view Page() {
   <main class="dark" on.keydown={keys.press(event)} on.keyup={steering.lift_key(event)}>

@@ -8,6 +8,8 @@ import ./page_helpers {
 
 with test_tabs
 
+const first_version: Str = embed "samples/first_version.json"
+
 fn has_root_at_depth(tab: BrowserTab, y: F64) -> Bool {
   List.filled_by(45, i => 370.0 + F64(i)).any(x => color(tab, x, y).a > 200)
 }
@@ -99,10 +101,37 @@ test "two tabs share one game, even while one is growing a root" {
   expect year(second) == "Year 3"
 }
 
+test "when both tabs are growing a root, the first to finish ends the year for both" {
+  first = open_game()
+  second = open_game()
+  lead_east(first, 1s)
+  lead_east(second, 1s)
+  expect meters_left(first) < meters_left(second) < 18.0
+  expect becomes_true(6s, () => first.is_visible("Skip"))
+  wait(5s)
+  for tab in [first, second] {
+    tab.pointer_up()
+    tab.click("Color by age")
+    expect year(tab) == "Year 2" and text(tab, ".key button") == "1"
+  }
+}
+
 test "a saved game is refused if a living root in it has no tree" {
   tab = resume(lone_span(3))
   expect year(tab) == "Year 4"
   tab.store(:local, "game", json.encode(lone_span(3)).replace("true", "false"))
   tab.reload()
   expect year(tab) == "Year 1"
+}
+
+test "the page takes up a game that its first version saved, unless it's been made impossible" {
+  tab = open_game()
+  tab.store(:local, "game", first_version)
+  tab.reload()
+  expect year(tab) == "Year 6" and meters_left(tab) == 16.8
+  for (from, to) in [(`"x":340`, `"x":600`), (`"age":5`, `"age":50`), ("[]", "[9]")] {
+    tab.store(:local, "game", first_version.replace(from, to))
+    tab.reload()
+    expect year(tab) == "Year 1"
+  }
 }

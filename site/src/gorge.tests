@@ -26,3 +26,12 @@ test "the forecast finds the next great flood, this year's included" {
 test "no flood reaches the top of the cliffs" (gorge: Gorge, years: u16) {
   expect ground_y < gorge.flood_y(years) < river_y
 }
+
+test "the floods are the ones that people's best times were set against" {
+  (gorge, floods) = each(
+    (Gorge.brook, "2.0 3.0 2.5 3.5 5.5 2.0 4.0 3.0 2.5 6.0 2.0 3.0 2.5"),
+    (Gorge.falls, "3.0 2.5 4.0 6.0 3.0 4.5 3.5 6.5 2.5 4.0 3.0 7.0 3.0"),
+    (Gorge.chasm, "3.5 4.5 6.5 3.0 4.0 7.0 4.5 3.5 7.5 3.5 4.5 6.5 3.0"),
+  )
+  expect List.filled_by(13, years => gorge.flood_meters(years).to_fixed(1)).join(" ") == floods
+}

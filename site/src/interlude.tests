@@ -124,5 +124,6 @@ test "on bridges that players grow, nobody is drawn in the air or on weak wood" 
     _ = watch_season(edit game)
   }
 
+  // The first five roots alone would get two across, so there was someone to watch.
   expect game.crossing_years.size >= 2
 }

@@ -108,3 +108,21 @@ test "a season also ends in the rock, in the trees, or after 18 meters" {
   expect Tip { ..tip, place: Point(910.0, 330.0) }.ending(bridge) == Ending.strayed
   expect Tip.at_bud(bridge, :east_foot).ending(bridge) is none
 }
+
+test "a tip turns toward where it's led, by at most 0.36 radians a step" {
+  (aim, heading) = each((0.2, 0.2), (-0.2, -0.2), (1.5, 0.36), (-1.5, -0.36), (3.0, 0.36))
+  tip = Tip { place: Point(600.0, 300.0), heading: east }
+  expect tip.stepped(Bridge(:brook), aim).heading.is_near(heading, 1e-9)
+}
+
+test "a tip that's led straight up rises by only 0.62 of a step" {
+  tip = Tip { place: Point(600.0, 300.0), heading: -0.6 }
+  expect tip.stepped(Bridge(:brook), -1.5).place == Point(607.8, 293.8)
+}
+
+test "a tip that rests on two roots is held up by the older" {
+  var bridge = with_beam(2)
+  lay(edit bridge, :west_foot, [(640, 360)])
+  bridge.add_a_year()
+  expect grow_from(edit bridge, :west_foot, List.filled(9, east)).overhang == 1
+}

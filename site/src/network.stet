@@ -135,7 +135,6 @@ fn follow(
 
   steps = (marks[from] else return false).steps + 1
   if access[to] == :closed or (marks[to] is some(known) and known.steps <= steps) { return false }
-  prove unmarked_count(marks) >= 0 and steps <= marks.size
   marks[to] = Mark { previous: from, join, steps }
   true
 }

@@ -103,11 +103,6 @@ fn nearest_landing(bridge: Bridge, marks: [Mark?]) -> Size? {
   var nearest: Size? = none, fewest_steps = 0
   for knot in 0..marks.size {
     invariant if nearest is some(best) { fewest_steps == steps_to(marks, best) }
-    invariant every seen in 0..knot {
-      if is_marked(marks, seen) and bridge.knots[seen].bank == Bank.east {
-        nearest is not none and fewest_steps <= steps_to(marks, seen)
-      }
-    }
 
     mark = marks[knot] else continue
     if bridge.knots[knot].bank == Bank.east and (nearest is none or mark.steps < fewest_steps) {

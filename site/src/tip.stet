@@ -118,11 +118,10 @@ pub fn Tip.grow(edit self, edit bridge: Bridge, aim: F64) {
   // The tip is joined, within its last meter, to every older strand that it presses on.
   claim every knot in 0..old bridge.knots.size {
     if presses_on(old bridge, @place, knot) {
-      has_just_fused(
-        bridge,
-        bridge.knots[knot].strand,
-        bridge.knots.size - min(graft_spacing, @steps),
-      )
+      any join in bridge.joins {
+        join.newer >= bridge.knots.size - min(4, @steps)
+          and bridge.knots[join.older].strand == bridge.knots[knot].strand
+      }
     }
   }
 

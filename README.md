@@ -23,16 +23,24 @@ the next, and wherever two roots fuse.
 
 | Proved | Only tested |
 |-|-|
-| **Every living root stays connected to a tree,** through recorded joins between living knots. | That the only knots counted as on a tree are at its buds, and that joined knots are close together. |
-| **Villagers take the strongest continuous path.** If living knots link the banks, a path is found, and no other could bear a kilogram more. | Which knots are in a bank, and that the shorter of two equal paths is taken. |
-| **Nobody steps on a knot that's too weak for them,** and nobody is kept waiting by a path that would bear them. | How much each knot bears, and that the walkers are drawn along their path. |
-| **Each season adds exactly one year to every strand,** and growing a root ages none of them. | That the page ends a season just once, through double clicks, reloads and a second tab. |
-| A flood takes every knot that it reaches, and none that still has a dry way to a tree. It brings none back to life. | How high each flood is. |
-| The tip is joined, within its last meter, to every older root that it presses on. | What counts as pressing, and how the tip turns and sags. |
+| **Every living root stays connected to a tree,** through recorded joins between living knots. The way ends at a bud, and no join is longer than 0.4 m. | Where the buds are, and how a distance is measured. |
+| **Villagers take the strongest continuous path.** If living knots link the banks, a path is found. No other could bear a kilogram more, and none that's as strong has fewer steps. A knot counts as in a bank just if it lies there. | The exact line of each cliff, which is proved only to within a meter, in the picture and above the river. |
+| **Nobody steps on a knot that's too weak for them,** and nobody is kept waiting by a path that would bear them. Each knot bears exactly what the formula below says. Only the year's walkers are ever walking. | That a walker is drawn on the ground, a ladder or wood that bears them, all the way, and that two walkers keep apart. |
+| **Each season adds exactly one year to every strand,** and growing a root ages none of them. No strand is older than the game, or as old as another. Each villager crosses at most once, in turn, in a year that has ended. | That the page ends a season just once, through double clicks, reloads and a second tab. The compiler checks that only one of its functions can end one. |
+| A flood takes every knot that it reaches, and none that still has a dry way to a tree. It brings none back to life, moves no knot or join, and stays under the top of the cliffs. The season's report has just the knots that died. | How high each flood is, and what the page says about it. |
+| A root starts at the bud that it's given, and gains a knot with each step until it has ended. Older knots and joins stay as they were. | How the tip turns and sags, when a root ends, and the steering. |
+| A step (`Tip.grow`) leaves the tip joined, within its last meter, to every older root that it presses on, and fuses it with nothing else. It presses on all living older wood within 0.2 m, and on none beyond 0.4 m. | What counts as pressing between those two distances. |
+| The span in the page's survey never goes over this season's root. | That the survey is of the path that the villagers last chose, even after a reload in mid-season. |
+| A step, the end of a season, a survey and the flood forecast always finish. A flood and the search for a path can't panic. | That nothing else panics. The other proofs are about calls that return. |
 
-The proofs are about calls that return. That the searches end, and that nothing panics, is only
-tested. Page tests read back the figures, the messages and pixels of the canvas, and a scripted
-player finishes each gorge. Nothing checks how the notes sound, or the reduced-motion setting.
+**Checked at run time:** each new join is measured as it's made, and one that was too long would
+panic, so the 0.4 m rests on that check. Tests steer roots at random, and it has never failed. A
+saved game is checked against all the claims on `Bridge` and `Game` when it's read. That refuses one
+that contradicts itself, but not a careful forgery.
+
+Page tests read back the figures, the messages and pixels of the canvas, with and without reduced
+motion, and a scripted player finishes each gorge. Generated games are saved and read back, and
+their strengths are compared with a plain count. Nothing checks how the notes sound.
 
 ## What the brief left open
 
@@ -48,14 +56,19 @@ player finishes each gorge. Nothing checks how the notes sound, or the reduced-m
 - A gorge's floods are the same in every game, so that times can be compared.
 - Later roots are drawn winding a little around the line that they were led along, so that they hide
   each other less. The rules use the line itself.
-- There's one saved game, which all tabs share. One that has a living root with no tree is refused.
+- There's one saved game, which all tabs share. If its trees, banks, joins, ages, crossings or tip
+  break the rules above, it's refused, and a new game starts.
+- What the bridge is shown to bear leaves out this season's root, until the season ends.
+- With reduced motion, the water, mist, birds, rain and lights keep still. Roots still grow, floods
+  rise and villagers walk.
 
 ## The code
 
 All of it is in site/src.
 
 - **The rules** have no vars or views: `gorge`, `network`, `bridge`, `tip`, `strength`, `route`,
-  `villagers` and `game`. `Game.end_season` states most of what's proved.
+  `villagers` and `game`. `Game.end_season` and the types `Bridge` and `Game` state most of what's
+  proved.
 - **The state** is in `play`, `steering` and `records`. `interlude` and `footpath` time the monsoon
   and the crossings, and `words` has what's said about them.
 - **The views** start at `app`. `stage` has the canvases, and `picture` draws a frame from art/.

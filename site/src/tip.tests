@@ -1,6 +1,7 @@
-import ./helpers { lay }
+import ./helpers { game_with, lay }
 
 const east = 0.0
+const downward: F64 = pi / 2.0
 
 fn grow_from(edit bridge: Bridge, bud: Bud, aims: [F64]) -> Tip {
   var tip = Tip.at_bud(bridge, bud)
@@ -66,6 +67,25 @@ test "a root that drops across an older one can't miss it" {
   var bridge = with_beam(1)
   tip = grow_from(edit bridge, :west_bough, List.filled(72, F64(each(0..15)) / 10.0))
   expect tip.place.y > 400.0 and graft_count(bridge) > 0
+}
+
+test "a root that drops between the ends of a broken span fuses with both, and mends it" {
+  // A flood takes the span's one low knot, and a root from the east keeps the far half alive.
+  var bridge = Bridge(:brook)
+  lay(edit bridge, :west_foot, [(590, 360), (596, 368), (602, 360), (860, 360)])
+  far_end = bridge.knots.size - 1
+  bridge.add_a_year()
+  lay(edit bridge, :east_foot, [(850, 360)])
+  bridge.fuse(far_end)
+  bridge.flood(365.0)
+  bridge.add_a_year()
+  expect game_with(bridge).survey() is none
+
+  lay(edit bridge, :west_bough, [(596, 330)])
+  var tip = Tip { place: Point(596.0, 330.0), heading: downward, steps: 27 }
+  for _ in 0..6 { tip.grow(edit bridge, downward) }
+  bridge.add_a_year()
+  expect game_with(bridge).survey()?.route.strength == 9
 }
 
 test "a tip fuses with each older strand that it touches, and with nothing far off" (

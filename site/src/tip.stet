@@ -106,6 +106,15 @@ pub fn Tip.stepped(self, bridge: Bridge, aim: F64) -> Tip {
   Tip { place, heading, overhang, steps: @steps + 1 }
 }
 
+// Whether two knots are at most two meters apart on one strand, which is alive all the way between.
+pub spec fn are_one_stretch(bridge: Bridge, one: Size, other: Size) -> Bool {
+  max(one, other) < bridge.knots.size
+    and -8 <= one - other <= 8
+    and every between in min(one, other)..=max(one, other) {
+      bridge.is_alive(between) and bridge.knots[between].strand == bridge.knots[other].strand
+    }
+}
+
 // Takes that step, and records it in the bridge.
 pub fn Tip.grow(edit self, edit bridge: Bridge, aim: F64) {
   claim identical(bridge.strands, old bridge.strands) and bridge.has_living_tip()
@@ -115,12 +124,12 @@ pub fn Tip.grow(edit self, edit bridge: Bridge, aim: F64) {
 
   claim bridge.has_grown_from(old bridge) and bridge.knots.size == old bridge.knots.size + 1
 
-  // The tip is joined, within its last meter, to every older strand that it presses on.
+  // The tip is joined, within its last meter, to the wood around every knot that it presses on.
   claim every knot in 0..old bridge.knots.size {
     if presses_on(old bridge, @place, knot) {
       any join in bridge.joins {
         join.newer >= bridge.knots.size - min(4, @steps)
-          and bridge.knots[join.older].strand == bridge.knots[knot].strand
+          and are_one_stretch(old bridge, join.older, knot)
       }
     }
   }

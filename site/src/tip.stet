@@ -18,6 +18,9 @@ const limp_overhang = 15.0
 // Two strands that run side by side are joined once in this many steps.
 const graft_spacing = 4
 
+// Each such join stands for the older strand's knots within this many steps of it.
+const graft_cover = 8
+
 pub type Ending = spent | rooted | drowned | strayed
 
 // `overhang` is how far the tip is from support.
@@ -142,29 +145,73 @@ pub fn Tip.grow(edit self, edit bridge: Bridge, aim: F64) {
   }
 
   self = @stepped(bridge, aim)
+  first_recent = bridge.knots.size + 1 - min(graft_spacing, @steps)
   pressed = pressed_knots(bridge, @place)
+  grafts = new_grafts(bridge, pressed, first_recent)
   bridge.extend(@place)
-  fuse_with(edit bridge, pressed, bridge.knots.size - min(graft_spacing, @steps))
+  fuse_with(edit bridge, grafts)
+  prove every i, join in old bridge.joins { bridge.joins[i] == join }
+  prove every join in old bridge.joins { bridge.joins.has(join) }
+  prove every graft in grafts {
+    any join in bridge.joins { join.older == graft and join.newer >= first_recent }
+  }
+
+  prove every knot in pressed {
+    any join in bridge.joins {
+      join.newer >= first_recent and are_one_stretch(old bridge, join.older, knot)
+    }
+  }
 }
 
-fn fuse_with(edit bridge: Bridge, pressed: [Size], first_recent: Int) {
-  proved require first_recent < bridge.knots.size
+// One pressed knot from each stretch of wood that no knot from `first_recent` on is joined to.
+fn new_grafts(bridge: Bridge, pressed: [Size], first_recent: Int) -> List<Size> {
+  proved require every knot in pressed { bridge.is_alive(knot) }
+  claim every graft in result { pressed.has(graft) }
+  claim every knot in pressed {
+    (any graft in result { are_one_stretch(bridge, graft, knot) }) or any join in bridge.joins {
+      join.newer >= first_recent and are_one_stretch(bridge, join.older, knot)
+    }
+  }
+
+  recent = bridge.joins.filter(join => join.newer >= first_recent)
+  var grafts = List<Size>()
+  for knot in pressed {
+    (first, last) = stretch_around(bridge, knot)
+    is_joined =
+      recent.any(join => first <= join.older <= last) or grafts.any(graft => first <= graft <= last)
+    if not is_joined { grafts.push(knot) }
+  }
+
+  grafts
+}
+
+// The ends of the wood that goes on from a knot, for two meters each way or as far as any break.
+fn stretch_around(bridge: Bridge, knot: Size) -> (Size, Size) {
+  proved require bridge.is_alive(knot)
+  claim result.0 <= knot <= result.1
+  claim every other in result.0..=result.1 { are_one_stretch(bridge, other, knot) }
+
+  strand = bridge.knots[knot].strand
+  var first = knot, last = knot
+  while knot - first < graft_cover and is_wood_of(bridge, strand, first - 1) { first -= 1 }
+  while last - knot < graft_cover and is_wood_of(bridge, strand, last + 1) { last += 1 }
+  (first, last)
+}
+
+fn is_wood_of(bridge: Bridge, strand: Size, knot: Int) -> Bool {
+  bridge.knots.get(knot)?.strand == strand and bridge.is_alive(knot)
+}
+
+fn fuse_with(edit bridge: Bridge, grafts: [Size]) {
   claim identical(bridge.knots, old bridge.knots) and identical(bridge.strands, old bridge.strands)
   claim bridge.has_grown_from(old bridge)
   claim every i in old bridge.joins.size..bridge.joins.size {
-    bridge.joins[i].newer == bridge.knots.size - 1 and pressed.has(bridge.joins[i].older)
+    bridge.joins[i].newer == bridge.knots.size - 1 and grafts.has(bridge.joins[i].older)
   }
 
-  claim every knot in pressed {
-    has_just_fused(bridge, bridge.knots[knot].strand, first_recent)
+  claim every knot in grafts {
+    any join in bridge.joins { join.older == knot and join.newer == bridge.knots.size - 1 }
   }
 
-  for knot in pressed {
-    if not has_just_fused(bridge, bridge.knots[knot].strand, first_recent) { bridge.fuse(knot) }
-  }
-}
-
-// Whether a knot from `first_recent` on has a join to this strand.
-fn has_just_fused(bridge: Bridge, strand: Size, first_recent: Int) -> Bool {
-  bridge.joins.any(join => join.newer >= first_recent and bridge.knots[join.older].strand == strand)
+  for knot in grafts { bridge.fuse(knot) }
 }

@@ -18,6 +18,16 @@ test "a season can be played with the keys alone" {
   expect year(tab) == "Year 2" and tab.is_checked("Color by age")
 }
 
+test "the up arrow lifts a root from the east tree out over the river" {
+  tab = open_game()
+  tab.press("4")
+  tab.key_down("up")
+  wait(2060ms)
+  tab.key_up("up")
+  expect not tab.is_visible("Skip")
+  expect meters_left(tab) == 14.0 and color(tab, 716.0, 317.0).a == 255
+}
+
 test "opposite arrows cancel out" {
   tab = open_game()
   tab.key_down("left")

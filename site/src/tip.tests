@@ -146,3 +146,24 @@ test "a tip that rests on two roots is held up by the older" {
   bridge.add_a_year()
   expect grow_from(edit bridge, :west_foot, List.filled(9, east)).overhang == 1
 }
+
+// The way that a tip takes, as seen from its own tree, when each of these directions is held for
+// six steps. A direction's x is 1 for out over the river.
+fn way_from(bud: Bud, directions: [(Int, Int)]) -> List<Point> {
+  bridge = Bridge(:brook)
+  outward = if bud.bank == :west { 1 } else { -1 }
+  var tip = Tip.at_bud(bridge, bud), way = List<Point>()
+  for (x, y) in directions.flat_map(direction => List.filled(6, direction)) {
+    tip = tip.stepped(bridge, Point(F64(x * outward), F64(y)).angle())
+    way.push(Point((tip.place.x - gorge.middle) * F64(outward), tip.place.y))
+  }
+
+  way
+}
+
+test "whichever arrows are held, a root from the east grows as the mirror of one from the west" {
+  arrows = [(1, 0), (1, 1), (0, 1), (-1, 1), (-1, 0), (-1, -1), (0, -1), (1, -1)]
+  held = [arrows[each(0..8)], arrows[each(0..8)], arrows[each(0..8)]]
+  from_west = way_from(:west_bough, held)
+  for i, place in way_from(:east_bough, held) { expect place.distance_to(from_west[i]) < 0.001 }
+}

@@ -12,6 +12,9 @@ pub const steps_in_a_season = 72
 const sharpest_turn = 0.36
 const steepest_climb = 0.62
 
+// The arrow keys give exact ties, which mustn't be settled by how an angle was rounded.
+const rounding_error = 1e-9
+
 // At this overhang, a root's weight pulls on it as hard as the player does.
 const limp_overhang = 15.0
 
@@ -63,12 +66,25 @@ pub fn Tip.ending(self, bridge: Bridge) -> Ending? {
   if @steps >= steps_in_a_season { :spent } else { none }
 }
 
-// The direction of the player's pull and the root's own weight together.
-fn pull(aim: F64, overhang: Size) -> F64 {
+// This is 1 for east and -1 for west. A tip that hangs straight down faces the gorge's middle.
+fn Tip.facing(self) -> F64 {
+  across = @heading.cos()
+  1.0.copysign(if across.abs() < rounding_error { gorge.middle - @place.x } else { across })
+}
+
+// The direction of the player's pull and the root's own weight together. A tip can't go straight
+// up, so it then climbs the way that it faces.
+fn Tip.pull(self, aim: F64) -> F64 {
   wanted = Point.at_angle(aim)
   down = max(wanted.y, -steepest_climb)
-  across = (1.0 - down * down).sqrt().copysign(wanted.x)
-  Point(across, down + sag(overhang)).angle()
+  side = if wanted.x.abs() < rounding_error { @facing() } else { wanted.x }
+  Point((1.0 - down * down).sqrt().copysign(side), down + sag(@overhang)).angle()
+}
+
+// The shorter turn toward an angle. If that's right behind the tip, it turns over the top.
+fn Tip.turn_toward(self, angle: F64) -> F64 {
+  turn = (angle - @heading + pi).floor_mod(tau) - pi
+  if pi - turn.abs() < rounding_error { -@facing() * pi } else { turn }
 }
 
 // Whether a tip at this place presses on a living knot from an earlier season. It reaches further
@@ -98,8 +114,7 @@ fn pressed_knots(bridge: Bridge, place: Point) -> List<Size> {
 pub fn Tip.stepped(self, bridge: Bridge, aim: F64) -> Tip {
   claim result.steps == @steps + 1 and result.overhang <= @overhang + 1
 
-  turn = (pull(aim, @overhang) - @heading + pi).floor_mod(tau) - pi
-  heading = @heading + turn.clamp(-sharpest_turn, sharpest_turn)
+  heading = @heading + @turn_toward(@pull(aim)).clamp(-sharpest_turn, sharpest_turn)
   exact = @place + Point.at_angle(heading) * step_length
 
   // Rounding keeps a saved game small.

@@ -48,3 +48,15 @@ test "nothing grows behind the help, even if an arrow was held as it opened" {
   wait(1s)
   expect meters_left(tab) == 17.0 and year(tab) == "Year 1"
 }
+
+test "holding E passes one year" {
+  set_time_limit(2m)
+  tab = open_game()
+  tab.key_down("e")
+  for _ in 0..9 {
+    wait(1s)
+    tab.key_repeat("e")
+  }
+
+  expect year(tab) == "Year 2" and not tab.is_visible("Skip")
+}

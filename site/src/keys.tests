@@ -1,4 +1,4 @@
-import test_tabs { wait }
+import test_tabs { becomes_true, wait }
 import ./page_helpers { color, meters_left, open_game, year }
 
 with test_tabs
@@ -59,4 +59,19 @@ test "holding E passes one year" {
   }
 
   expect year(tab) == "Year 2" and not tab.is_visible("Skip")
+}
+
+test "no shortcut acts again when its key repeats" {
+  set_time_limit(2m)
+  tab = open_game()
+  tab.set_frame_rate(4)
+  for command in commands {
+    tab.key_down(command.keys)
+    expect becomes_true(5s, () => not tab.is_visible("Skip"))
+    before = tab.screen()
+    tab.key_repeat(command.keys)
+    expect tab.screen() == before
+    tab.key_up(command.keys)
+    tab.press("escape")
+  }
 }

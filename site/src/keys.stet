@@ -23,6 +23,7 @@ var listener = shortcuts.Listener()
 
 pub fn press(event: KeyEvent) {
   steering.press_key(event)
+  if event.repeat { return }
   match @listener.press(event, commands) else return {
     :choose(bud) => play.choose_bud(bud)
     :end_season => play.end_season()

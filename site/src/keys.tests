@@ -1,4 +1,4 @@
-import test_tabs { becomes_true, wait }
+import test_tabs { becomes_true, role, wait }
 import ./page_helpers { color, meters_left, open_game, year }
 
 with test_tabs
@@ -67,7 +67,7 @@ test "no shortcut acts again when its key repeats" {
   tab.set_frame_rate(4)
   for command in commands {
     tab.key_down(command.keys)
-    expect becomes_true(5s, () => not tab.is_visible("Skip"))
+    expect becomes_true(5s, () => not tab.is_visible(role(:button, "Skip")))
     before = tab.screen()
     tab.key_repeat(command.keys)
     expect tab.screen() == before

@@ -29,3 +29,15 @@ test "a gorge's record is its quickest bridge" {
     tab.click("Cancel")
   }
 }
+
+test "a slower bridge doesn't replace a record that this tab hasn't heard of" {
+  set_time_limit(2m)
+  tab = resume(lone_span(41))
+  tab.click("New bridge")
+  tab.click("Cancel")
+  tab.store(:local, "records", `[{"gorge":"brook","years":13}]`, is_heard: false)
+  pass_years(tab, 1)
+  tab.reload()
+  tab.click("Try another gorge")
+  expect text(tab, ".gorges em") == "Best: 13 years | Not bridged | Not bridged"
+}

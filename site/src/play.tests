@@ -116,6 +116,17 @@ test "when both tabs are growing a root, the first to finish ends the year for b
   }
 }
 
+test "a tab that slept through another's years doesn't save over them" {
+  set_time_limit(2m)
+  tab = resume(lone_span(3))
+  tab.hide()
+  tab.store(:local, "game", json.encode(lone_span(20)), is_heard: false)
+  tab.show()
+  tab.click("Let a year pass")
+  tab.reload()
+  expect year(tab) == "Year 21"
+}
+
 test "a saved game is refused if a living root in it has no tree" {
   tab = resume(lone_span(3))
   expect year(tab) == "Year 4"

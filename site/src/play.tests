@@ -1,5 +1,5 @@
 import json
-import test_tabs { BrowserTab, becomes_true, wait }
+import test_tabs { BrowserTab, becomes_true, css, wait }
 import ./bridge { Bridge }
 import ./helpers { game_with, lay, lone_span }
 import ./page_helpers {
@@ -102,6 +102,7 @@ test "two tabs share one game, even while one is growing a root" {
 }
 
 test "when both tabs are growing a root, the first to finish ends the year for both" {
+  set_time_limit(2m)
   first = open_game()
   second = open_game()
   lead_east(first, 1s)
@@ -125,6 +126,47 @@ test "a tab that slept through another's years doesn't save over them" {
   tab.click("Let a year pass")
   tab.reload()
   expect year(tab) == "Year 21"
+}
+
+// Everything that a player can do which changes the saved game.
+type Move = grow | pass_a_year | start_over
+
+fn make_move(tab: BrowserTab, move: Move) {
+  match move {
+    :grow => {
+      lead_east(tab, 500ms)
+      tab.pointer_up()
+    }
+    :pass_a_year => tab.press("e")
+    :start_over => {
+      tab.click("New bridge")
+      tab.click(css("b", text: "Cloud Falls"))
+    }
+  }
+}
+
+test "whatever the move, a tab saves over a game only once it has shown that game" {
+  set_time_limit(2m)
+  move = each(Move.grow, Move.pass_a_year, Move.start_over)
+  newer = json.encode(lone_span(20))
+  tab = open_game()
+  tab.store(:local, "game", newer, is_heard: false)
+  make_move(tab, move)
+  expect tab.stored(:local, "game") == newer and year(tab) == "Year 21"
+  make_move(tab, move)
+  expect tab.stored(:local, "game") != newer
+}
+
+test "while the storage is full the game goes on, and it's saved once there's room" {
+  set_time_limit(2m)
+  tab = resume(lone_span(3))
+  tab.set_storage_full(true)
+  pass_years(tab, 3)
+  expect year(tab) == "Year 7" and tab.has_text(css("body"), "couldn't be saved")
+  tab.set_storage_full(false)
+  pass_years(tab, 1)
+  tab.reload()
+  expect year(tab) == "Year 8"
 }
 
 test "a saved game is refused if a living root in it has no tree" {

@@ -67,7 +67,7 @@ task save_on_letting_go {
   loop {
     await until steering.is_leading
     await until not steering.is_leading
-    if @game.tip is not none { @saved.set(@game) }
+    if @game.tip is not none { save() }
   }
 }
 
@@ -98,7 +98,7 @@ pub fn end_season() {
   sound.season_ends(not report.walkers.is_empty())
   @interlude = Interlude { report }
   @survey = @game.survey()
-  @saved.set(@game)
+  save()
   if @game.finishing_year() is some(years) { records.note(@game.bridge.gorge, years) }
 }
 
@@ -126,7 +126,19 @@ pub fn keep_growing() {
 
 pub fn start_over(gorge: Gorge) {
   take_up(Game(gorge))
-  @saved.set(@game)
+  save()
+}
+
+// A tab that was asleep may have missed another's saves. It then takes up that game instead.
+fn save() {
+  (known, ours) = (copy @saved.value, copy @game)
+  was_current = @saved.change(newest => {
+    if newest != known { return false }
+    newest = ours
+    true
+  })
+
+  if not was_current { follow_other_tab() }
 }
 
 fn follow_other_tab() { take_up(@saved.value) }

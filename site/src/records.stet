@@ -13,8 +13,8 @@ pub fn best(gorge: Gorge) -> Size? {
 }
 
 pub fn note(gorge: Gorge, years: Size) {
-  if best(gorge) is some(fewest) and fewest <= years { return }
   @saved.change(records => {
+    if records.any(record => record.gorge == gorge and record.years <= years) { return }
     records.retain(record => record.gorge != gorge)
     records.push(Record { gorge, years })
   })

@@ -65,6 +65,14 @@ test "a half-grown root is still there after a reload, and grows on" {
   expect meters_left(tab) < 15.0 and year(tab) == "Year 1"
 }
 
+test "a root is kept if the page is reloaded while an arrow is still held" {
+  tab = open_game()
+  tab.key_down("right")
+  wait(1060ms)
+  tab.reload()
+  expect meters_left(tab) == 16.0
+}
+
 test "after a reload, a gap that this season's root has closed still isn't a span" {
   var bridge = Bridge(:brook)
   lay(edit bridge, :west_foot, [(590, 360)])

@@ -3,7 +3,8 @@ import test_tabs { BrowserTab, becomes_true, css, wait }
 import ./bridge { Bridge }
 import ./helpers { game_with, lay, lone_span }
 import ./page_helpers {
-  pass_years, resume, text, color, lead_east, meters_left, open_game, point, status, year,
+  canvas, scale, pass_years, resume, text, color, lead_east, meters_left, open_game, point, status,
+  year,
 }
 
 with test_tabs
@@ -71,6 +72,24 @@ test "a root is kept if the page is reloaded while an arrow is still held" {
   wait(1060ms)
   tab.reload()
   expect meters_left(tab) == 16.0
+}
+
+type Interruption = reload | leave | hide | cancel_touch
+
+test "however a finger is interrupted, the root that it has grown is saved" {
+  set_time_limit(2m)
+  interruption = Interruption.all[each(0..Interruption.all.size)]
+  tab = open_game()
+  tab.finger_down(canvas(), 590.0 * scale(tab), 360.0 * scale(tab))
+  wait(1060ms)
+  match interruption {
+    :reload => tab.reload()
+    :leave => tab.visit("/?again")
+    :hide => tab.hide()
+    :cancel_touch => tab.cancel_touch()
+  }
+
+  expect json.try_decode<Game>(tab.stored(:local, "game") else "")?.tip?.steps == 8
 }
 
 test "after a reload, a gap that this season's root has closed still isn't a span" {

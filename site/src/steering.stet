@@ -66,10 +66,10 @@ pub fn let_go() {
   @held_arrows.clear()
 }
 
-// Whatever is let go in another window is never reported.
-task let_go_on_blur {
+// Whatever is let go in another window, or once the page has gone, is never reported.
+task let_go_on_leaving {
   loop {
-    await Window.wait_for(["blur"])
+    await Window.wait_for(["blur", "pagehide"])
     let_go()
   }
 }

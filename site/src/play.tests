@@ -215,3 +215,13 @@ test "the page takes up a game that its first version saved, unless it's been ma
     expect year(tab) == "Year 1"
   }
 }
+
+test "a saved game that's too old to count is refused, and the page still opens" {
+  ancient = json.encode(lone_span(3))
+    .replace(`"age":3`, `"age":70000000000000000`)
+    .replace(`"years_passed":3`, `"years_passed":70000000000000000`)
+  tab = open_game()
+  tab.store(:local, "game", ancient, is_heard: false)
+  tab.reload()
+  expect year(tab) == "Year 1"
+}

@@ -36,6 +36,8 @@ pub data Report { ending: Ending?, swept_knots: List<Size>, route: Route?, walke
 
 pub fn Game.new(gorge: Gorge) -> Game { Game { bridge: Bridge(gorge) } }
 
+pub fn Game.from_save(text: Str) -> Game? { json.try_decode<Game>(text) }
+
 pub fn Game.ending(self) -> Ending? { (try @tip).ending(@bridge) }
 
 // The year in which the last villager crossed.

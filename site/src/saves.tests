@@ -8,7 +8,10 @@ import ./helpers { weave }
 // The first version of the page saved this in year 6, five steps into its fourth root.
 const sample: Str = embed "samples/first_version.json"
 
-fn is_read(text: Str) -> Bool { json.try_decode<Game>(text) is not none }
+const numeral = ascii_set("-.0123456789")
+const largest_size = "72057594037927936"
+
+fn is_read(text: Str) -> Bool { Game.from_save(text) is not none }
 
 // Changes the first `from` in the text.
 fn edited(text: Str, from: Str, to: Str) -> Text {
@@ -103,9 +106,9 @@ test "however wildly a root is steered, it grows by quarter meters, and its game
       expect game.tip is some(tip) and tip.place.distance_to(before).is_near(10.0, 0.08)
     }
 
-    expect json.try_decode<Game>(json.encode(game)) == game
+    expect Game.from_save(json.encode(game)) == game
     _ = game.end_season()
-    expect json.try_decode<Game>(json.encode(game)) == game
+    expect Game.from_save(json.encode(game)) == game
   }
 }
 
@@ -115,7 +118,7 @@ test "a save with any one digit changed is either refused, or can be played on" 
   for at, byte in sample.bytes {
     if not byte.is_digit() { continue }
     for digit in ["0", "2", "9"] {
-      var game = json.try_decode<Game>("{sample[..at]}{digit}{sample[at + 1..]}") else continue
+      var game = Game.from_save("{sample[..at]}{digit}{sample[at + 1..]}") else continue
       read_count += 1
       _ = game.survey()
       weave(edit game)
@@ -125,4 +128,32 @@ test "a save with any one digit changed is either refused, or can be played on" 
   }
 
   expect read_count > 100
+}
+
+// Where each number in the text starts and ends.
+fn numbers_in(text: Str) -> List<(Int, Int)> {
+  var numbers = List<(Int, Int)>()
+  for at in 1..text.size {
+    if text[at - 1] == ':' and numeral.has(text[at]) {
+      numbers.push((at, text.bytes.skip(at, numeral)))
+    }
+  }
+
+  numbers
+}
+
+test "a save with any number made huge is either refused, or can be played on" {
+  set_time_limit(2m)
+  years = each("5", "1000000000", largest_size)
+  huge = each("1000000000", largest_size, "1e308", "-1e308", "1e999")
+  text = edited(sample, `"years_passed":5`, `"years_passed":` + years)
+  expect years == largest_size or is_read(text)
+  for (start, end) in numbers_in(text) {
+    var game = Game.from_save("{text[..start]}{huge}{text[end..]}") else continue
+    years_before = game.years_passed
+    _ = game.survey()
+    weave(edit game)
+    _ = game.end_season()
+    expect game.years_passed == years_before + 1
+  }
 }

@@ -54,6 +54,10 @@ pub type Bridge {
       }
     }
   }
+  // No way to a tree has as many steps as there are knots.
+  claim every lifeline in @lifelines {
+    if lifeline is some(mark) { mark.steps < @knots.size }
+  }
 
 pub Strand is Json
 pub Knot is Json

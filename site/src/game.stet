@@ -7,6 +7,9 @@ import ./strength
 import ./tip { Ending, Tip }
 import ./villagers { Villager }
 
+// No real game comes near this many years, and no tip turns through this many radians.
+const largest_saved_number = 1e9
+
 pub type Game {
   pub readonly bridge: Bridge,
   // This season's root, once it has sprouted.
@@ -36,7 +39,12 @@ pub data Report { ending: Ending?, swept_knots: List<Size>, route: Route?, walke
 
 pub fn Game.new(gorge: Gorge) -> Game { Game { bridge: Bridge(gorge) } }
 
-pub fn Game.from_save(text: Str) -> Game? { json.try_decode<Game>(text) }
+// Reading JSON checks the claims. This also refuses numbers that are too large to work with.
+pub fn Game.from_save(text: Str) -> Game? {
+  game = try json.try_decode<Game>(text)
+  heading = game.tip?.heading else 0.0
+  if max(F64(game.years_passed), heading.abs()) <= largest_saved_number { game } else { none }
+}
 
 pub fn Game.ending(self) -> Ending? { (try @tip).ending(@bridge) }
 

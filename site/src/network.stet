@@ -97,6 +97,9 @@ pub fn explore(joins: [Join], access: [Access]) -> List<Mark?> {
   claim never panics
   claim are_sound(joins, access, result)
   claim every join in joins { is_settled(access, result, join) }
+  claim every one in result {
+    if one is some(mark) { mark.steps < result.size }
+  }
 
   var marks: List<Mark?> = access.map(kind => if kind == :start { some(Mark {}) } else { none })
   loop {

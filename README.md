@@ -51,7 +51,8 @@ their strengths are compared with a plain count. Nothing checks how the notes so
 - A knot bears 3 kg for each year of its own age, and of each other root that's fused to it within a
   meter. A path is as strong as its weakest knot. Each villager is weighed alone, even if two set out
   in the same year.
-- A path starts and ends in a bank, where ladders reach any hold on a cliff. Nobody climbs to a bough.
+- A path starts and ends in a bank, where ladders reach any hold on a cliff. Nobody climbs a trunk,
+  but they follow roots at any slope, even over a bough.
 - A piece that's cut off from both trees dies, even if it has rooted in a bank.
 - A gorge's floods are the same in every game, so that times can be compared.
 - Later roots are drawn winding a little around the line that they were led along, so that they hide

@@ -52,8 +52,8 @@ view Rules() {
     <p>
       <b>"Get the village across. "</b>
       "A root bears {kilograms_a_year} kg for each year of its age, and of each root that’s fused to "
-      "it within a meter. Villagers wait for a path that bears them all the way, and they "
-      "won’t climb to a bough."
+      "it within a meter. Villagers wait for a path that bears them all the way. It has to "
+      "start and end in a bank, since they won’t climb a trunk."
     </p>
   </div>
 }

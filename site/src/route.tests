@@ -1,4 +1,5 @@
 import ./helpers { lay, stretch }
+import ./point { Point }
 
 // Knots 0 to 54 hang from west to east, and knots 55 to 109 arch back.
 fn two_spans() -> Bridge {
@@ -34,6 +35,18 @@ test "nobody can step onto a root that only leaves from a bough" {
   var bridge = Bridge(:brook)
   lay(edit bridge, :west_bough, [(600, 300), (860, 370)])
   expect strongest(bridge, by_strand(bridge, [50])) is none
+}
+
+test "a path can go over a bough, if a root leads up to it from the bank" {
+  var bridge = Bridge(:brook)
+  lay(edit bridge, :west_bough, [(340, 360)])
+  lay(edit bridge, :west_bough, [(370, 210)])
+  bridge.fuse(0)
+  for step in 1..=50 {
+    bridge.extend(Point(370.0 + 9.8 * F64(step), 210.0 + 3.0 * F64(step)))
+  }
+
+  expect strongest(bridge, by_strand(bridge, [6, 3]))?.knots == stretch(16, 0) + stretch(18, 68)
 }
 
 test "a span that a flood has cut is no route, however strong it was" {

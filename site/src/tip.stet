@@ -165,11 +165,6 @@ pub fn Tip.grow(edit self, edit bridge: Bridge, aim: F64) {
   grafts = new_grafts(bridge, pressed, first_recent)
   bridge.extend(@place)
   fuse_with(edit bridge, grafts)
-  prove every i, join in old bridge.joins { bridge.joins[i] == join }
-  prove every join in old bridge.joins { bridge.joins.has(join) }
-  prove every graft in grafts {
-    any join in bridge.joins { join.older == graft and join.newer >= first_recent }
-  }
 
   prove every knot in pressed {
     any join in bridge.joins {

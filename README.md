@@ -16,6 +16,21 @@ while you hold, and dots show where it's heading. The arrow keys steer too, 1 to
 
 It's written in Stet, whose pages are experimental. It has been tried only in Chromium.
 
+## Questions for the owner
+
+- **Should young wood borrow all of an old root's strength?** A one-year shoot that closes a 1.75 m
+  gap between two 42-year-old stubs bears the whole village, though nothing else is under their feet.
+  It could instead borrow only where the older root runs beside it.
+- **Should those who cross together be weighed together?** Each is weighed alone, so Khlur (12 kg)
+  and Iba (27 kg) can both be on a path that bears 27 kg. They could go one at a time instead.
+- **Should a path's slope matter?** Villagers go straight up a hanging root, if that way is strongest.
+- **Should the keyboard have a way to aim without growing?** A hovering mouse shows the dots for free,
+  but an arrow shows them only while it grows the root. Shift and an arrow could do that.
+- **Should a game have an end?** A bridge takes about 13 years, but it can be grown for ever. Tight
+  weaving makes a save of 1.3 MB by year 60, and of 5 MB, about all that a browser keeps, by year 130.
+  The page then says that it couldn't save, and seasons end slowly.
+- **Should the page say so when it refuses a save?** It starts a new game without a word.
+
 ## The rules that it keeps
 
 A root is a row of *knots*, a quarter of a meter apart. A *join* is recorded between each knot and
@@ -26,21 +41,22 @@ the next, and wherever two roots fuse.
 | **Every living root stays connected to a tree,** through recorded joins between living knots. The way ends at a bud, and no join is longer than 0.4 m. | Where the buds are, and how a distance is measured. |
 | **Villagers take the strongest continuous path.** If living knots link the banks, a path is found. No other could bear a kilogram more, and none that's as strong has fewer steps. A knot counts as in a bank just if it lies there. | The exact line of each cliff, which is proved only to within a meter, in the picture and above the river. |
 | **Nobody steps on a knot that's too weak for them,** and nobody is kept waiting by a path that would bear them. Each knot bears exactly what the formula below says. Only the year's walkers are ever walking. | That a walker is drawn on the ground, a ladder or wood that bears them, all the way, and that two walkers keep apart. |
-| **Each season adds exactly one year to every strand,** and growing a root ages none of them. No strand is older than the game, or as old as another. Each villager crosses at most once, in turn, in a year that has ended. | That the page ends a season just once, through double clicks, reloads and a second tab. The compiler checks that only one of its functions can end one. |
+| **Each season adds exactly one year to every strand,** and growing a root ages none of them. No strand is older than the game, or as old as another. Each villager crosses at most once, in turn, in a year that has ended. | That the page ends a season just once, through double clicks, held keys, reloads and a second tab. The compiler checks that only one of its functions can end one. |
 | A flood takes every knot that it reaches, and none that still has a dry way to a tree. It brings none back to life, moves no knot or join, and stays under the top of the cliffs. The season's report has just the knots that died. | How high each flood is, and what the page says about it. |
-| A root starts at the bud that it's given, and gains a knot with each step until it has ended. Older knots and joins stay as they were. | How the tip turns and sags, when a root ends, and the steering. |
-| A step (`Tip.grow`) leaves the tip joined, within its last meter, to every older root that it presses on, and fuses it with nothing else. It presses on all living older wood within 0.2 m, and on none beyond 0.4 m. | What counts as pressing between those two distances. |
+| A root starts at the bud that it's given, and gains a knot with each step until it has ended. Older knots and joins stay as they were. | How the tip turns and sags, when a root ends, and the steering, which is the same from both sides. |
+| A step (`Tip.grow`) leaves the tip joined, within its last meter, to the wood around every knot that it presses on: within 2 m along that root, with no break between. It fuses with nothing else. It presses on all living older wood within 0.2 m, and on none beyond 0.4 m. | What counts as pressing between those two distances, and that the game grows a root only by that step. |
 | The span in the page's survey never goes over this season's root. | That the survey is of the path that the villagers last chose, even after a reload in mid-season. |
 | A step, the end of a season, a survey and the flood forecast always finish. A flood and the search for a path can't panic. | That nothing else panics. The other proofs are about calls that return. |
 
 **Checked at run time:** each new join is measured as it's made, and one that was too long would
 panic, so the 0.4 m rests on that check. Tests steer roots at random, and it has never failed. A
 saved game is checked against all the claims on `Bridge` and `Game` when it's read. That refuses one
-that contradicts itself, but not a careful forgery.
+that contradicts itself, but not a careful forgery. One of over a billion years is refused too.
 
 Page tests read back the figures, the messages and pixels of the canvas, with and without reduced
-motion, and a scripted player finishes each gorge. Generated games are saved and read back, and
-their strengths are compared with a plain count. Nothing checks how the notes sound.
+motion. A scripted player finishes each gorge, by the rules alone and without the page. Generated
+games are saved and read back, and their strengths are compared with a plain count. When the page
+saves, and that it doesn't save over a newer game, is only tested. Nothing checks how the notes sound.
 
 ## What the brief left open
 
@@ -59,6 +75,9 @@ their strengths are compared with a plain count. Nothing checks how the notes so
   each other less. The rules use the line itself.
 - There's one saved game, which all tabs share. If its trees, banks, joins, ages, crossings or tip
   break the rules above, it's refused, and a new game starts.
+- The game is saved when you let go, leave the page or end a season. A tab that slept through
+  another's saves drops its next move, and shows the newer game.
+- The up arrow alone lifts a root the way that it's already going. A shortcut acts once for each press.
 - What the bridge is shown to bear leaves out this season's root, until the season ends.
 - With reduced motion, the water, mist, birds, rain and lights keep still. Roots still grow, floods
   rise and villagers walk.

@@ -13,7 +13,12 @@ const steps_a_second = 8.0
 const forecast_steps = 20
 
 // The game is saved whenever the player lets go, and at the end of each season.
-live saved = storage.slot("game", Game(:brook), from_text: Game.from_save, on.outside_change: follow_other_tab())
+live saved = storage.slot(
+  "game",
+  Game(:brook),
+  from_text: Game.from_save,
+  on.outside_change: follow_other_tab(),
+)
 
 pub var game = @saved.value
 pub var interlude: Interlude? = none

@@ -1,4 +1,4 @@
-import ./helpers { Plan, follow, game_with, lay, stretch, weave, woven_game }
+import ./helpers { Plan, follow, game_with, lay, shoot_over_gap, stretch, weave, woven_game }
 
 test "a lone root gains 3 kg a year, and each villager crosses once, when it just bears them" {
   var bridge = Bridge(:brook)
@@ -85,4 +85,18 @@ test "all through a season, the survey shows the route that the villagers last c
     follow(edit game, plan)
     expect game.survey() == survey
   }
+}
+
+test "a shoot over a 1.75 m gap bears only its own years, so the dog waits until it's four" {
+  var game = shoot_over_gap(70)
+  report = game.end_season()
+  expect report.route?.strength == 3 and report.walkers.is_empty()
+
+  // The stubs end at 560 and 630.
+  weakest = game.bridge.places_of(game.survey()?.weakest_knots else [])
+  expect weakest.map(place => place.x.round()) == [580.0, 590.0, 600.0, 610.0]
+
+  later = [game.end_season(), game.end_season(), game.end_season()]
+  expect later.map(year => year.route?.strength else 0) == [6, 9, 12]
+  expect later.map(year => year.walkers.size) == [0, 0, 1] and game.crossing_years == [46]
 }

@@ -85,3 +85,21 @@ pub fn lone_span(age: Int) -> Game {
   for _ in 0..age { _ = game.end_season() }
   game
 }
+
+// The brook with two level stubs, whose ends are this many units apart. The west one is 5.5 m long
+// and 42 years old, and the east one is 41.
+pub fn old_stubs(gap: Int) -> Game {
+  var bridge = Bridge(:brook)
+  lay(edit bridge, :west_foot, [(560, 360)])
+  bridge.add_a_year()
+  lay(edit bridge, :east_foot, [(560 + gap, 360)])
+  for _ in 0..41 { bridge.add_a_year() }
+  game_with(bridge)
+}
+
+// Those stubs, once this season's root has been led along both of them and into the east bank.
+pub fn shoot_over_gap(gap: Int) -> Game {
+  var game = old_stubs(gap)
+  weave(edit game, dip: 0.0)
+  game
+}

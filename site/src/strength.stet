@@ -1,5 +1,6 @@
 // What each knot can bear. Wood gets stronger every year, and fused strands share a load.
 import ./bridge { Bridge }
+import ./gorge { meter }
 import ./network { Join }
 
 part proofs/strength
@@ -21,7 +22,7 @@ pub spec fn are_within_a_meter(bridge: Bridge, graft: Int, knot: Int) -> Bool {
 }
 
 // Whether this join fuses a living knot of another strand to this knot's, within a meter of it.
-pub spec fn lends(bridge: Bridge, join: Join, strand: Int, knot: Int) -> Bool {
+pub spec fn fuses(bridge: Bridge, join: Join, strand: Int, knot: Int) -> Bool {
   older = bridge.knots.get(join.older) else return false
   newer = bridge.knots.get(join.newer) else return false
   older.strand != newer.strand
@@ -31,8 +32,22 @@ pub spec fn lends(bridge: Bridge, join: Join, strand: Int, knot: Int) -> Bool {
       or (newer.strand == strand and are_within_a_meter(bridge, join.older, knot)))
 }
 
+pub spec fn is_fused(bridge: Bridge, strand: Int, knot: Int) -> Bool {
+  any join in bridge.joins { fuses(bridge, join, strand, knot) }
+}
+
+// Whether a strand has a living knot within 0.4 m of this one, in a straight line.
+pub spec fn lies_beside(bridge: Bridge, strand: Int, knot: Int) -> Bool {
+  place = bridge.knots.get(knot)?.place else return false
+  any other in 0..bridge.knots.size {
+    bridge.is_alive(other)
+      and bridge.knots[other].strand == strand
+      and place.distance_to(bridge.knots[other].place) <= 0.4 * meter
+  }
+}
+
 pub spec fn is_partner(bridge: Bridge, strand: Int, knot: Int) -> Bool {
-  any join in bridge.joins { lends(bridge, join, strand, knot) }
+  is_fused(bridge, strand, knot) and lies_beside(bridge, strand, knot)
 }
 
 // The ages of this knot's partners, added up.
@@ -52,6 +67,13 @@ pub fn of_knots(bridge: Bridge) -> List<Size> {
   claim every knot in 0..result.size {
     if bridge.is_alive(knot) {
       result[knot] == 3 * (bridge.age_at(knot) + lent_years(bridge, knot))
+    }
+  }
+
+  // Where a root hangs alone, it bears no more than its own years allow, however it's joined.
+  claim every knot in 0..result.size {
+    result[knot] <= 3 * bridge.age_at(knot) or any strand in 0..bridge.strands.size {
+      strand != bridge.knots[knot].strand and lies_beside(bridge, strand, knot)
     }
   }
 
@@ -87,7 +109,7 @@ fn partners_of_knots(bridge: Bridge) -> List<List<Size>> {
     invariant every knot in 0..partners.size {
       every strand: Size {
         partners[knot].has(strand)
-          == any done in 0..number { lends(bridge, bridge.joins[done], strand, knot) }
+          == any done in 0..number { fuses(bridge, bridge.joins[done], strand, knot) }
       }
     }
 

@@ -46,7 +46,8 @@ fn plain_strengths(bridge: Bridge) -> List<Int> {
   }
 
   var strengths = List.filled(bridge.knots.size, 0)
-  for knot in bridge.living_knots() {
+  living = bridge.living_knots()
+  for knot in living {
     own = bridge.knots[knot].strand
     var near: List<Size> = [knot]
     for _ in 0..4 {
@@ -56,8 +57,13 @@ fn plain_strengths(bridge: Bridge) -> List<Int> {
     }
 
     fused = near.flat_map(one => touching[one]).map(one => bridge.knots[one].strand)
+    beside = living
+      .filter(one => bridge.knots[one].place.distance_to(bridge.knots[knot].place) <= 16.0)
+      .map(one => bridge.knots[one].strand)
     for number, strand in bridge.strands {
-      if number == own or fused.has(number) { strengths[knot] += 3 * strand.age }
+      if number == own or (fused.has(number) and beside.has(number)) {
+        strengths[knot] += 3 * strand.age
+      }
     }
   }
 

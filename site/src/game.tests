@@ -52,7 +52,7 @@ test "a survey names the knots that hold the route back" {
   lay(edit bridge, :west_bough, [(350, 355)])
   bridge.fuse(1)
   bridge.add_a_year()
-  expect game_with(bridge).survey()?.weakest_knots == stretch(6, 52)
+  expect game_with(bridge).survey()?.weakest_knots == stretch(3, 52)
 }
 
 test "a root that has only just reached across isn't surveyed as a span" {
@@ -99,4 +99,24 @@ test "a shoot over a 1.75 m gap bears only its own years, so the dog waits until
   later = [game.end_season(), game.end_season(), game.end_season()]
   expect later.map(year => year.route?.strength else 0) == [6, 9, 12]
   expect later.map(year => year.walkers.size) == [0, 0, 1] and game.crossing_years == [46]
+}
+
+test "old stubs carry a shoot over a gap only if each of its knots is within 0.4 m of one" {
+  // In a gap of a meter, the middle knot is half a meter from both.
+  (gap, kilograms, walker_count) = each((40, 3, 0), (30, 129, 6))
+  var game = shoot_over_gap(gap)
+  report = game.end_season()
+  expect report.route?.strength == kilograms and report.walkers.size == walker_count
+}
+
+test "a player who aims at bank height gets the village across in 13, 15 and 16 years" {
+  set_time_limit(2m)
+  (gorge, years) = each((Gorge.brook, 13), (Gorge.falls, 15), (Gorge.chasm, 16))
+  var game = Game(gorge)
+  for _ in 0..years {
+    weave(edit game, dip: 0.0)
+    _ = game.end_season()
+  }
+
+  expect game.finishing_year() == years
 }

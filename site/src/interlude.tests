@@ -4,7 +4,7 @@ import ./helpers { Plan, follow, game_with, lay, woven_game }
 import ./strength
 
 test "over the river, a walker is always drawn at a living knot that bears them" {
-  var game = woven_game(5)
+  var game = woven_game(6)
   var playing = Interlude { report: game.end_season() }
   expect playing.report.walkers == [Villager.dog]
   strengths = strength.of_knots(game.bridge)
@@ -118,12 +118,12 @@ test "the whole village keeps to the ladder or the ground, wherever a root has t
 
 test "on bridges that players grow, nobody is drawn in the air or on weak wood" (plans: [Plan; 5]) {
   set_time_limit(2m)
-  var game = woven_game(5)
+  var game = woven_game(6)
   for plan in plans {
     follow(edit game, plan)
     _ = watch_season(edit game)
   }
 
-  // The first five roots alone would get two across, so there was someone to watch.
+  // The first six roots alone would get two across, so there was someone to watch.
   expect game.crossing_years.size >= 2
 }

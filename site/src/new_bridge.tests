@@ -21,7 +21,7 @@ test "Cancel keeps the bridge, and choosing a gorge replaces it, even in the mon
 test "a gorge's record is its quickest bridge" {
   set_time_limit(2m)
   tab = resume(lone_span(0))
-  for (game, best) in [(lone_span(41), 42), (woven_game(12), 13), (lone_span(41), 13)] {
+  for (game, best) in [(lone_span(41), 42), (woven_game(13), 14), (lone_span(41), 14)] {
     tab.store(:local, "game", json.encode(game))
     pass_years(tab, 1)
     tab.click("Try another gorge")

@@ -1,6 +1,7 @@
-import test_tabs { wait }
+import json
+import test_tabs { css, wait }
 import ./bridge { Bridge }
-import ./helpers { game_with, lay, lone_span }
+import ./helpers { game_with, lay, lone_span, shoot_over_gap }
 import ./page_helpers { color, resume, lead_across, open_game, pass_years, status, text }
 
 with test_tabs
@@ -64,4 +65,34 @@ test "two who cross in one year are both drawn on the root, and climb the ladder
   expect color(tab, 857.0, 373.0).r == 0xe0
   wait(4s)
   expect text(tab, ".villagers b").starts_with("✓ Year 9 | ✓ Year 9 | 48 kg")
+}
+
+test "a shoot over a gap is shown to bear 3 kg, and is marked as weak there" {
+  set_time_limit(2m)
+  tab = resume(shoot_over_gap(70))
+  tab.click("End the season")
+  tab.click("Skip")
+  wait(300ms)
+  expect text(tab, "dd").starts_with("3 kg") and text(tab, ".villagers b").starts_with("12 kg")
+
+  // The label is over the gap, which is from 560 to 630, and the stubs don't glow.
+  expect color(tab, 600.0, 287.0).a > 190 and color(tab, 590.0, 353.0).r > 240
+  expect color(tab, 500.0, 346.0).a < 20 and color(tab, 690.0, 346.0).a < 20
+}
+
+test "those who crossed on a bridge that now bears less stay across, and the best time stands" {
+  set_time_limit(2m)
+  var game = shoot_over_gap(70)
+  _ = game.end_season()
+  tab = open_game()
+  crossed = `"crossing_years":[43,43,43,43,43,43]`
+  tab.store(:local, "game", json.encode(game).replace(`"crossing_years":[]`, crossed))
+  tab.store(:local, "records", `[{"gorge":"brook","years":43}]`)
+  tab.reload()
+  expect text(tab, "dd").starts_with("3 kg")
+  tab.click("Keep growing")
+  pass_years(tab, 1)
+  expect tab.texts(css(".villagers b")) == List.filled(6, Text("✓ Year 43"))
+  tab.click("New bridge")
+  expect text(tab, ".gorges em").starts_with("Best: 43 years")
 }

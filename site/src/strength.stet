@@ -1,5 +1,6 @@
-// What each knot can bear. Wood gets stronger every year, and fused strands share a load.
-import ./bridge { Bridge }
+// What each knot can bear. Wood gets stronger every year, and fused strands share a load where they
+// lie side by side.
+import ./bridge { Bridge, are_close }
 import ./gorge { meter }
 import ./network { Join }
 
@@ -7,7 +8,7 @@ part proofs/strength
 
 pub const kilograms_a_year = 3
 
-// A graft helps the knots within a meter of it, along each of its strands.
+// A graft can help the knots within a meter of it, along each of its strands.
 const graft_reach = 4
 
 // Whether two knots are at most four steps apart on one strand, which is alive from one to the
@@ -104,43 +105,63 @@ fn partners_of_knots(bridge: Bridge) -> List<List<Size>> {
     every strand: Size { result[knot].has(strand) == is_partner(bridge, strand, knot) }
   }
 
+  wood = wood_of_strands(bridge)
   var partners = List.filled(bridge.knots.size, List<Size>())
   for number, join in bridge.joins {
     invariant every knot in 0..partners.size {
       every strand: Size {
         partners[knot].has(strand)
-          == any done in 0..number { fuses(bridge, bridge.joins[done], strand, knot) }
+          == (lies_beside(bridge, strand, knot)
+            and any done in 0..number { fuses(bridge, bridge.joins[done], strand, knot) })
       }
     }
 
     if not bridge.is_graft(join) { continue }
-    (older, newer) = (bridge.knots[join.older].strand, bridge.knots[join.newer].strand)
-    lend(bridge, edit partners, older, join.newer, -1)
-    lend(bridge, edit partners, older, join.newer, 1)
-    lend(bridge, edit partners, newer, join.older, -1)
-    lend(bridge, edit partners, newer, join.older, 1)
+    lend(bridge, wood, edit partners, join.older, join.newer, -1)
+    lend(bridge, wood, edit partners, join.older, join.newer, 1)
+    lend(bridge, wood, edit partners, join.newer, join.older, -1)
+    lend(bridge, wood, edit partners, join.newer, join.older, 1)
   }
 
   partners
 }
 
-// Makes `strand` a partner of the knots on one side of a graft, as far as any break.
+// For each strand, its living knots.
+fn wood_of_strands(bridge: Bridge) -> List<List<Size>> {
+  claim is_all_wood(bridge, result)
+
+  var wood = List.filled(bridge.strands.size, List<Size>())
+  for knot in 0..bridge.knots.size {
+    if bridge.is_alive(knot) { wood[bridge.knots[knot].strand].push(knot) }
+  }
+
+  wood
+}
+
+// Makes the strand that `lender` is on a partner of the knots on one side of a graft, as far as any
+// break, wherever it lies beside them.
 fn lend(
   bridge: Bridge,
+  wood: [List<Size>],
   edit partners: List<List<Size>>,
-  strand: Size,
+  lender: Size,
   graft: Size,
   direction: Int,
 ) {
-  proved require partners.size == bridge.knots.size and graft < bridge.knots.size
+  proved require partners.size == bridge.knots.size and is_all_wood(bridge, wood)
+  proved require lender < bridge.knots.size and graft < bridge.knots.size
   proved require direction == 1 or direction == -1
   proved require every strands in partners { has_no_repeats(strands) }
   claim partners.size == old partners.size and every strands in partners { has_no_repeats(strands) }
   claim every knot in 0..partners.size {
-    is_helped = away_from(graft, knot, direction) >= 0 and are_within_a_meter(bridge, graft, knot)
+    strand = bridge.knots[lender].strand
+    is_helped = away_from(graft, knot, direction) >= 0
+      and are_within_a_meter(bridge, graft, knot)
+      and lies_beside(bridge, strand, knot)
     has_gained(partners[knot], (old partners)[knot], strand, is_helped)
   }
 
+  strand = bridge.knots[lender].strand
   for distance in 0..=graft_reach {
     invariant distance == 0
       or are_within_a_meter(
@@ -151,12 +172,27 @@ fn lend(
     invariant every knot in 0..partners.size {
       is_helped = 0 <= away_from(graft, knot, direction) < distance
         and are_within_a_meter(bridge, graft, knot)
+        and lies_beside(bridge, strand, knot)
       has_gained(partners[knot], (old partners)[knot], strand, is_helped)
     }
 
     knot = graft + direction * distance
     is_same_strand = bridge.knots.get(knot)?.strand == bridge.knots[graft].strand
     if not (is_same_strand and bridge.is_alive(knot)) { break }
-    if not partners[knot].has(strand) { partners[knot].push(strand) }
+    if partners[knot].has(strand) { continue }
+
+    // Where two strands run together, the wood beside a knot is as far from the graft as it is. So
+    // looking there first saves most searches.
+    is_beside = is_wood_beside(bridge, strand, lender + distance, knot)
+      or is_wood_beside(bridge, strand, lender - distance, knot)
+      or wood[strand].any(other => are_close(bridge.knots[other].place, bridge.knots[knot].place))
+    if is_beside { partners[knot].push(strand) }
   }
+}
+
+// Whether `other` is a living knot of this strand, within 0.4 m of `knot`.
+fn is_wood_beside(bridge: Bridge, strand: Size, other: Int, knot: Size) -> Bool {
+  bridge.knots.get(other)?.strand == strand
+    and bridge.is_alive(other)
+    and are_close(bridge.knots[other].place, bridge.knots[knot].place)
 }

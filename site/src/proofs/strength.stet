@@ -6,6 +6,15 @@ spec fn has_no_repeats(strands: [Size]) -> Bool {
   }
 }
 
+// Each strand's list has just its living knots.
+spec fn is_all_wood(bridge: Bridge, wood: [List<Size>]) -> Bool {
+  wood.size == bridge.strands.size and every strand in 0..wood.size {
+    every knot: Size {
+      wood[strand].has(knot) == (bridge.is_alive(knot) and bridge.knots[knot].strand == strand)
+    }
+  }
+}
+
 spec fn away_from(graft: Int, knot: Int, direction: Int) -> Int {
   if direction == 1 { knot - graft } else { graft - knot }
 }

@@ -1,6 +1,6 @@
 import ./bridge { Bridge }
 import ./gorge { Bank, Gorge, ground_y, meter }
-import ./helpers { Plan, follow, game_with, lay, woven_game }
+import ./helpers { Plan, follow, game_with, lay, shoot_over_gap, woven_game }
 import ./strength
 
 test "over the river, a walker is always drawn at a living knot that bears them" {
@@ -126,4 +126,14 @@ test "on bridges that players grow, nobody is drawn in the air or on weak wood" 
 
   // The first six roots alone would get two across, so there was someone to watch.
   expect game.crossing_years.size >= 2
+}
+
+test "over a 0.75 m gap all six cross in one year, with never two on the roots" {
+  var game = shoot_over_gap(30)
+  var playing = Interlude { report: game.end_season() }
+  expect playing.report.walkers == Villager.all
+  while not playing.is_over(game) {
+    playing.seconds += 0.05
+    expect Villager.all.count(one => 340.0 <= pose_of(one, game, playing).place.x <= 860.0) <= 1
+  }
 }

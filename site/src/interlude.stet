@@ -58,3 +58,13 @@ pub fn pose_of(villager: Villager, game: Game, interlude: read Interlude?) -> Po
   place = Footpath(game.bridge, route, villager).place_after(distance) else return across
   Pose { stage: :walking, place, distance }
 }
+
+// At no moment are two villagers on their way over. So a path that bears each of the year's walkers
+// bears all the weight that's ever on it.
+pub proof fn go_one_at_a_time(game: Game, playing: Interlude, strength: Size) {
+  spec walking = Villager.all.filter(one => pose_of(one, game, playing).stage == :walking)
+  claim walking.size <= 1
+  claim if every walker in playing.report.walkers { walker.kilograms <= strength } {
+    walking.sum(one => one.kilograms) <= strength
+  }
+}

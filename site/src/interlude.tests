@@ -50,10 +50,36 @@ fn is_on_sound_wood(bridge: Bridge, strengths: [Size], feet: Point, load: Int) -
   })
 }
 
+// Looks at the whole village together, all through an interlude.
+fn watch_crowd(game: Game, report: Report) {
+  land = game.bridge.gorge
+  var playing = Interlude { report }, set_out = List<Villager>()
+  while not playing.is_over(game) {
+    playing.seconds += 0.07
+    var on_roots = List<Villager>(), waiting = List<Point>()
+    for villager in Villager.all {
+      pose = pose_of(villager, game, playing)
+      if not is_on_land(land, pose.place) { on_roots.push(villager) }
+      if pose.stage == :walking and not set_out.has(villager) { set_out.push(villager) }
+      if pose.stage == :waiting {
+        expect land.bank_at(pose.place) == Bank.west and pose.place.y == ground_y
+        expect waiting.all(other => other.distance_to(pose.place) > 0.5 * meter)
+        waiting.push(pose.place)
+      }
+    }
+
+    expect on_roots.sum(one => one.kilograms) <= (report.route?.strength else 0)
+    expect on_roots.size <= 1
+  }
+
+  expect set_out == report.walkers.sorted_by(one => one.kilograms)
+}
+
 // Ends the season, and follows all six villagers through its interlude.
 fn watch_season(edit game: Game) -> Report {
   crossed_count = game.crossing_years.size
   report = game.end_season()
+  watch_crowd(game, report)
   strengths = strength.of_knots(game.bridge)
   for villager in Villager.all {
     var playing = Interlude { report }
@@ -136,4 +162,19 @@ test "over a 0.75 m gap all six cross in one year, with never two on the roots" 
     playing.seconds += 0.05
     expect Villager.all.count(one => 340.0 <= pose_of(one, game, playing).place.x <= 860.0) <= 1
   }
+}
+
+test "however many a root bears, and wherever it hangs, it never has more weight on it than that" (
+  age: u8,
+  dip: i8,
+  is_from_west: Bool,
+) {
+  set_time_limit(2m)
+  var bridge = Bridge(:brook)
+  (bud, end) = if is_from_west { (gorge.Bud.west_foot, 860) } else { (gorge.Bud.east_foot, 340) }
+  lay(edit bridge, bud, [(600, 300 + Int(dip)), (end, 370)])
+  for _ in 0..Int(age) % 48 { bridge.add_a_year() }
+  var game = game_with(bridge)
+  report = game.end_season()
+  watch_crowd(game, report)
 }

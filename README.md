@@ -18,8 +18,6 @@ It's written in Stet, whose pages are experimental. It has been tried only in Ch
 
 ## Questions for the owner
 
-- **Should those who cross together be weighed together?** Each is weighed alone, so Khlur (12 kg)
-  and Iba (27 kg) can both be on a path that bears 27 kg. They could go one at a time instead.
 - **Should a path's slope matter?** Villagers go straight up a hanging root, if that way is strongest.
 - **Should the keyboard have a way to aim without growing?** A hovering mouse shows the dots for free,
   but an arrow shows them only while it grows the root. Shift and an arrow could do that.
@@ -37,7 +35,8 @@ the next, and wherever two roots fuse.
 |-|-|
 | **Every living root stays connected to a tree,** through recorded joins between living knots. The way ends at a bud, and no join is longer than 0.4 m. | Where the buds are, and how a distance is measured. |
 | **Villagers take the strongest continuous path.** If living knots link the banks, a path is found. No other could bear a kilogram more, and none that's as strong has fewer steps. A knot counts as in a bank just if it lies there. | The exact line of each cliff, which is proved only to within a meter, in the picture and above the river. |
-| **Nobody steps on a knot that's too weak for them,** and nobody is kept waiting by a path that would bear them. Only the year's walkers are ever walking. | That a walker is drawn on the ground, a ladder or wood that bears them, all the way, and that two walkers keep apart. |
+| **Nobody steps on a knot that's too weak for them,** and nobody is kept waiting by a path that would bear them. Only the year's walkers are ever walking. | That a walker is drawn on the ground, a ladder or wood that bears them, all the way. |
+| **There's never more weight on the roots than the chosen path bears.** At most one villager is walking at any moment, and the others are at their places on the banks. | That they go lightest first, and that those places are on the ground and apart. |
 | **Wood gets strength only from living wood that's fused to it and lies beside it.** Each knot bears exactly what the formula below says. | That the figure and the marked weak stretch show this. |
 | **Each season adds exactly one year to every strand,** and growing a root ages none of them. No strand is older than the game, or as old as another. Each villager crosses at most once, in turn, in a year that has ended. | That the page ends a season just once, through double clicks, held keys, reloads and a second tab. The compiler checks that only one of its functions can end one. |
 | A flood takes every knot that it reaches, and none that still has a dry way to a tree. It brings none back to life, moves no knot or join, and stays under the top of the cliffs. The season's report has just the knots that died. | How high each flood is, and what the page says about it. |
@@ -66,7 +65,8 @@ saves, and that it doesn't save over a newer game, is only tested. Nothing check
   the knot's root within a meter, and also has a living knot within 0.4 m in a straight line. Young
   and old help each other alike. A path is as strong as its weakest knot.
 - A saved game's strengths are worked out afresh, but its crossings and the best times stand.
-- Each villager is weighed alone, even if two set out in the same year.
+- Those who cross in one year go one at a time, lightest first. Each waits on the west bank until the
+  one before has arrived. Skip ends the whole crossing.
 - A path starts and ends in a bank, where ladders reach any hold on a cliff. Nobody climbs a trunk,
   but they follow roots at any slope, even over a bough.
 - A piece that's cut off from both trees dies, even if it has rooted in a bank.

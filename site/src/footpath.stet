@@ -42,8 +42,14 @@ fn above(gorge: Gorge, bank: Bank, hold: Point) -> Point {
 expect above(:brook, :east, Point(850.0, 460.0)) == Point(860.0, 360.0)
 expect above(:brook, :west, Point(320.0, 364.0)) == Point(320.0, 360.0)
 
-// Where someone is who has walked this far, or none once they've arrived.
-pub fn Footpath.place_after(self, distance: F64) -> Point? {
+pub fn Footpath.length(self) -> F64 {
+  var total = 0.0
+  for i in 1..@places.size { total += @places[i - 1].distance_to(@places[i]) }
+  total
+}
+
+// Where someone is who has walked this far, and who stops at the end.
+pub fn Footpath.place_after(self, distance: F64) -> Point {
   var left = distance
   for i in 1..@places.size {
     length = @places[i - 1].distance_to(@places[i])
@@ -51,5 +57,5 @@ pub fn Footpath.place_after(self, distance: F64) -> Point? {
     left -= length
   }
 
-  none
+  @places[@places.size - 1]
 }

@@ -53,8 +53,8 @@ view Rules() {
       <b>"Get the village across. "</b>
       "A root bears {kilograms_a_year} kg for each year of its age. Another root adds its years "
       "where it’s fused within a meter and also lies within 0.4 m, so a shoot over a gap is on its "
-      "own. Villagers wait for a path that bears them all the way. It has to start and end in a "
-      "bank, since they won’t climb a trunk."
+      "own. Villagers wait for a path that bears them all the way, and cross one at a time. A "
+      "path has to start and end in a bank, since they won’t climb a trunk."
     </p>
   </div>
 }

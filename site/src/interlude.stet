@@ -3,12 +3,12 @@
 import ./footpath { Footpath, resting_place, waiting_place }
 import ./game { Game, Report }
 import ./point { Point }
+import ./route { Route }
 import ./villagers { Villager }
 
 const crest_time = 1.5
 const monsoon_time = 3.6
 const walking_speed = 115.0
-const time_between_walkers = 1.2
 
 pub data Interlude { report: Report, seconds: F64 = 0.0 }
 
@@ -46,6 +46,13 @@ pub fn pose_of(villager: Villager, game: Game, interlude: read Interlude?) -> Po
 
   claim if result.stage == :across { Int(villager) < game.crossing_years.size }
 
+  // Whoever isn't walking is at their own place on a bank.
+  claim match result.stage {
+    :waiting => identical(result.place, waiting_place(game.bridge.gorge, villager))
+    :across => identical(result.place, resting_place(game.bridge.gorge, villager))
+    :walking => true
+  }
+
   waiting = Pose { stage: :waiting, place: waiting_place(game.bridge.gorge, villager) }
   across = Pose { stage: :across, place: resting_place(game.bridge.gorge, villager) }
   if Int(villager) >= game.crossing_years.size { return waiting }
@@ -53,15 +60,33 @@ pub fn pose_of(villager: Villager, game: Game, interlude: read Interlude?) -> Po
   playing = interlude else return across
   route = playing.report.route else return across
   turn = playing.report.walkers.find(villager) else return across
-  distance = (playing.seconds - monsoon_time - F64(turn) * time_between_walkers) * walking_speed
-  if distance < 0.0 { return waiting }
-  place = Footpath(game.bridge, route, villager).place_after(distance) else return across
-  Pose { stage: :walking, place, distance }
+  if playing.is_monsoon() { return waiting }
+  (current_turn, pose) = playing.current_walker(game, route) else return across
+  if turn == current_turn { pose } else if turn < current_turn { across } else { waiting }
+}
+
+// Whose turn it is, and where they've got to, or none once all have arrived. Each sets out when the
+// one before has arrived.
+fn Interlude.current_walker(self, game: Game, route: Route) -> (Size, Pose)? {
+  var distance = (@seconds - monsoon_time) * walking_speed
+  for turn, walker in @report.walkers {
+    path = Footpath(game.bridge, route, walker)
+    length = path.length()
+    if distance < length {
+      return (turn, Pose { stage: :walking, place: path.place_after(distance), distance })
+    }
+
+    distance -= length
+  }
+
+  none
 }
 
 // At no moment are two villagers on their way over. So a path that bears each of the year's walkers
 // bears all the weight that's ever on it.
 pub proof fn go_one_at_a_time(game: Game, playing: Interlude, strength: Size) {
+  require every one in Villager.all { pose_of(one, game, playing) returns _ }
+
   spec walking = Villager.all.filter(one => pose_of(one, game, playing).stage == :walking)
   claim walking.size <= 1
   claim if every walker in playing.report.walkers { walker.kilograms <= strength } {

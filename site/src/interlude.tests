@@ -117,12 +117,11 @@ test "two walkers both take the old arch, though a shorter root would bear the f
   var playing = Interlude { report: watch_season(edit game) }
   expect playing.report.walkers == [Villager.dog, Villager.child]
 
-  // Each is weighed alone, so over the river they keep two meters apart.
   while not playing.is_over(game) {
     playing.seconds += 0.1
-    (dog, child) = (pose_of(:dog, game, playing).place, pose_of(:child, game, playing).place)
-    if 400.0 < dog.x < 800.0 {
-      expect dog.y == 300.0 and dog.distance_to(child) > 2.0 * meter
+    for walker in playing.report.walkers {
+      feet = pose_of(walker, game, playing).place
+      if 400.0 < feet.x < 800.0 { expect feet.y == 300.0 }
     }
   }
 }
@@ -177,4 +176,19 @@ test "however many a root bears, and wherever it hangs, it never has more weight
   var game = game_with(bridge)
   report = game.end_season()
   watch_crowd(game, report)
+}
+
+test "on a root that bears 27 kg, Iba steps on only after Khlur is off" {
+  var bridge = Bridge(:brook)
+  lay(edit bridge, :west_foot, [(860, 360)])
+  for _ in 0..8 { bridge.add_a_year() }
+  var game = game_with(bridge)
+  var playing = Interlude { report: game.end_season() }
+  expect playing.report.route?.strength == 27
+  while pose_of(:dog, game, playing).place.x <= 860.0 {
+    expect pose_of(:child, game, playing).place.x < 340.0
+    playing.seconds += 0.01
+  }
+
+  expect game.crossing_years == [9, 9] and not playing.is_over(game)
 }

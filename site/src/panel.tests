@@ -45,7 +45,7 @@ test "the dog waits at 9 kg, crosses at 12, and stays on the far bank" {
   expect color(tab, 1040.0, 346.0).r == 0xe0 and not tab.is_visible("Skip")
 }
 
-test "two who cross in one year are both drawn on the root, and climb the ladder from its end" {
+test "two who cross in one year take turns on the root, and climb the ladder from its end" {
   set_time_limit(2m)
   var bridge = Bridge(:brook)
   lay(edit bridge, :west_foot, [(400, 440), (852, 440)])
@@ -54,17 +54,34 @@ test "two who cross in one year are both drawn on the root, and climb the ladder
   tab.click("Let a year pass")
   wait(8s)
   expect status(tab)
-    == "Khlur (12 kg) and Iba (27 kg) set out along the strongest path, which bears 27 kg."
-  expect text(tab, ".villagers b").starts_with("Crossing | Crossing | 48 kg")
+    == "Khlur (12 kg) and Iba (27 kg) go one at a time along the strongest path, which bears 27 kg."
+  expect text(tab, ".villagers b").starts_with("Crossing | 27 kg | 48 kg")
 
-  // After 4.4 and 3.2 seconds of walking, the dog is near 761 and the child near 596.
-  expect color(tab, 756.0, 426.0).r == 0xe0 and color(tab, 592.0, 420.0).r == 0xee
+  // After 4.4 seconds of walking, the dog is near 761, and the child still waits at 268.
+  expect color(tab, 756.0, 426.0).r == 0xe0 and color(tab, 268.0, 340.0).r == 0xee
 
   // The root ends after 597 units of his walk, so after 650 his feet are 53 up the ladder.
   wait(1250ms)
   expect color(tab, 857.0, 373.0).r == 0xe0
-  wait(4s)
+
+  // His walk is 858 units, or 7.5 seconds. After 3.2 seconds of hers, she's near 596.
+  wait(5s)
+  expect text(tab, ".villagers b").starts_with("✓ Year 9 | Crossing | 48 kg")
+  expect color(tab, 592.0, 420.0).r == 0xee
+  wait(5s)
   expect text(tab, ".villagers b").starts_with("✓ Year 9 | ✓ Year 9 | 48 kg")
+}
+
+test "Skip, while the first of six is walking, leaves them all across in that year" {
+  set_time_limit(2m)
+  tab = resume(shoot_over_gap(30))
+  tab.click("End the season")
+  wait(5s)
+  expect text(tab, "dd").starts_with("129 kg")
+  expect text(tab, ".villagers b") == "Crossing | 27 kg | 48 kg | 69 kg | 93 kg | 126 kg"
+  tab.click("Skip")
+  expect tab.texts(css(".villagers b")) == List.filled(6, Text("✓ Year 43"))
+  expect text(tab, ".finale h2") == "A living bridge, in 43 years"
 }
 
 test "a shoot over a gap is shown to bear 3 kg, and is marked as weak there" {

@@ -57,9 +57,16 @@ pub fn monsoon(game: Game, report: Report) -> Text {
 }
 
 pub fn crossing(report: Report) -> Text {
-  names = report.walkers.map(walker => "{walker.label} ({walker.kilograms} kg)").join(" and ")
-  verb = if report.walkers.size == 1 { "sets" } else { "set" }
-  "{names} {verb} out along the strongest path, which bears {report.route?.strength else 0} kg."
+  names = report.walkers.map(walker => "{walker.label} ({walker.kilograms} kg)")
+  verb = if names.size == 1 { "sets out" } else { "go one at a time" }
+  strength = report.route?.strength else 0
+  "{listed(names)} {verb} along the strongest path, which bears {strength} kg."
+}
+
+// As in "A, B and C".
+fn listed(names: [Text]) -> Text {
+  if names.size <= 2 { return names.join(" and ") }
+  "{names[..names.size - 1].join(", ")} and {names[names.size - 1]}"
 }
 
 pub fn summary(bridge: Bridge) -> Text {

@@ -24,7 +24,6 @@ It's written in Stet, whose pages are experimental. It has been tried only in Ch
 - **Should a game have an end?** A bridge takes about 13 years, but it can be grown for ever. Tight
   weaving makes a save of 1.3 MB by year 60, and of 5 MB, about all that a browser keeps, by year 130.
   The page then says that it couldn't save, and seasons end slowly.
-- **Should the page say so when it refuses a save?** It starts a new game without a word.
 
 ## The rules that it keeps
 
@@ -74,7 +73,8 @@ saves, and that it doesn't save over a newer game, is only tested. Nothing check
 - Later roots are drawn winding a little around the line that they were led along, so that they hide
   each other less. The rules use the line itself.
 - There's one saved game, which all tabs share. If its trees, banks, joins, ages, crossings or tip
-  break the rules above, it's refused, and a new game starts.
+  break the rules above, it's refused, and a new game starts. The status line says so until you grow a
+  root, let a year pass or start a new bridge. Best times are kept.
 - The game is saved when you let go, leave the page or end a season. A tab that slept through
   another's saves drops its next move, and shows the newer game.
 - The up arrow alone lifts a root the way that it's already going. A shortcut acts once for each press.

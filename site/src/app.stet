@@ -59,6 +59,7 @@ view SeasonBar() {
     some(interlude) => words.crossing(interlude.report)
     none if play.is_celebrating =>
       "The whole village has crossed. The bridge will go on growing long after you."
+    none if play.has_lost_bridge => "Your saved bridge couldn't be read, so this is a new one."
     none => words.advice(play.game, play.survey)
   }
 

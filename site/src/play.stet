@@ -13,14 +13,20 @@ const steps_a_second = 8.0
 const forecast_steps = 20
 
 // The game is saved whenever the player lets go, and at the end of each season.
-live saved = storage.slot(
-  "game",
-  Game(:brook),
-  from_text: Game.from_save,
-  on.outside_change: follow_other_tab(),
-)
+// A slot doesn't write a value that it already has. So it has none until there's a game to read, or
+// a new one at the brook wouldn't replace a refused save.
+live saved =
+  storage.slot<Game?>("game", none, from_text: read_save, on.outside_change: follow_other_tab())
 
-pub var game = @saved.value
+fn read_save(text: Str) -> Game?? { some(some(try Game.from_save(text))) }
+
+live saved_game = @saved.value else Game(:brook)
+
+pub var game = @saved_game
+
+// Whether this game stands in for a saved one that was refused, and has had no move yet.
+pub var has_lost_bridge = @saved.is_unreadable
+
 pub var interlude: Interlude? = none
 pub var bud = Bud.west_foot
 
@@ -86,6 +92,7 @@ fn grow_for(seconds: F64) {
 
     due -= 1.0
     @step_share = 0.0
+    @has_lost_bridge = false
     @game.grow(@bud, aim)
     if @game.bridge.joins.last() is some(join) and @game.bridge.is_graft(join) {
       sound.graft(F64(@leading_tip.steps) / F64(steps_in_a_season))
@@ -99,6 +106,7 @@ pub fn end_season() {
   if not @can_grow { return }
 
   @step_share = 0.0
+  @has_lost_bridge = false
   report = @game.end_season()
   sound.season_ends(not report.walkers.is_empty())
   @interlude = Interlude { report }
@@ -146,12 +154,13 @@ fn save() {
   if not was_current { follow_other_tab() }
 }
 
-fn follow_other_tab() { take_up(@saved.value) }
+fn follow_other_tab() { take_up(@saved_game) }
 
 // Drops whatever was going on, and plays this game instead.
 fn take_up(other: Game) {
   end_interlude()
   @game = other
+  @has_lost_bridge = false
   @has_left_finale = false
   @survey = other.survey()
   @step_share = 0.0

@@ -1,5 +1,5 @@
 import json
-import test_tabs { BrowserTab, becomes_true, css, wait }
+import test_tabs { BrowserTab, becomes_true, css, open_blank_tab, wait }
 import ./bridge { Bridge }
 import ./helpers { game_with, lay, lone_span }
 import ./page_helpers {
@@ -224,4 +224,92 @@ test "a saved game that's too old to count is refused, and the page still opens"
   tab.store(:local, "game", ancient, is_heard: false)
   tab.reload()
   expect year(tab) == "Year 1"
+}
+
+const lost_bridge = "Your saved bridge couldn't be read, so this is a new one."
+
+fn open_on_rubbish() -> BrowserTab {
+  tab = open_blank_tab()
+  tab.store(:local, "game", "rubbish")
+  tab.store(:local, "records", `[{"gorge":"brook","years":13}]`)
+  tab.visit("/")
+  tab.set_frame_rate(8)
+  tab
+}
+
+test "the page says that it has refused a save until a year passes, and keeps the best times" {
+  set_time_limit(2m)
+  tab = open_on_rubbish()
+  expect year(tab) == "Year 1" and status(tab) == lost_bridge
+
+  // None of this is a move.
+  tab.press("3")
+  point(tab, 500.0, 360.0)
+  tab.click("New bridge")
+  expect text(tab, ".gorges em").starts_with("Best: 13 years")
+  tab.click("Cancel")
+  wait(5s)
+  expect status(tab) == lost_bridge
+  tab.reload()
+  expect status(tab) == lost_bridge
+
+  pass_years(tab, 1)
+  expect status(tab).starts_with("Press a glowing bud")
+  tab.reload()
+  expect year(tab) == "Year 2" and status(tab).starts_with("Press a glowing bud")
+  tab.click("New bridge")
+  expect text(tab, ".gorges em").starts_with("Best: 13 years")
+}
+
+test "the news of a lost bridge goes as soon as a root sprouts" {
+  tab = open_on_rubbish()
+  lead_east(tab, 500ms)
+  expect status(tab).starts_with("Hold to grow")
+  tab.reload()
+  expect status(tab).starts_with("Hold to grow")
+}
+
+test "the news of a lost bridge goes for good with a new one, even at the same gorge" {
+  set_time_limit(2m)
+  tab = open_on_rubbish()
+  tab.click("New bridge")
+  tab.click(css("b", text: each("Orange Brook", "Cloud Falls")))
+  expect status(tab).starts_with("Press a glowing bud")
+  tab.reload()
+  expect status(tab).starts_with("Press a glowing bud")
+}
+
+test "the news of a lost bridge goes with a move that couldn't be saved" {
+  tab = open_on_rubbish()
+  tab.set_storage_full(true)
+  pass_years(tab, 1)
+  expect year(tab) == "Year 2" and status(tab).starts_with("Press a glowing bud")
+}
+
+test "no bridge is said to be lost on a first visit, or when the storage is cleared" {
+  tab = open_game()
+  expect status(tab).starts_with("Press a glowing bud")
+  pass_years(tab, 1)
+  tab.store(:local, "game", none)
+  expect year(tab) == "Year 1" and status(tab).starts_with("Press a glowing bud")
+}
+
+test "the news of a lost bridge goes when another tab starts a new one" {
+  set_time_limit(2m)
+  first = open_on_rubbish()
+  second = open_game()
+  expect status(first) == lost_bridge and status(second) == lost_bridge
+  second.click("New bridge")
+  second.click(css("b", text: each("Orange Brook", "Cloud Falls")))
+  wait(500ms)
+  expect status(first).starts_with("Press a glowing bud")
+}
+
+test "a tab that's already open keeps its bridge if the save is spoiled, so none is lost" {
+  tab = resume(lone_span(3))
+  tab.store(:local, "game", "rubbish")
+  expect year(tab) == "Year 4" and status(tab).starts_with("Weave a new root")
+  pass_years(tab, 1)
+  tab.reload()
+  expect year(tab) == "Year 5"
 }

@@ -6,8 +6,9 @@ low, and the rest thickens into support for the next root. When the whole villag
 falls, and the bridge is shown with every strand colored by its age.
 
 **To play,** press a glowing bud, and hold the pointer where the tip should go. The root grows only
-while you hold, and dots show where it's heading. The arrow keys steer too, 1 to 4 choose a bud, and
-`?` opens the help. There are three gorges. The game and your best times are saved in the browser.
+while you hold, and dots show where it's heading. The arrow keys steer too, and with Shift they show
+the dots without growing. 1 to 4 choose a bud, and `?` opens the help. There are three gorges. The
+game and your best times are saved in the browser.
 
     stet run --watch    # serves the page
     stet test           # runs the tests, of which the page's need Chromium
@@ -19,8 +20,6 @@ It's written in Stet, whose pages are experimental. It has been tried only in Ch
 ## Questions for the owner
 
 - **Should a path's slope matter?** Villagers go straight up a hanging root, if that way is strongest.
-- **Should the keyboard have a way to aim without growing?** A hovering mouse shows the dots for free,
-  but an arrow shows them only while it grows the root. Shift and an arrow could do that.
 - **Should a game have an end?** A bridge takes about 13 years, but it can be grown for ever. Tight
   weaving makes a save of 1.3 MB by year 60, and of 5 MB, about all that a browser keeps, by year 130.
   The page then says that it couldn't save, and seasons end slowly.
@@ -78,6 +77,9 @@ saves, and that it doesn't save over a newer game, is only tested. Nothing check
 - The game is saved when you let go, leave the page or end a season. A tab that slept through
   another's saves drops its next move, and shows the newer game.
 - The up arrow alone lifts a root the way that it's already going. A shortcut acts once for each press.
+- While Shift is down, held arrows only aim, and change nothing in the game or its save. Pressing it
+  pauses a root, which saves it as letting go does. A held arrow always takes over from the pointer,
+  so with Shift it pauses that too. Shift alone doesn't.
 - What the bridge is shown to bear leaves out this season's root, until the season ends.
 - With reduced motion, the water, mist, birds, rain and lights keep still. Roots still grow, floods
   rise and villagers walk.

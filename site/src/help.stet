@@ -23,7 +23,7 @@ pub view Help() {
       <div class="columns">
         <Rules/>
         <div>
-          <p>"The arrow keys steer too."</p>
+          <p>"The arrow keys steer too. Hold Shift with them to see the dots without growing."</p>
           <shortcuts.Sheet commands={keys.commands}/>
         </div>
       </div>

@@ -24,11 +24,20 @@ var listener = shortcuts.Listener()
 pub fn press(event: KeyEvent) {
   steering.press_key(event)
   if event.repeat { return }
-  match @listener.press(event, commands) else return {
+  match @listener.press(unshifted(event), commands) else return {
     :choose(bud) => play.choose_bud(bud)
     :end_season => play.end_season()
     :skip => if play.interlude is not none { play.end_interlude() }
     :color_by_age => legend.toggle()
     :help => help.open()
   }
+}
+
+// Shift makes 2 into a sign such as @, which would keep a bud from being chosen while aiming.
+fn unshifted(event: KeyEvent) -> KeyEvent {
+  if event.shift and event.code.strip_prefix("Digit") is some(digit) and "1234".contains(digit) {
+    return KeyEvent { ..event, key: digit, shift: false }
+  }
+
+  event
 }

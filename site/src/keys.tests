@@ -1,5 +1,6 @@
-import test_tabs { becomes_true, role, wait }
-import ./page_helpers { color, meters_left, open_game, year }
+import test_tabs { BrowserTab, becomes_true, role, wait }
+import ./helpers { lone_span }
+import ./page_helpers { color, lead_east, meters_left, open_game, point, resume, year }
 
 with test_tabs
 
@@ -74,4 +75,115 @@ test "no shortcut acts again when its key repeats" {
     tab.key_up(command.keys)
     tab.press("escape")
   }
+}
+
+// A level root's eighth knot is 2 m out from its foot, and 6 units lower.
+fn has_dot(tab: BrowserTab, x: F64) -> Bool {
+  wait(300ms)
+  color(tab, x, 366.0).b > 200 and color(tab, x, 366.0).a > 150
+}
+
+test "Shift and an arrow show the dots, and the root grows along them when Shift is let go" {
+  set_time_limit(2m)
+  tab = open_game()
+  tab.key_down("shift")
+  expect not has_dot(tab, 419.5)
+  tab.key_down("right")
+  wait(3s)
+  expect has_dot(tab, 419.5) and color(tab, 425.0, 367.0).a < 100
+  expect meters_left(tab) == 18.0 and tab.is_visible("Let a year pass")
+
+  // Another bud can still be chosen, by its key or by the pointer.
+  tab.press("4")
+  expect not has_dot(tab, 419.5)
+  point(tab, 340.0, 400.0)
+  expect has_dot(tab, 419.5) and tab.stored(:local, "game") is none
+
+  tab.key_up("shift")
+  wait(1060ms)
+  tab.key_up("right")
+  expect meters_left(tab) == 16.0
+  wait(1s)
+  expect color(tab, 375.0, 360.5).a == 255 and color(tab, 415.0, 365.0).a == 255
+}
+
+test "with Shift, 1 to 4 are known by their keys, and the help by its sign" {
+  expect unshifted(KeyEvent { key: "@", code: "Digit2", shift: true }).key == "2"
+  expect unshifted(KeyEvent { key: "?", code: "Digit7", shift: true }).key == "?"
+  expect unshifted(KeyEvent { key: "é", code: "Digit2" }).key == "é"
+}
+
+test "Shift pauses a growing root, which goes on only if an arrow is still held" {
+  set_time_limit(2m)
+  tab = open_game()
+  tab.key_down("right")
+  wait(1060ms)
+  tab.key_down("shift")
+  wait(1s)
+  expect meters_left(tab) == 16.0
+  tab.key_up("shift")
+  wait(1s)
+  tab.key_down("shift")
+  left = meters_left(tab)
+  expect left < 14.5
+  tab.key_up("right")
+  tab.key_up("shift")
+  wait(1s)
+  expect meters_left(tab) == left
+  tab.reload()
+  expect meters_left(tab) == left
+}
+
+test "the pointer grows a root with Shift down, unless an arrow takes over from it" {
+  tab = open_game()
+  tab.key_down("shift")
+  lead_east(tab, 1060ms)
+  expect meters_left(tab) == 16.0
+  tab.key_down("up")
+  wait(1s)
+  expect meters_left(tab) == 16.0
+}
+
+test "however the arrows are held with Shift, neither the game nor its save changes" {
+  set_time_limit(3m)
+  tab = resume(lone_span(3))
+  if each(false, true) {
+    lead_east(tab, 560ms)
+    tab.pointer_up()
+  }
+
+  tab.key_down("shift")
+  wait(300ms)
+  (shown, saved) = (tab.screen(), tab.stored(:local, "game"))
+  arrows = ["right", "up", "left", "down"]
+  for arrow in arrows {
+    tab.key_down(arrow)
+    wait(300ms)
+    tab.key_repeat(arrow)
+    wait(300ms)
+  }
+
+  for arrow in arrows {
+    tab.key_up(arrow)
+    wait(300ms)
+  }
+
+  expect tab.screen() == shown and tab.stored(:local, "game") == saved
+}
+
+test "a Shift that's let go behind the help neither starts a root nor holds the next one back" {
+  set_time_limit(2m)
+  tab = open_game()
+  tab.key_down("shift")
+  tab.key_down("right")
+  tab.click("How to play")
+  expect tab.screen().contains("Hold Shift with them to see the dots without growing.")
+  tab.key_up("shift")
+  tab.click("Back to the gorge")
+  wait(500ms)
+  expect meters_left(tab) == 18.0
+  tab.key_up("right")
+  tab.key_down("right")
+  wait(1060ms)
+  expect meters_left(tab) == 16.0
 }

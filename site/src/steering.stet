@@ -1,4 +1,5 @@
 // Where the player is leading the root. It grows only while the pointer or an arrow is held down.
+// With Shift, the arrows only aim.
 import ./gorge
 import ./point { Point }
 
@@ -11,8 +12,14 @@ var pointer: Point? = none
 var pressing_id: Int? = none
 
 var held_arrows = Set<Text>()
+var is_shift_down = false
 
-pub live is_leading = @pressing_id is not none or not @held_arrows.is_empty()
+// Arrows that are held take over from the pointer, as in `aim_from`.
+pub live is_leading = if @held_arrows.is_empty() {
+  @pressing_id is not none
+} else {
+  not @is_shift_down
+}
 
 pub fn place_of(event: PointerEvent) -> Point {
   Point(event.x, event.y) * (gorge.width / event.width)
@@ -34,6 +41,7 @@ fn axis(backward: Str, forward: Str) -> F64 {
 }
 
 pub fn press_key(event: KeyEvent) {
+  @is_shift_down = event.shift
   if not event.key.starts_with("Arrow") or event.alt or event.ctrl or event.meta { return }
   event.prevent_default()
 
@@ -41,7 +49,10 @@ pub fn press_key(event: KeyEvent) {
   if not event.repeat { @held_arrows.add(event.key) }
 }
 
-pub fn lift_key(event: KeyEvent) { @held_arrows.swap_remove(event.key) }
+pub fn lift_key(event: KeyEvent) {
+  @is_shift_down = event.shift
+  @held_arrows.swap_remove(event.key)
+}
 
 pub fn press(event: PointerEvent) {
   if event.button != 0 or @pressing_id is not none { return }

@@ -17,13 +17,6 @@ game and your best times are saved in the browser.
 
 It's written in Stet, whose pages are experimental. It has been tried only in Chromium.
 
-## Questions for the owner
-
-- **Should a path's slope matter?** Villagers go straight up a hanging root, if that way is strongest.
-- **Should a game have an end?** A bridge takes about 13 years, but it can be grown for ever. Tight
-  weaving makes a save of 1.3 MB by year 60, and of 5 MB, about all that a browser keeps, by year 130.
-  The page then says that it couldn't save, and seasons end slowly.
-
 ## The rules that it keeps
 
 A root is a row of *knots*, a quarter of a meter apart. A *join* is recorded between each knot and
@@ -34,7 +27,7 @@ the next, and wherever two roots fuse.
 | **Every living root stays connected to a tree,** through recorded joins between living knots. The way ends at a bud, and no join is longer than 0.4 m. | Where the buds are, and how a distance is measured. |
 | **Villagers take the strongest continuous path.** If living knots link the banks, a path is found. No other could bear a kilogram more, and none that's as strong has fewer steps. A knot counts as in a bank just if it lies there. | The exact line of each cliff, which is proved only to within a meter, in the picture and above the river. |
 | **Nobody steps on a knot that's too weak for them,** and nobody is kept waiting by a path that would bear them. Only the year's walkers are ever walking. | That a walker is drawn on the ground, a ladder or wood that bears them, all the way. |
-| **There's never more weight on the roots than the chosen path bears.** At most one villager is walking at any moment, and the others are at their places on the banks. | That they go lightest first, and that those places are on the ground and apart. |
+| **There's never more weight on the roots than the chosen path bears.** At most one villager is walking at any moment, and the others are at their places on the banks. | That they go lightest first, that those places are on the ground and apart, and that the page draws them so. |
 | **Wood gets strength only from living wood that's fused to it and lies beside it.** Each knot bears exactly what the formula below says. | That the figure and the marked weak stretch show this. |
 | **Each season adds exactly one year to every strand,** and growing a root ages none of them. No strand is older than the game, or as old as another. Each villager crosses at most once, in turn, in a year that has ended. | That the page ends a season just once, through double clicks, held keys, reloads and a second tab. The compiler checks that only one of its functions can end one. |
 | A flood takes every knot that it reaches, and none that still has a dry way to a tree. It brings none back to life, moves no knot or join, and stays under the top of the cliffs. The season's report has just the knots that died. | How high each flood is, and what the page says about it. |
@@ -51,7 +44,8 @@ that contradicts itself, but not a careful forgery. One of over a billion years 
 Page tests read back the figures, the messages and pixels of the canvas, with and without reduced
 motion. A scripted player finishes each gorge, by the rules alone and without the page. Generated
 games are saved and read back, and their strengths are compared with a plain count. When the page
-saves, and that it doesn't save over a newer game, is only tested. Nothing checks how the notes sound.
+saves, that it doesn't save over a newer game, that it tells of a refused one, and that aiming with
+Shift changes nothing, are only tested. Nothing checks how the notes sound.
 
 ## What the brief left open
 
@@ -66,11 +60,14 @@ saves, and that it doesn't save over a newer game, is only tested. Nothing check
 - Those who cross in one year go one at a time, lightest first. Each waits on the west bank until the
   one before has arrived. Skip ends the whole crossing.
 - A path starts and ends in a bank, where ladders reach any hold on a cliff. Nobody climbs a trunk,
-  but they follow roots at any slope, even over a bough.
+  but they follow roots at any slope, even straight up one that hangs, or over a bough.
+- A game has no end. A bridge takes about 13 years, but it can be grown for ever. Tight weaving makes
+  a save of 1.3 MB by year 60, and of 5 MB, about all that a browser keeps, by year 130. The page then
+  says that it couldn't save, and seasons end slowly.
 - A piece that's cut off from both trees dies, even if it has rooted in a bank.
 - A gorge's floods are the same in every game, so that times can be compared.
 - Later roots are drawn winding a little around the line that they were led along, so that they hide
-  each other less. The rules use the line itself.
+  each other less. The rules, and all their distances, use the line itself.
 - There's one saved game, which all tabs share. If its trees, banks, joins, ages, crossings or tip
   break the rules above, it's refused, and a new game starts. The status line says so until you grow a
   root, let a year pass or start a new bridge. Best times are kept.

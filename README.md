@@ -37,7 +37,7 @@ the next, and wherever two roots fuse.
 | A step, the end of a season, a survey and the flood forecast always finish. A flood and the search for a path can't panic. | That nothing else panics. The other proofs are about calls that return. |
 
 **Checked at run time:** each new join is measured as it's made, and one that was too long would
-panic, so the 0.4 m rests on that check. Tests steer roots at random, and it has never failed. A
+panic, so its limit rests on that check. Tests steer roots at random, and it has never failed. A
 saved game is checked against all the claims on `Bridge` and `Game` when it's read. That refuses one
 that contradicts itself, but not a careful forgery. One of over a billion years is refused too.
 

@@ -47,15 +47,28 @@ games are saved and read back, and their strengths are compared with a plain cou
 saves, that it doesn't save over a newer game, that it tells of a refused one, and that aiming with
 Shift changes nothing, are only tested. Nothing checks how the notes sound.
 
+## Bracing
+
+- A knot *sways* if it's more than 2 m from both cliff tops, measured level. It then bears what its
+  wood does, but at most 60 kg unless it's railed, and at most 100 kg unless it's railed and hung.
+- It's *railed* if a living knot of any root, at least 3 years old, is from 0.75 to 1.5 m higher, at
+  most 0.5 m to either side, and at most 16 joins away.
+- It's *hung* if a living knot of a root from a bough, at least 3 years old, is at least 2 m above the
+  cliff tops, and at most 24 joins away.
+- Every limit includes its ends, and joins are counted through living knots of any age. Bracing is
+  worked out after the flood and the ageing, so this season's root counts for nothing until then.
+- Best times count only games that were finished with bracing, even if they were begun before it.
+  Older times are shown as "Before bracing", and never change.
+
 ## What the brief left open
 
 - A season is one root of up to 18 m, from one of four buds. It ends early in a bank, the river or
   the trees, or when you say so. You can also let a year pass with no root.
 - Then the flood comes, the roots age, and whoever the bridge now bears crosses, in that order.
 - A root holds up a tip better each year, and fully once it's four years old.
-- A knot bears 3 kg for each year of its own age. Another root adds its years, once, if it's fused to
-  the knot's root within a meter, and also has a living knot within 0.4 m in a straight line. Young
-  and old help each other alike. A path is as strong as its weakest knot.
+- A knot's wood bears 3 kg for each year of its own age. Another root adds its years, once, if it's
+  fused to the knot's root within a meter, and also has a living knot within 0.4 m in a straight
+  line. Young and old help each other alike. A path is as strong as its weakest knot.
 - A saved game's strengths are worked out afresh, but its crossings and the best times stand.
 - Those who cross in one year go one at a time, lightest first. Each waits on the west bank until the
   one before has arrived. Skip ends the whole crossing.

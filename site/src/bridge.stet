@@ -105,6 +105,18 @@ pub fn Bridge.is_graft(self, join: Join) -> Bool {
     and @is_alive(join.newer)
 }
 
+// For each living knot, the living knots that are joined to it.
+pub fn Bridge.neighbors(self) -> List<List<Size>> {
+  var neighbors = List.filled(@knots.size, List<Size>())
+  for join in @joins {
+    if not (@is_alive(join.older) and @is_alive(join.newer)) { continue }
+    neighbors[join.older].push(join.newer)
+    neighbors[join.newer].push(join.older)
+  }
+
+  neighbors
+}
+
 // The way that sap takes from a tree to a living knot. These claims show that there always is one.
 pub fn Bridge.sap_line(self, knot: Size) -> List<Size> {
   require @is_alive(knot)

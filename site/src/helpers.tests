@@ -9,13 +9,75 @@ import ./tip { Tip, step_length, steps_in_a_season }
 // more than a step apart, it adds knots along the line between them.
 pub fn lay(edit bridge: Bridge, bud: Bud, places: [(Int, Int)]) {
   bridge.sprout(bud)
-  var from = bridge.gorge.place_of(bud)
+  lay_on(edit bridge, places)
+}
+
+// Does the same from the end of the newest strand.
+pub fn lay_on(edit bridge: Bridge, places: [(Int, Int)]) {
+  var from = bridge.knots[bridge.knots.size - 1].place
   for (x, y) in places {
     to = Point(F64(x), F64(y))
     steps = (from.distance_to(to) / step_length).ceil().to_int_clamped()
     for step in 1..=steps { bridge.extend(from.toward(to, F64(step) / F64(steps))) }
     from = to
   }
+}
+
+// Fuses the newest knot to the oldest living one that's in the same place.
+pub fn fuse_here(edit bridge: Bridge) {
+  end = bridge.knots[bridge.knots.size - 1].place
+  older = bridge.living_knots().first_where(knot => bridge.knots[knot].place.distance_to(end) < 0.1)
+  bridge.fuse(older else panic("the newest knot is alive"))
+}
+
+// A root to lay at the brook. Places are in the picture's units, in which the cliff tops are at 340
+// and 860, bank height is 360, and a meter is 40.
+pub type Root =
+  // It runs level from the west foot to the east bank. Its knots are 0 to 52, and 9 to 43 sway.
+  | footway
+  // It rises by `rise` from the west foot, and runs level to the east cliff. At each post it drops to
+  // bank height, is fused there, and climbs back.
+  | rail(rise: Int, posts: List<Int>)
+  // It runs level from a bough, drops to bank height, and is fused there.
+  | hanger(bud: Bud, x: Int)
+
+// It's a meter high, with posts at 3.5, 6.5 and 9.5 m.
+pub const handrail: Root = :rail(40, [480, 600, 720])
+
+// These are at 4.5 and 8.5 m.
+pub const west_hanger: Root = :hanger(:west_bough, 520)
+pub const east_hanger: Root = :hanger(:east_bough, 680)
+
+pub fn lay_root(edit bridge: Bridge, root: Root) {
+  match root {
+    :footway => lay(edit bridge, :west_foot, [(860, 360)])
+    :rail(rise, posts) => {
+      y = 360 - rise
+      lay(edit bridge, :west_foot, [(340, y)])
+      for x in posts {
+        lay_on(edit bridge, [(x, y), (x, 360)])
+        fuse_here(edit bridge)
+        lay_on(edit bridge, [(x, y)])
+      }
+
+      lay_on(edit bridge, [(860, y)])
+    }
+    :hanger(bud, x) => {
+      lay(edit bridge, bud, [(x, 210), (x, 360)])
+      fuse_here(edit bridge)
+    }
+  }
+}
+
+// The brook with these roots, oldest first, at these ages.
+pub fn bridge_of(roots: [(Root, Int)]) -> Bridge {
+  var bridge = Bridge(:brook)
+  for i, (root, age) in roots {
+    lay_root(edit bridge, root)
+    for _ in (roots.get(i + 1)?.1 else 0)..age { bridge.add_a_year() }
+  }
+
+  bridge
 }
 
 // The knots from one to another, counting up or down, with both ends.
@@ -26,12 +88,31 @@ pub fn stretch(first: Size, last: Size) -> List<Size> {
 
 // Plays a season as a steady player would: from each foot in turn, along a line `dip` below the
 // top.
-pub fn weave(edit game: Game, dip: F64 = 10.0) {
-  bud = if game.years_passed % 2 == 0 { Bud.west_foot } else { Bud.east_foot }
+pub fn weave(edit game: Game, dip: F64 = 10.0, is_from_bough: Bool = false) {
+  (west, east) =
+    if is_from_bough { (Bud.west_bough, Bud.east_bough) } else { (Bud.west_foot, Bud.east_foot) }
+  bud = if game.years_passed % 2 == 0 { west } else { east }
   while game.ending() is none {
     y = game.tip?.place.y else gorge.ground_y
     game.grow(bud, Point(-bud.bank.side * 40.0, gorge.ground_y + dip - y).angle())
   }
+}
+
+// A game whose player weaves at bank height, except that after 10 years (12 at Thunder Gorge) they
+// lead two roots a meter higher, and then two from the boughs, 2.75 m above the banks.
+pub fn braced_game(land: gorge.Gorge, years: Int) -> Game {
+  var game = Game(land)
+  for year in 0..years {
+    match year - if land == :chasm { 12 } else { 10 } {
+      0 | 1 => weave(edit game, dip: -40.0)
+      2 | 3 => weave(edit game, dip: -110.0, is_from_bough: true)
+      else => weave(edit game, dip: 0.0)
+    }
+
+    _ = game.end_season()
+  }
+
+  game
 }
 
 // One season of a careless player, who leads a root along a wavy line, and may stop it early. With

@@ -1,5 +1,5 @@
 // Finds what can be reached along joins. Floods use this to learn which roots still lead to a tree,
-// and villagers use it to find a way across.
+// villagers to find a way across, and bracing to learn what a handrail or a hanger is tied to.
 import json { Json }
 
 // Two knots that have grown together, by their numbers. It can be followed either way.
@@ -172,4 +172,28 @@ pub fn walk_to(joins: [Join], marks: [Mark?], end: Size) -> List<Size> {
   }
 
   walk
+}
+
+// For each knot, whether it's at most `limit` steps from a start. `neighbors` has the knots that
+// are a step from each. Unlike `explore`, this looks no further, so it's quick enough to call
+// often.
+pub fn within(neighbors: [List<Size>], starts: [Size], limit: Size) -> List<Bool> {
+  var is_reached = List.filled(neighbors.size, false), edge = List<Size>()
+  reach(edit is_reached, edit edge, starts)
+  for _ in 0..limit {
+    var next = List<Size>()
+    for knot in edge { reach(edit is_reached, edit next, neighbors[knot]) }
+    edge = next
+  }
+
+  is_reached
+}
+
+// Marks these knots, and adds to `fresh` those that weren't marked yet.
+fn reach(edit is_reached: List<Bool>, edit fresh: List<Size>, knots: [Size]) {
+  for knot in knots {
+    if is_reached[knot] { continue }
+    is_reached[knot] = true
+    fresh.push(knot)
+  }
 }

@@ -24,3 +24,12 @@ test "nothing is reached without a start" {
   expect explore(ring, List.filled(6, Access.open)).all(mark => mark is none)
   expect explore([], []).is_empty()
 }
+
+test "a search with a limit reaches just the knots that are that near to some start" {
+  neighbors: List<List<Size>> = [[1, 4], [0, 2], [1, 3], [2, 4], [3, 0], []]
+  expect within(neighbors, [0], 0) == [true, false, false, false, false, false]
+  expect within(neighbors, [0], 1) == [true, true, false, false, true, false]
+  expect within(neighbors, [0], 2) == [true, true, true, true, true, false]
+  expect within(neighbors, [2, 5], 1) == [false, true, true, true, false, true]
+  expect not within(neighbors, [], 9).has(true)
+}

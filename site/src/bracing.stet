@@ -1,0 +1,74 @@
+// Out over the river a bridge sways. To bear much there, it needs a handrail to steady it, and
+// hangers from the boughs to hold it up.
+import ./bridge { Bridge }
+import ./gorge { Bank, ground_y, meter }
+import ./network
+import ./point { Point }
+
+// How many years old a root has to be to brace anything.
+pub const bracing_age = 3
+
+// A knot that's no further than this from a cliff top is steady.
+const steady_reach: F64 = 2.0 * meter
+
+// Where a handrail has to be, from the knot that it steadies.
+pub const lowest_rail: F64 = 0.75 * meter
+pub const highest_rail: F64 = 1.5 * meter
+const rail_reach: F64 = 0.5 * meter
+const rail_joins = 16
+
+// How far above the cliff tops a hanger has to come from.
+const lowest_hanger: F64 = 2.0 * meter
+const hanger_joins = 24
+
+// Places are in tenths, so a knot can be exactly on a limit. That mustn't be settled by how a
+// subtraction was rounded.
+const rounding_error = 1e-9
+
+pub fn sways(bridge: Bridge, knot: Size) -> Bool {
+  x = bridge.knots[knot].place.x
+  Bank.all.all(
+    bank => (x - bridge.gorge.cliff_at(bank, ground_y).x).abs() > steady_reach + rounding_error
+  )
+}
+
+// Those of these knots that have no handrail of at least this age.
+pub fn unrailed(bridge: Bridge, knots: [Size], least_age: Size) -> List<Size> {
+  neighbors = bridge.neighbors()
+  var left: List<Size> = knots
+  for rail in 0..bridge.knots.size {
+    if not is_grown(bridge, rail, least_age) { continue }
+    place = bridge.knots[rail].place
+
+    // One search serves all the knots under a rail, and most knots have none under them.
+    if not left.any(knot => is_over(place, bridge.knots[knot].place)) { continue }
+    is_tied = network.within(neighbors, [rail], rail_joins)
+    left.retain(knot => not (is_tied[knot] and is_over(place, bridge.knots[knot].place)))
+  }
+
+  left
+}
+
+// Those of these knots that have no hanger of at least this age.
+pub fn unhung(bridge: Bridge, knots: [Size], least_age: Size) -> List<Size> {
+  hangers = bridge.living_knots()
+    .filter(knot => is_grown(bridge, knot, least_age) and is_aloft(bridge, knot))
+  is_tied = network.within(bridge.neighbors(), hangers, hanger_joins)
+  knots.filter(knot => not is_tied[knot])
+}
+
+fn is_grown(bridge: Bridge, knot: Size, least_age: Size) -> Bool {
+  bridge.is_alive(knot) and bridge.age_at(knot) >= least_age
+}
+
+// Whether `rail` is where a handrail for `foot` has to be.
+fn is_over(rail: Point, foot: Point) -> Bool {
+  lowest_rail - rounding_error <= foot.y - rail.y <= highest_rail + rounding_error
+    and (foot.x - rail.x).abs() <= rail_reach + rounding_error
+}
+
+// Whether a knot is on a root from a bough, and high enough to hang from.
+fn is_aloft(bridge: Bridge, knot: Size) -> Bool {
+  not bridge.strands[bridge.knots[knot].strand].bud.is_on_ground
+    and ground_y - bridge.knots[knot].place.y >= lowest_hanger - rounding_error
+}

@@ -5,6 +5,10 @@ import ./gorge { Bank, ground_y, meter }
 import ./network
 import ./point { Point }
 
+// The most kilograms that a swaying knot bears with no handrail, and with a handrail but no hanger.
+pub const unrailed_limit = 60
+pub const unhung_limit = 100
+
 // How many years old a root has to be to brace anything.
 pub const bracing_age = 3
 
@@ -24,6 +28,19 @@ const hanger_joins = 24
 // Places are in tenths, so a knot can be exactly on a limit. That mustn't be settled by how a
 // subtraction was rounded.
 const rounding_error = 1e-9
+
+// What each knot bears, given what its wood does.
+pub fn limit(bridge: Bridge, wood: [Size]) -> List<Size> {
+  swaying = bridge.living_knots().filter(knot => sways(bridge, knot))
+  var strengths: List<Size> = wood
+  cap(edit strengths, unrailed(bridge, swaying, bracing_age), unrailed_limit)
+  cap(edit strengths, unhung(bridge, swaying, bracing_age), unhung_limit)
+  strengths
+}
+
+fn cap(edit strengths: List<Size>, knots: [Size], kilograms: Size) {
+  for knot in knots { strengths[knot] = min(strengths[knot], kilograms) }
+}
 
 pub fn sways(bridge: Bridge, knot: Size) -> Bool {
   x = bridge.knots[knot].place.x

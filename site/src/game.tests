@@ -1,11 +1,23 @@
-import ./helpers { Plan, follow, game_with, lay, shoot_over_gap, stretch, weave, woven_game }
+import ./helpers {
+  Plan, Root, braced_game, braced_span, east_hanger, follow, game_of, game_with, handrail, lay,
+  shoot_over_gap, stretch, weave, west_hanger, woven_game,
+}
 
-test "a lone root gains 3 kg a year, and each villager crosses once, when it just bears them" {
+test "a lone root gains 3 kg a year up to 60, and three villagers cross, when it just bears them" {
   var bridge = Bridge(:brook)
   lay(edit bridge, :west_foot, [(600, 380), (860, 370)])
-  var game = game_with(bridge), walkers = List<Villager>()
-  for _ in 0..41 { walkers += game.end_season().walkers }
-  expect game.crossing_years == [4, 9, 16, 23, 31] and game.finishing_year() is none
+  var game = game_with(bridge)
+  for year in 1..=44 {
+    expect game.end_season().route?.strength == min(3 * year, 60)
+  }
+
+  expect game.crossing_years == [4, 9, 16]
+}
+
+test "a braced root goes on gaining, and each villager crosses once, when it just bears them" {
+  var game = braced_span(6), walkers = List<Villager>()
+  for _ in 6..41 { walkers += game.end_season().walkers }
+  expect game.crossing_years == [7, 9, 16, 23, 31] and game.finishing_year() is none
   for _ in 0..3 { walkers += game.end_season().walkers }
   expect walkers == Villager.all and game.finishing_year() == 42
 }
@@ -35,14 +47,16 @@ test "a season has one root, which stops growing when it has ended" {
   expect game.end_season().ending == Ending.drowned
 }
 
-test "steady weaving gets the whole village over each gorge within 25 years" {
-  set_time_limit(2m)
+test "steady weaving gets only three villagers over any gorge in 30 years" {
+  set_time_limit(3m)
+  dip = each(0.0, 10.0)
   var game = Game(each(Gorge.brook, Gorge.falls, Gorge.chasm))
-  while game.finishing_year() is none {
-    weave(edit game)
+  for _ in 0..30 {
+    weave(edit game, dip: dip)
     _ = game.end_season()
-    expect game.years_passed <= 25
   }
+
+  expect game.crossing_years.size == 3
 }
 
 test "a survey names the knots that hold the route back" {
@@ -103,20 +117,84 @@ test "a shoot over a 1.75 m gap bears only its own years, so the dog waits until
 
 test "old stubs carry a shoot over a gap only if each of its knots is within 0.4 m of one" {
   // In a gap of a meter, the middle knot is half a meter from both.
-  (gap, kilograms, walker_count) = each((40, 3, 0), (30, 129, 6))
-  var game = shoot_over_gap(gap)
+  (gap, is_braced, kilograms, walker_count) =
+    each((40, false, 3, 0), (30, false, 60, 3), (30, true, 129, 6))
+  var game = shoot_over_gap(gap, is_braced: is_braced)
   report = game.end_season()
   expect report.route?.strength == kilograms and report.walkers.size == walker_count
 }
 
-test "a player who aims at bank height gets the village across in 13, 15 and 16 years" {
+test "a player who adds two rails and two hangers gets the village across in 16, 17 and 18 years" {
   set_time_limit(2m)
-  (gorge, years) = each((Gorge.brook, 13), (Gorge.falls, 15), (Gorge.chasm, 16))
-  var game = Game(gorge)
-  for _ in 0..years {
-    weave(edit game, dip: 0.0)
-    _ = game.end_season()
+  (gorge, years) = each(
+    (Gorge.brook, [7, 8, 10, 14, 14, 16]),
+    (Gorge.falls, [8, 10, 12, 15, 15, 17]),
+    (Gorge.chasm, [10, 11, 13, 16, 16, 18]),
+  )
+  expect braced_game(gorge, years[5]).crossing_years.map(year => Int(year)) == years
+}
+
+// What the bridge bears once the season ends, and who crosses then.
+fn outcome(edit game: Game) -> (Int, List<Villager>) {
+  report = game.end_season()
+  (report.route?.strength else 0, report.walkers)
+}
+
+test "a footway alone bears 60 kg, unless its wood bears less" {
+  (age, kilograms) = each((50, 60), (19, 57))
+  var game = game_of([(:footway, age)])
+  expect outcome(edit game) == (kilograms, [:dog, :child, :grandmother])
+}
+
+test "once its handrail is three years old it bears 100 kg, and Bah Phrang and Daphi cross" {
+  var game = game_of([(:footway, 50), (handrail, 2)])
+  expect outcome(edit game) == (60, [:dog, :child, :grandmother])
+  expect outcome(edit game) == (100, [:teacher, :farmer])
+}
+
+test "once both its hangers are three years old it bears what its wood does, and Kynsai crosses" {
+  var game = game_of([(:footway, 50), (handrail, 10), (west_hanger, 3), (east_hanger, 2)])
+  expect outcome(edit game) == (100, [:dog, :child, :grandmother, :teacher, :farmer])
+  expect outcome(edit game) == (153, [:mason])
+}
+
+// What the 50-year footway bears with these roots.
+fn footway_with(roots: [(Root, Int)]) -> Int {
+  var game = game_of([(Root.footway, 50)] + roots)
+  outcome(edit game).0
+}
+
+test footway_with {
+  [(:rail(40, [480, 720]), 10)]                    => 60
+  [(:rail(20, [480, 600, 720]), 10)]               => 60
+  [(:rail(30, [480, 600, 720]), 10)]               => 100
+  [(:rail(70, [480, 600, 720]), 10)]               => 60
+  [(handrail, 10), (:hanger(:west_bough, 600), 4)] => 100
+  [(west_hanger, 4), (east_hanger, 3)]             => 60
+}
+
+test "villagers leave an older root that sways for a younger one that's railed" {
+  // The arch's wood bears 177 kg, but it's far above the rail.
+  var bridge = Bridge(:brook)
+  lay(edit bridge, :east_foot, [(860, 200), (340, 200), (340, 360)])
+  for _ in 0..30 { bridge.add_a_year() }
+  first = bridge.knots.size
+  for root in [Root.footway, handrail] {
+    helpers.lay_root(edit bridge, root)
+    for _ in 0..14 { bridge.add_a_year() }
   }
 
-  expect game.finishing_year() == years
+  var game = game_with(bridge)
+  expect game.end_season().route == Route { knots: stretch(first, first + 52), strength: 87 }
+}
+
+test "a tie that's grown this season braces nothing until the season ends" {
+  var bridge = helpers.bridge_of([(:footway, 50), (:rail(40, [480, 720]), 10)])
+  lay(edit bridge, :west_bough, [(600, 210), (600, 320)])
+  helpers.fuse_here(edit bridge)
+  helpers.lay_on(edit bridge, [(600, 360)])
+  helpers.fuse_here(edit bridge)
+  var game = game_with(bridge)
+  expect game.survey()?.route.strength == 60
+  expect outcome(edit game).0 == 100
 }

@@ -35,8 +35,8 @@ pub fn fuse_here(edit bridge: Bridge) {
 pub type Root =
   // It runs level from the west foot to the east bank. Its knots are 0 to 52, and 9 to 43 sway.
   | footway
-  // It rises by `rise` from the west foot, and runs level to the east cliff. At each post it drops to
-  // bank height, is fused there, and climbs back.
+  // It rises by `rise` from the west foot, and runs level to the east cliff. At each post it drops
+  // to bank height, is fused there, and climbs back.
   | rail(rise: Int, posts: List<Int>)
   // It runs level from a bough, drops to bank height, and is fused there.
   | hanger(bud: Bud, x: Int)
@@ -89,11 +89,15 @@ pub fn stretch(first: Size, last: Size) -> List<Size> {
 // Plays a season as a steady player would: from each foot in turn, along a line `dip` below the
 // top.
 pub fn weave(edit game: Game, dip: F64 = 10.0, is_from_bough: Bool = false) {
-  (west, east) =
-    if is_from_bough { (Bud.west_bough, Bud.east_bough) } else { (Bud.west_foot, Bud.east_foot) }
+  (west, east) = if is_from_bough {
+    (Bud.west_bough, Bud.east_bough)
+  } else {
+    (Bud.west_foot, Bud.east_foot)
+  }
+
   bud = if game.years_passed % 2 == 0 { west } else { east }
   while game.ending() is none {
-    y = game.tip?.place.y else gorge.ground_y
+    y = (game.tip?.place else game.bridge.gorge.place_of(bud)).y
     game.grow(bud, Point(-bud.bank.side * 40.0, gorge.ground_y + dip - y).angle())
   }
 }
@@ -112,6 +116,14 @@ pub fn braced_game(land: gorge.Gorge, years: Int) -> Game {
     _ = game.end_season()
   }
 
+  game
+}
+
+// That player's game at the brook, with the root grown that will get the last villager across in
+// year 16.
+pub fn last_braced_season() -> Game {
+  var game = braced_game(:brook, 15)
+  weave(edit game, dip: 0.0)
   game
 }
 
@@ -167,20 +179,48 @@ pub fn lone_span(age: Int) -> Game {
   game
 }
 
+// Lays a handrail and two hangers over a level way across the brook. They take five years, and are
+// then 5, 4 and 3 years old.
+pub fn brace(edit bridge: Bridge) {
+  for root in [handrail, west_hanger, east_hanger] {
+    lay_root(edit bridge, root)
+    bridge.add_a_year()
+  }
+
+  bridge.add_a_year()
+  bridge.add_a_year()
+}
+
+// A game whose level root is this old, and has been braced since it was a year old.
+pub fn braced_span(age: Int) -> Game {
+  var bridge = bridge_of([(:footway, 1)])
+  brace(edit bridge)
+  var game = game_with(bridge)
+  for _ in 6..age { _ = game.end_season() }
+  game
+}
+
+// A game in which nobody has crossed, and these roots will have these ages once the season ends.
+pub fn game_of(roots: [(Root, Int)]) -> Game {
+  game_with(bridge_of(roots.map(((root, age)) => (root, age - 1))))
+}
+
 // The brook with two level stubs, whose ends are this many units apart. The west one is 5.5 m long
 // and 42 years old, and the east one is 41.
-pub fn old_stubs(gap: Int) -> Game {
+pub fn old_stubs(gap: Int, is_braced: Bool) -> Game {
   var bridge = Bridge(:brook)
   lay(edit bridge, :west_foot, [(560, 360)])
   bridge.add_a_year()
   lay(edit bridge, :east_foot, [(560 + gap, 360)])
-  for _ in 0..41 { bridge.add_a_year() }
+  for _ in 0..36 { bridge.add_a_year() }
+  if is_braced { brace(edit bridge) }
+  while bridge.oldest_age() < 42 { bridge.add_a_year() }
   game_with(bridge)
 }
 
 // Those stubs, once this season's root has been led along both of them and into the east bank.
-pub fn shoot_over_gap(gap: Int) -> Game {
-  var game = old_stubs(gap)
+pub fn shoot_over_gap(gap: Int, is_braced: Bool = false) -> Game {
+  var game = old_stubs(gap, is_braced)
   weave(edit game, dip: 0.0)
   game
 }

@@ -1,6 +1,6 @@
 import ./bridge { Bridge }
 import ./gorge { Bank, Gorge, ground_y, meter }
-import ./helpers { Plan, follow, game_with, lay, shoot_over_gap, woven_game }
+import ./helpers { Plan, brace, follow, game_with, lay, shoot_over_gap, woven_game }
 import ./strength
 
 test "over the river, a walker is always drawn at a living knot that bears them" {
@@ -135,8 +135,9 @@ test "the whole village keeps to the ladder or the ground, wherever a root has t
     (gorge.Bud.east_foot, (292, 330), (292, 368)),
   )
   var bridge = Bridge(:brook)
-  lay(edit bridge, bud, [turn, hold])
-  for _ in 0..50 { bridge.add_a_year() }
+  lay(edit bridge, bud, [(if bud == :west_foot { 800 } else { 400 }, 360), turn, hold])
+  for _ in 0..45 { bridge.add_a_year() }
+  brace(edit bridge)
   var game = game_with(bridge)
   expect watch_season(edit game).walkers == Villager.all
 }
@@ -154,7 +155,7 @@ test "on bridges that players grow, nobody is drawn in the air or on weak wood" 
 }
 
 test "over a 0.75 m gap all six cross in one year, with never two on the roots" {
-  var game = shoot_over_gap(30)
+  var game = shoot_over_gap(30, is_braced: true)
   var playing = Interlude { report: game.end_season() }
   expect playing.report.walkers == Villager.all
   while not playing.is_over(game) {

@@ -1,6 +1,6 @@
 import json
 import test_tabs { css }
-import ./helpers { lone_span, woven_game }
+import ./helpers { braced_span, last_braced_season, lone_span }
 import ./page_helpers { pass_years, resume, text, year }
 
 with test_tabs
@@ -21,9 +21,10 @@ test "Cancel keeps the bridge, and choosing a gorge replaces it, even in the mon
 test "a gorge's record is its quickest bridge" {
   set_time_limit(2m)
   tab = resume(lone_span(0))
-  for (game, best) in [(lone_span(41), 42), (woven_game(13), 14), (lone_span(41), 14)] {
+  for (game, best) in [(braced_span(41), 42), (last_braced_season(), 16), (braced_span(41), 16)] {
     tab.store(:local, "game", json.encode(game))
-    pass_years(tab, 1)
+    tab.press("e")
+    tab.click("Skip")
     tab.click("Try another gorge")
     expect text(tab, ".gorges em") == "Best: {best} years | Not bridged | Not bridged"
     tab.click("Cancel")
@@ -32,7 +33,7 @@ test "a gorge's record is its quickest bridge" {
 
 test "a slower bridge doesn't replace a record that this tab hasn't heard of" {
   set_time_limit(2m)
-  tab = resume(lone_span(41))
+  tab = resume(braced_span(41))
   tab.click("New bridge")
   tab.click("Cancel")
   tab.store(:local, "records", `[{"gorge":"brook","years":13}]`, is_heard: false)

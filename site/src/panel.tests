@@ -74,7 +74,7 @@ test "two who cross in one year take turns on the root, and climb the ladder fro
 
 test "Skip, while the first of six is walking, leaves them all across in that year" {
   set_time_limit(2m)
-  tab = resume(shoot_over_gap(30))
+  tab = resume(shoot_over_gap(30, is_braced: true))
   tab.click("End the season")
   wait(5s)
   expect text(tab, "dd").starts_with("129 kg")

@@ -1,5 +1,6 @@
 // What each knot can bear. Wood gets stronger every year, and fused strands share a load where they
-// lie side by side.
+// lie side by side. Where the bridge sways, it bears less unless it's braced.
+import ./bracing
 import ./bridge { Bridge, are_close }
 import ./gorge { meter }
 import ./network { Join }
@@ -60,11 +61,14 @@ pub spec fn lent_years(bridge: Bridge, knot: Int) -> Int {
 pub spec fn age_of(bridge: Bridge, strand: Int) -> Int { bridge.strands.get(strand)?.age else 0 }
 
 // The load in kilograms for each of the bridge's knots.
-pub fn of_knots(bridge: Bridge) -> List<Size> {
+pub fn of_knots(bridge: Bridge) -> List<Size> { bracing.limit(bridge, of_wood(bridge)) }
+
+// What each knot's wood would bear if nothing swayed.
+pub fn of_wood(bridge: Bridge) -> List<Size> {
   claim result.size == bridge.knots.size
   claim every knot in 0..result.size { bridge.is_alive(knot) or result[knot] == 0 }
 
-  // A living knot bears 3 kg for each year of its own strand, and of each partner, counted once.
+  // Living wood bears 3 kg for each year of its own strand, and of each partner, counted once.
   claim every knot in 0..result.size {
     if bridge.is_alive(knot) {
       result[knot] == 3 * (bridge.age_at(knot) + lent_years(bridge, knot))

@@ -23,13 +23,13 @@ fn doubled_root() -> Bridge {
 const young_strengths: List<Size> = [3, 3, 12, 12, 12, 12, 12, 12, 12, 12, 12, 3]
 
 test "a knot bears 3 kg for each year of its own wood, and of wood that's fused within a meter" {
-  expect of_knots(doubled_root()) == [9, 9, 12, 12, 12, 12, 12, 12, 12, 12, 12, 9] + young_strengths
+  expect of_wood(doubled_root()) == [9, 9, 12, 12, 12, 12, 12, 12, 12, 12, 12, 9] + young_strengths
 }
 
 test "a strand that's fused twice is counted once" {
   var bridge = doubled_root()
   bridge.fuse(11)
-  loads = of_knots(bridge)
+  loads = of_wood(bridge)
   expect loads[..12] == [9, 9, 12, 12, 12, 12, 12, 12, 12, 12, 12, 12]
   expect loads[12..] == [3, 3, 12, 12, 12, 12, 12, 12, 12, 12, 12, 12]
 }
@@ -40,7 +40,7 @@ test "a dead knot bears nothing, and help doesn't pass through it" {
   bridge.fuse(11)
   bridge.flood(365.0)
   newest = List.filled(42, Size(0)) + List.filled(2, Size(9))
-  expect of_knots(bridge) == [9, 9, 12, 12, 12, 12, 12, 12, 0, 9, 9, 9] + young_strengths + newest
+  expect of_wood(bridge) == [9, 9, 12, 12, 12, 12, 12, 12, 0, 9, 9, 9] + young_strengths + newest
 }
 
 test "roots that only meet help each other just where they're close, the young and the old alike" {
@@ -49,7 +49,7 @@ test "roots that only meet help each other just where they're close, the young a
   bridge.fuse(6)
   bridge.add_a_year()
   prop = List.filled(15, Size(3)) + List.filled(2, Size(12))
-  expect of_knots(bridge) == [9, 9, 9, 9, 9, 12, 12, 12, 9, 9, 9, 9] + prop
+  expect of_wood(bridge) == [9, 9, 9, 9, 9, 12, 12, 12, 9, 9, 9, 9] + prop
 }
 
 // What the end of a one-year shoot bears, if it fuses at knot 6 and then goes through these places.
@@ -58,7 +58,7 @@ fn load_at_end(take bridge: Bridge, places: [Point]) -> Size {
   bridge.fuse(6)
   for place in places { bridge.extend(place) }
   bridge.add_a_year()
-  of_knots(bridge)[bridge.knots.size - 1]
+  of_wood(bridge)[bridge.knots.size - 1]
 }
 
 test "wood helps from 0.4 m away, and no further" {
@@ -75,7 +75,7 @@ test "any living knot of a fused root will do, but a dead one won't" {
   expect load_at_end(bridge, places) == 3
 }
 
-test "an empty gorge has no strengths" { expect of_knots(Bridge(:brook)).is_empty() }
+test "an empty gorge has no strengths" { expect of_wood(Bridge(:brook)).is_empty() }
 
 // Works from each knot outward, where the code works from each graft.
 fn plain_strengths(bridge: Bridge) -> List<Int> {
@@ -111,12 +111,12 @@ fn plain_strengths(bridge: Bridge) -> List<Int> {
   strengths
 }
 
-test "on bridges that players grow, every knot bears what a plain count gives" (plans: [Plan; 6]) {
+test "on bridges that players grow, all wood bears what a plain count gives" (plans: [Plan; 6]) {
   set_time_limit(2m)
   var game = woven_game(3)
   for plan in plans {
     follow(edit game, plan)
     _ = game.end_season()
-    expect of_knots(game.bridge).map(load => Int(load)) == plain_strengths(game.bridge)
+    expect of_wood(game.bridge).map(load => Int(load)) == plain_strengths(game.bridge)
   }
 }

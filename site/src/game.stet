@@ -17,6 +17,8 @@ pub type Game {
   pub readonly years_passed: Size = 0,
   // The year in which each villager crossed. They go in order, since the lightest is first.
   pub readonly crossing_years: List<Size> = [],
+  // The year in which the last villager crossed, unless that was before bridges needed bracing.
+  pub readonly braced_finish: Size? = none,
 }
   claim @tip is none or @bridge.has_living_tip()
   // The tip is at the end of the newest strand, which has grown no more than a season allows.
@@ -31,6 +33,7 @@ pub type Game {
   claim every year in @crossing_years {
     @years_passed - @bridge.oldest_age() < year <= @years_passed
   }
+  claim @braced_finish is none or @braced_finish == @crossing_years.get(Villager.all.size - 1)
 
 pub Game is Json
 
@@ -78,6 +81,7 @@ pub fn Game.grow(edit self, bud: Bud, aim: F64) {
 
   // No time passes within a season.
   claim @years_passed == old @years_passed and @crossing_years == old @crossing_years
+  claim @braced_finish == old @braced_finish
   claim every i, strand in old @bridge.strands { @bridge.strands.get(i) == strand }
 
   // Nothing that was there moves, comes apart, dies or comes back to life.
@@ -169,6 +173,13 @@ pub fn Game.end_season(edit self) -> Report {
     }
   }
 
+  // A game gets its time as it's finished, so one that was finished before bracing never has one.
+  claim if (old self).finishing_year() is none {
+    @braced_finish == @finishing_year()
+  } else {
+    @braced_finish == old @braced_finish
+  }
+
   ending = @ending()
   @tip = none
   were_alive = @bridge.living_knots()
@@ -179,6 +190,7 @@ pub fn Game.end_season(edit self) -> Report {
   best = route.strongest(@bridge, strength.of_knots(@bridge))
   walkers = borne_by(best?.strength else 0, @crossing_years.size)
   @crossing_years.grow_by(walkers.size, @years_passed)
+  if walkers.has(:mason) { @braced_finish = @years_passed }
   swept_knots = were_alive.filter(knot => not @bridge.is_alive(knot))
   Report { ending, swept_knots, route: best, walkers }
 }

@@ -36,13 +36,22 @@ pub view NewBridge() {
             <b>{gorge.label}</b>
             <small>"{gorge.span_meters} m wide"</small>
             <small>{character(gorge)}</small>
-            <em>
-              if records.best(gorge) is some(years) { "Best: {years} years" } else { "Not bridged" }
-            </em>
+            <Times gorge={gorge}/>
           </button>
         }
       </div>
       <footer><button autofocus on.click={@is_open = false}>"Cancel"</button></footer>
     </dialog.Dialog>
   }
+}
+
+view Times(gorge: Gorge) {
+  live earlier = records.best_before_bracing(gorge)
+
+  if records.best(gorge) is some(years) {
+    <em>"Best: {years} years"</em>
+  } else if @earlier is none {
+    <em>"Not bridged"</em>
+  }
+  if @earlier is some(years) { <em class="earlier">"Before bracing: {years} years"</em> }
 }

@@ -1,7 +1,8 @@
 import json
-import test_tabs { css }
-import ./helpers { braced_span, last_braced_season, lone_span }
-import ./page_helpers { pass_years, resume, text, year }
+import test_tabs { BrowserTab, css }
+import ./game { Game }
+import ./helpers { brace, braced_span, bridge_of, game_with, last_braced_season, lone_span, weave }
+import ./page_helpers { open_game, pass_years, resume, text, year }
 
 with test_tabs
 
@@ -36,9 +37,84 @@ test "a slower bridge doesn't replace a record that this tab hasn't heard of" {
   tab = resume(braced_span(41))
   tab.click("New bridge")
   tab.click("Cancel")
-  tab.store(:local, "records", `[{"gorge":"brook","years":13}]`, is_heard: false)
+  tab.store(:local, "braced_records", `[{"gorge":"brook","years":13}]`, is_heard: false)
   pass_years(tab, 1)
   tab.reload()
   tab.click("Try another gorge")
   expect text(tab, ".gorges em") == "Best: 13 years | Not bridged | Not bridged"
+}
+
+test "a best time that couldn't be saved is saved with a later year" {
+  set_time_limit(2m)
+  tab = resume(braced_span(41))
+  tab.set_storage_full(true)
+  pass_years(tab, 1)
+  tab.set_storage_full(false)
+  tab.click("Keep growing")
+  pass_years(tab, 1)
+  tab.reload()
+  expect times(tab) == "Best: 42 years | Not bridged | Not bridged"
+}
+
+fn times(tab: BrowserTab) -> Text {
+  tab.click("New bridge")
+  shown = text(tab, ".gorges em")
+  tab.click("Cancel")
+  shown
+}
+
+// What the page saved before bracing, once a player who aims at bank height had finished the brook.
+fn old_finished_game() -> Text {
+  var game = Game(:brook)
+  for _ in 0..13 {
+    weave(edit game, dip: 0.0)
+    _ = game.end_season()
+  }
+
+  json.encode(game).replace(`"crossing_years":[7,8,10]`, `"crossing_years":[7,8,10,11,12,13]`)
+}
+
+const old_records = `[{"gorge":"brook","years":13}]`
+
+test "a game that was finished before bracing keeps its crossings and its time, but sets no best" {
+  set_time_limit(2m)
+  tab = open_game()
+  tab.store(:local, "game", old_finished_game())
+  tab.store(:local, "records", old_records)
+  tab.reload()
+  expect text(tab, ".villagers b")
+    == "✓ Year 7 | ✓ Year 8 | ✓ Year 10 | ✓ Year 11 | ✓ Year 12 | ✓ Year 13"
+  expect text(tab, "dd").starts_with("60 kg")
+  tab.click("Keep growing")
+  pass_years(tab, 1)
+  tab.reload()
+  expect times(tab) == "Before bracing: 13 years | Not bridged | Not bridged"
+
+  tab.store(:local, "game", json.encode(last_braced_season()))
+  tab.click("End the season")
+  tab.reload()
+  expect times(tab) == "Best: 16 years | Before bracing: 13 years | Not bridged | Not bridged"
+  expect tab.stored(:local, "records") == old_records
+}
+
+test "nor does it set one when a tab that slept takes it up, in place of a finish of its own" {
+  set_time_limit(2m)
+  tab = resume(braced_span(41))
+  tab.store(:local, "game", old_finished_game(), is_heard: false)
+  tab.click("Let a year pass")
+  expect year(tab) == "Year 13" and times(tab) == "Not bridged | Not bridged | Not bridged"
+}
+
+test "a game that was begun before bracing sets a best when it's finished" {
+  set_time_limit(2m)
+  var bridge = bridge_of([(:footway, 36)])
+  brace(edit bridge)
+
+  // Two of these five crossed with no handrail, as they could then.
+  crossed = `"crossing_years":[4,9,16,23,31]`
+  tab = open_game()
+  saved = json.encode(game_with(bridge)).replace(`"crossing_years":[]`, crossed)
+  tab.store(:local, "game", saved)
+  pass_years(tab, 1)
+  expect times(tab) == "Best: 42 years | Not bridged | Not bridged"
 }

@@ -111,5 +111,5 @@ test "those who crossed on a bridge that now bears less stay across, and the bes
   pass_years(tab, 1)
   expect tab.texts(css(".villagers b")) == List.filled(6, Text("✓ Year 43"))
   tab.click("New bridge")
-  expect text(tab, ".gorges em").starts_with("Best: 43 years")
+  expect text(tab, ".gorges em").starts_with("Before bracing: 43 years | Not")
 }

@@ -112,7 +112,7 @@ pub fn end_season() {
   @interlude = Interlude { report }
   @survey = @game.survey()
   save()
-  if @game.finishing_year() is some(years) { records.note(@game.bridge.gorge, years) }
+  if @game.braced_finish is some(years) { records.note(@game.bridge.gorge, years) }
 }
 
 task play_interlude {

@@ -231,7 +231,7 @@ const lost_bridge = "Your saved bridge couldn't be read, so this is a new one."
 fn open_on_rubbish() -> BrowserTab {
   tab = open_blank_tab()
   tab.store(:local, "game", "rubbish")
-  tab.store(:local, "records", `[{"gorge":"brook","years":13}]`)
+  tab.store(:local, "braced_records", `[{"gorge":"brook","years":13}]`)
   tab.visit("/")
   tab.set_frame_rate(8)
   tab

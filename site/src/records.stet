@@ -6,10 +6,16 @@ import ./gorge { Gorge }
 data Record { gorge: Gorge, years: Size }
 Record is Json
 
-live saved = storage.slot("records", List<Record>())
+live saved = storage.slot("braced_records", List<Record>())
 
-pub fn best(gorge: Gorge) -> Size? {
-  @saved.value.first_where(record => record.gorge == gorge)?.years
+// These were set before bridges needed bracing, and are only read.
+live before_bracing = storage.slot("records", List<Record>())
+
+pub fn best(gorge: Gorge) -> Size? { years_at(@saved.value, gorge) }
+pub fn best_before_bracing(gorge: Gorge) -> Size? { years_at(@before_bracing.value, gorge) }
+
+fn years_at(records: [Record], gorge: Gorge) -> Size? {
+  records.first_where(record => record.gorge == gorge)?.years
 }
 
 pub fn note(gorge: Gorge, years: Size) {

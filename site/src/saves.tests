@@ -81,6 +81,12 @@ test is_read_with_crossings {
   8, "[3]"                   => false
 }
 
+test "a time that counts has to be the year in which the last villager crossed" {
+  expect is_read_with_crossings(5, `[1, 3, 3, 4, 4, 5], "braced_finish": 5`)
+  expect not is_read_with_crossings(5, `[1, 3, 3, 4, 4, 5], "braced_finish": 4`)
+  expect not is_read_with_crossings(5, `[1, 3, 3, 4, 5], "braced_finish": 5`)
+}
+
 test "the tip has to be where its root has got to" {
   (from, to) = each(
     (`"tip":{"place":{"x":389`, `"tip":{"place":{"x":850`),

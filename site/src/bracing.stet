@@ -42,6 +42,35 @@ fn cap(edit strengths: List<Size>, knots: [Size], kilograms: Size) {
   for knot in knots { strengths[knot] = min(strengths[knot], kilograms) }
 }
 
+// How a knot stands for one kind of brace. One that's `young` is in place, and only needs time.
+pub type Brace = needless | missing | young | sound
+
+// How each knot of a path is braced, in the path's order.
+pub data Bracing { rails: List<Brace>, hangers: List<Brace> }
+
+pub fn of_path(bridge: Bridge, path: [Size]) -> Bracing {
+  swaying = path.filter(knot => sways(bridge, knot))
+  no_rail = unrailed(bridge, swaying, bracing_age)
+  no_hanger = unhung(bridge, swaying, bracing_age)
+  Bracing {
+    rails: braces_along(path, swaying, no_rail, unrailed(bridge, no_rail, 1)),
+    hangers: braces_along(path, swaying, no_hanger, unhung(bridge, no_hanger, 1)),
+  }
+}
+
+// `bare` has those of the unbraced knots that haven't even young wood in place.
+fn braces_along(path: [Size], swaying: [Size], unbraced: [Size], bare: [Size]) -> List<Brace> {
+  path.map(knot => {
+    if not swaying.has(knot) { return Brace.needless }
+    if bare.has(knot) { :missing } else if unbraced.has(knot) { :young } else { :sound }
+  })
+}
+
+// The share of a span's swaying knots that are braced, rounded down. Every span has some that sway.
+pub fn percent(braces: [Brace]) -> Int {
+  100 * braces.count(brace => brace == :sound) / braces.count(brace => brace != :needless)
+}
+
 pub fn sways(bridge: Bridge, knot: Size) -> Bool {
   x = bridge.knots[knot].place.x
   Bank.all.all(

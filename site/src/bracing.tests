@@ -1,6 +1,6 @@
-import ./gorge { Bud, Gorge }
+import ./gorge { Gorge }
 import ./helpers {
-  Plan, braced_game, bridge_of, east_hanger, follow, fuse_here, handrail, lay, lay_on, lay_root,
+  Plan, braced_game, bridge_of, east_hanger, follow, fuse_here, handrail, lay, lay_on, woven_game,
   stretch, west_hanger,
 }
 
@@ -79,6 +79,13 @@ test "a root from a foot is no hanger, however high it goes" {
   expect unhung(bridge, middle(), bracing_age) == middle()
 }
 
+test "a path tells apart the braces that are needless, missing, too young and sound" {
+  bridge = bridge_of([(:footway, 50), (:rail(40, [480]), 3), (:hanger(:east_bough, 800), 2)])
+  braced = of_path(bridge, [8, 9, 20, 21, 30, 31, 43, 44])
+  expect braced.rails[..4] == [:needless, :sound, :sound, :missing]
+  expect braced.hangers[4..] == [:missing, :young, :young, :needless]
+}
+
 // The footway, under an old root from the west bough that runs level at this height. A one-year
 // shoot ties them together at 6.5 m, and on the way it dips to 380.
 fn tied_by_a_shoot(y: Int) -> Bridge {
@@ -139,7 +146,7 @@ test "on bridges that players grow, every knot is braced as a plain search finds
   plans: [Plan; 6],
 ) {
   set_time_limit(2m)
-  var game = helpers.woven_game(4)
+  var game = woven_game(4)
   for plan in plans {
     follow(edit game, plan)
     _ = game.end_season()

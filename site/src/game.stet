@@ -1,5 +1,6 @@
 // A whole game: a root grows, the year turns, and the villagers see whether they can cross.
 import json { Json }
+import ./bracing { Bracing }
 import ./bridge { Bridge, Strand }
 import ./gorge { Bud, Gorge }
 import ./route { Route, bears, is_crossing, is_shortest }
@@ -54,8 +55,8 @@ pub fn Game.ending(self) -> Ending? { (try @tip).ending(@bridge) }
 // The year in which the last villager crossed.
 pub fn Game.finishing_year(self) -> Size? { @crossing_years.get(Villager.all.size - 1) }
 
-// The strongest route, and the knots on it that keep it from bearing more.
-pub data Survey { route: Route, weakest_knots: List<Size> }
+// The strongest route, the knots on it that keep it from bearing more, and how it's braced.
+pub data Survey { route: Route, weakest_knots: List<Size>, bracing: Bracing }
 
 pub fn Game.survey(self) -> Survey? {
   claim terminates
@@ -72,7 +73,8 @@ pub fn Game.survey(self) -> Survey? {
 fn survey_of(bridge: Bridge) -> Survey? {
   strengths = strength.of_knots(bridge)
   best = try route.strongest(bridge, strengths)
-  Survey { route: best, weakest_knots: best.knots.filter(knot => strengths[knot] == best.strength) }
+  weakest_knots = best.knots.filter(knot => strengths[knot] == best.strength)
+  Survey { route: best, weakest_knots, bracing: bracing.of_path(bridge, best.knots) }
 }
 
 // Grows this season's root by a step, toward the angle `aim`. Its first step is from `bud`.

@@ -1,6 +1,6 @@
 import ./helpers {
-  Plan, Root, braced_game, braced_span, east_hanger, follow, game_of, game_with, handrail, lay,
-  shoot_over_gap, stretch, weave, west_hanger, woven_game,
+  Plan, Root, braced_game, braced_span, bridge_of, fuse_here, lay_on, lay_root, east_hanger, follow,
+  game_of, game_with, handrail, lay, shoot_over_gap, stretch, weave, west_hanger, woven_game,
 }
 
 test "a lone root gains 3 kg a year up to 60, and three villagers cross, when it just bears them" {
@@ -158,19 +158,25 @@ test "once both its hangers are three years old it bears what its wood does, and
   expect outcome(edit game) == (153, [:mason])
 }
 
-// What the 50-year footway bears with these roots.
-fn footway_with(roots: [(Root, Int)]) -> Int {
+// What the 50-year footway bears with these roots, and the percentages that are railed and hung.
+fn footway_with(roots: [(Root, Int)]) -> (Int, Int, Int) {
   var game = game_of([(Root.footway, 50)] + roots)
-  outcome(edit game).0
+  kilograms = outcome(edit game).0
+  braced = game.survey()?.bracing else panic("the footway is a span")
+  (kilograms, bracing.percent(braced.rails), bracing.percent(braced.hangers))
 }
 
 test footway_with {
-  [(:rail(40, [480, 720]), 10)]                    => 60
-  [(:rail(20, [480, 600, 720]), 10)]               => 60
-  [(:rail(30, [480, 600, 720]), 10)]               => 100
-  [(:rail(70, [480, 600, 720]), 10)]               => 60
-  [(handrail, 10), (:hanger(:west_bough, 600), 4)] => 100
-  [(west_hanger, 4), (east_hanger, 3)]             => 60
+  []                                   => (60, 0, 0)
+  [(handrail, 2)]                      => (60, 0, 0)
+  [(handrail, 3)]                      => (100, 100, 0)
+  [(:rail(40, [480, 720]), 10)]        => (60, 68, 0)
+  [(:rail(20, [480, 600, 720]), 10)]   => (60, 0, 0)
+  [(:rail(30, [480, 600, 720]), 10)]   => (100, 100, 0)
+  [(:rail(70, [480, 600, 720]), 10)]   => (60, 42, 0)
+  [(handrail, 10), (west_hanger, 3), (east_hanger, 2)] => (100, 100, 71)
+  [(handrail, 10), (:hanger(:west_bough, 600), 4)] => (100, 100, 88)
+  [(west_hanger, 4), (east_hanger, 3)] => (60, 28, 100)
 }
 
 test "villagers leave an older root that sways for a younger one that's railed" {
@@ -180,7 +186,7 @@ test "villagers leave an older root that sways for a younger one that's railed" 
   for _ in 0..30 { bridge.add_a_year() }
   first = bridge.knots.size
   for root in [Root.footway, handrail] {
-    helpers.lay_root(edit bridge, root)
+    lay_root(edit bridge, root)
     for _ in 0..14 { bridge.add_a_year() }
   }
 
@@ -189,12 +195,13 @@ test "villagers leave an older root that sways for a younger one that's railed" 
 }
 
 test "a tie that's grown this season braces nothing until the season ends" {
-  var bridge = helpers.bridge_of([(:footway, 50), (:rail(40, [480, 720]), 10)])
+  var bridge = bridge_of([(:footway, 50), (:rail(40, [480, 720]), 10)])
   lay(edit bridge, :west_bough, [(600, 210), (600, 320)])
-  helpers.fuse_here(edit bridge)
-  helpers.lay_on(edit bridge, [(600, 360)])
-  helpers.fuse_here(edit bridge)
+  fuse_here(edit bridge)
+  lay_on(edit bridge, [(600, 360)])
+  fuse_here(edit bridge)
   var game = game_with(bridge)
   expect game.survey()?.route.strength == 60
+  expect game.survey()?.bracing.rails[21..=31] == List.filled(11, bracing.Brace.missing)
   expect outcome(edit game).0 == 100
 }

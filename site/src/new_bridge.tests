@@ -16,7 +16,8 @@ test "Cancel keeps the bridge, and choosing a gorge replaces it, even in the mon
   tab.click(css("b", text: "Thunder Gorge"))
   expect year(tab) == "Year 1" and not tab.is_visible("Skip")
   tab.reload()
-  expect text(tab, "dd") == "No span | 3.5 m" and text(tab, ".villagers b").starts_with("12 kg")
+  expect text(tab, "dd") == "No span | 3.5 m | – | –"
+    and text(tab, ".villagers b").starts_with("12 kg")
 }
 
 test "a gorge's record is its quickest bridge" {

@@ -10,6 +10,7 @@ ul { margin: 0; padding: 0; list-style: none }
 .villagers li { display: flex; align-items: center; gap: 0.7rem; margin: 0; padding: 0.25rem 0; line-height: 1.25 }
 .villagers div { flex: 1 }
 .villagers small { display: block; color: var(--muted-foreground) }
+.villagers .needs { font-style: italic; color: var(--cream) }
 .villagers b { font-weight: 500; font-variant-numeric: tabular-nums }
 .dot { width: 0.85rem; height: 0.85rem; border: 2px solid; border-radius: 50% }
 .across .dot { background: currentColor }

@@ -1,8 +1,10 @@
 // The figures beside the picture.
+import ./bracing { Brace }
 import ./interlude { pose_of }
 import ./legend { Legend }
 import ./play
 import ./villagers { Villager }
+import ./words
 
 pub view Panel() {
   <aside aria-label="The bridge and the village">
@@ -31,7 +33,13 @@ view Figures() {
       </dd>
     </div>
     <div><dt>"This year’s flood"</dt><dd>"{@flood.to_fixed(1)} m"</dd></div>
+    <div><dt>"Railed"</dt><dd>{share(play.survey?.bracing.rails)}</dd></div>
+    <div><dt>"Hung"</dt><dd>{share(play.survey?.bracing.hangers)}</dd></div>
   </dl>
+}
+
+fn share(braces: read List<Brace>?) -> Text {
+  if braces is some(along_path) { "{bracing.percent(along_path)}%" } else { "–" }
 }
 
 view VillagerRow(villager: Villager) {
@@ -39,7 +47,10 @@ view VillagerRow(villager: Villager) {
 
   <li class={@stage.name}>
     <span class="dot" style.color={villager.color}></span>
-    <div>{villager.label}<small>{villager.errand}</small></div>
+    <div>
+      {villager.label}<small>{villager.errand}</small>
+      if words.needs_of(villager) is some(needs) { <small class="needs">{needs}</small> }
+    </div>
     <b>
       match (@stage, play.game.crossing_years.get(Int(villager))) {
         (:across, some(year)) => "✓ Year {year}"

@@ -1,17 +1,19 @@
 import json
 import test_tabs { css, wait }
 import ./bridge { Bridge }
-import ./helpers { game_with, lay, lone_span, shoot_over_gap }
+import ./helpers {
+  east_hanger, game_of, game_with, handrail, lay, lone_span, shoot_over_gap, west_hanger,
+}
 import ./page_helpers { color, resume, lead_across, open_game, pass_years, status, text }
 
 with test_tabs
 
 test "at first there's no span, and everyone is waiting" {
   tab = open_game()
-  expect text(tab, "dd") == "No span | 2.0 m"
+  expect text(tab, "dd") == "No span | 2.0 m | – | –"
   expect text(tab, ".villagers b") == "12 kg | 27 kg | 48 kg | 69 kg | 93 kg | 126 kg"
   pass_years(tab, 1)
-  expect text(tab, "dd") == "No span | 3.0 m"
+  expect text(tab, "dd") == "No span | 3.0 m | – | –"
 }
 
 test "three roots span the brook, but so low that the great flood takes the span" {
@@ -22,15 +24,15 @@ test "three roots span the brook, but so low that the great flood takes the span
     tab.click("Skip")
   }
 
-  expect text(tab, "dd") == "3 kg | 3.5 m" and status(tab).starts_with("The span dips")
+  expect text(tab, "dd") == "3 kg | 3.5 m | 0% | 0%" and status(tab).starts_with("The span dips")
   pass_years(tab, 2)
-  expect text(tab, "dd") == "No span | 2.0 m"
+  expect text(tab, "dd") == "No span | 2.0 m | – | –"
 }
 
 test "the dog waits at 9 kg, crosses at 12, and stays on the far bank" {
   set_time_limit(2m)
   tab = resume(lone_span(3))
-  expect text(tab, "dd") == "9 kg | 3.5 m"
+  expect text(tab, "dd") == "9 kg | 3.5 m | 0% | 0%"
   tab.click("Let a year pass")
   expect text(tab, ".villagers b").starts_with("12 kg | 27 kg")
   wait(6s)
@@ -112,4 +114,26 @@ test "those who crossed on a bridge that now bears less stay across, and the bes
   expect tab.texts(css(".villagers b")) == List.filled(6, Text("✓ Year 43"))
   tab.click("New bridge")
   expect text(tab, ".gorges em").starts_with("Before bracing: 43 years | Not")
+}
+
+test "the panel shows how much of the path is railed and hung, as each season leaves it" {
+  set_time_limit(2m)
+  tab = resume(game_of([(:footway, 50), (handrail, 10), (west_hanger, 3), (east_hanger, 2)]))
+  expect text(tab, "dt").ends_with("Railed | Hung")
+  expect text(tab, "dd") == "100 kg | 6.0 m | 100% | 0%"
+  pass_years(tab, 1)
+  expect text(tab, "dd") == "100 kg | 2.0 m | 100% | 71%"
+  tab.click("Let a year pass")
+  expect text(tab, "dd") == "153 kg | 2.0 m | 100% | 100%"
+}
+
+test "the village list says who needs a handrail, and who needs hangers too" {
+  expect open_game().texts(css(".villagers div")) == [
+    "Khlur the village dog",
+    "Iba late for school",
+    "Kong Rilin visiting her sister",
+    "Bah Phrang with the books needs a handrail",
+    "Daphi with her oranges needs a handrail",
+    "Kynsai with a paving stone needs a handrail and hangers",
+  ]
 }

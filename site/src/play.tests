@@ -103,16 +103,16 @@ test "after a reload, a gap that this season's root has closed still isn't a spa
   bridge.fuse(51)
   tab = resume(game_with(bridge))
   tab.reload()
-  expect text(tab, "dd") == "No span | 2.5 m"
+  expect text(tab, "dd") == "No span | 2.5 m | – | –"
   tab.click("End the season")
-  expect text(tab, "dd") == "6 kg | 2.5 m"
+  expect text(tab, "dd") == "6 kg | 2.5 m | 0% | 0%"
 }
 
 test "a reload in the monsoon neither loses the year nor repeats it" {
   tab = resume(lone_span(3))
   tab.click("Let a year pass")
   tab.reload()
-  expect year(tab) == "Year 5" and text(tab, "dd") == "12 kg | 5.5 m"
+  expect year(tab) == "Year 5" and text(tab, "dd") == "12 kg | 5.5 m | 0% | 0%"
   expect text(tab, ".villagers b").starts_with("✓ Year 4 | 27 kg")
 }
 

@@ -1,8 +1,10 @@
 // What the page says about the season.
+import ./bracing { unhung_limit, unrailed_limit }
 import ./bridge { Bridge }
 import ./game { Game, Report, Survey }
 import ./gorge { Gorge, meter }
 import ./tip { Ending, step_length }
+import ./villagers { Villager }
 
 pub fn length_of(steps: Int) -> Text { "{(F64(steps) * step_length / meter).to_fixed(1)} m" }
 
@@ -27,6 +29,11 @@ fn hangs_low(game: Game, survey: Survey?) -> Bool {
   land = game.bridge.gorge
   flood_y = land.flood_y(land.next_great_flood(game.years_passed))
   (survey?.route.knots else []).any(knot => game.bridge.knots[knot].place.y >= flood_y)
+}
+
+pub fn needs_of(villager: Villager) -> Text? {
+  if villager.kilograms > unhung_limit { return "needs a handrail and hangers" }
+  if villager.kilograms > unrailed_limit { "needs a handrail" } else { none }
 }
 
 // This year's flood, and the next great one if that's later, each with the years passed by then.

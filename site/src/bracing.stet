@@ -71,6 +71,32 @@ pub fn percent(braces: [Brace]) -> Int {
   100 * braces.count(brace => brace == :sound) / braces.count(brace => brace != :needless)
 }
 
+pub type Part = handrail | hanger
+
+// The part that a path lacks, and a knot in the midst of those that lack it.
+pub data Need { part: Part, only_needs_time: Bool, knot: Size }
+
+// What a path needs, if a limit holds it to this strength.
+pub fn Bracing.need(self, path: [Size], strength: Int) -> Need {
+  (part, braces) =
+    if strength == unrailed_limit { (Part.handrail, @rails) } else { (Part.hanger, @hangers) }
+  only_needs_time = not braces.has(:missing)
+  lacking = stretches(path, braces, if only_needs_time { :young } else { :missing })
+  longest = lacking.max_by(knots => knots.size) else panic("a limit holds only an unbraced knot")
+  Need { part, only_needs_time, knot: longest[longest.size / 2] }
+}
+
+// The unbroken stretches of a path whose knots all have this brace.
+pub fn stretches(path: [Size], braces: [Brace], brace: Brace) -> List<List<Size>> {
+  var found = List<List<Size>>()
+  for i, knot in path {
+    if braces[i] != brace { continue }
+    if i > 0 and braces[i - 1] == brace { found[found.size - 1].push(knot) } else { found.push([knot]) }
+  }
+
+  found
+}
+
 pub fn sways(bridge: Bridge, knot: Size) -> Bool {
   x = bridge.knots[knot].place.x
   Bank.all.all(

@@ -1,6 +1,6 @@
 // A whole game: a root grows, the year turns, and the villagers see whether they can cross.
 import json { Json }
-import ./bracing { Bracing }
+import ./bracing { Bracing, Need }
 import ./bridge { Bridge, Strand }
 import ./gorge { Bud, Gorge }
 import ./route { Route, bears, is_crossing, is_shortest }
@@ -55,8 +55,9 @@ pub fn Game.ending(self) -> Ending? { (try @tip).ending(@bridge) }
 // The year in which the last villager crossed.
 pub fn Game.finishing_year(self) -> Size? { @crossing_years.get(Villager.all.size - 1) }
 
-// The strongest route, the knots on it that keep it from bearing more, and how it's braced.
-pub data Survey { route: Route, weakest_knots: List<Size>, bracing: Bracing }
+// The strongest route, the knots on it that keep it from bearing more, and how it's braced. It
+// has a need if a limit holds any of those knots below what its wood bears.
+pub data Survey { route: Route, weakest_knots: List<Size>, bracing: Bracing, need: Need? }
 
 pub fn Game.survey(self) -> Survey? {
   claim terminates
@@ -71,10 +72,14 @@ pub fn Game.survey(self) -> Survey? {
 }
 
 fn survey_of(bridge: Bridge) -> Survey? {
-  strengths = strength.of_knots(bridge)
+  wood = strength.of_wood(bridge)
+  strengths = bracing.limit(bridge, wood)
   best = try route.strongest(bridge, strengths)
   weakest_knots = best.knots.filter(knot => strengths[knot] == best.strength)
-  Survey { route: best, weakest_knots, bracing: bracing.of_path(bridge, best.knots) }
+  braced = bracing.of_path(bridge, best.knots)
+  is_held = weakest_knots.any(knot => strengths[knot] < wood[knot])
+  need = if is_held { some(braced.need(best.knots, best.strength)) } else { none }
+  Survey { route: best, weakest_knots, bracing: braced, need }
 }
 
 // Grows this season's root by a step, toward the angle `aim`. Its first step is from `bud`.

@@ -179,6 +179,27 @@ test footway_with {
   [(west_hanger, 4), (east_hanger, 3)] => (60, 28, 100)
 }
 
+test "the weakest knots are those that a limit holds, and the need points into their midst" {
+  (roots, weakest, knot) = each<(List<(Root, Int)>, List<Size>, Int)>(
+    ([], stretch(9, 43), 26),
+    ([(:rail(40, [480, 720]), 10)], stretch(21, 31), 26),
+    ([(handrail, 10), (west_hanger, 3)], stretch(34, 43), 39),
+    // Up to knot 20 the rail only needs time, so the need is for the rest.
+    ([(:rail(40, [480]), 2)], stretch(9, 43), 32),
+  )
+  survey = game_with(bridge_of([(Root.footway, 50)] + roots)).survey()
+  expect survey?.weakest_knots == weakest and survey?.need?.knot == knot
+}
+
+test "one held knot among the weakest is enough for a need" {
+  // A young hanger lends its year to knots 25 to 27, and the rest bear 60 kg by their own wood.
+  var bridge = bridge_of([(:footway, 19)])
+  lay_root(edit bridge, :hanger(:west_bough, 600))
+  bridge.add_a_year()
+  survey = game_with(bridge).survey()
+  expect survey?.weakest_knots == stretch(0, 52) and survey?.need?.part == bracing.Part.handrail
+}
+
 test "villagers leave an older root that sways for a younger one that's railed" {
   // The arch's wood bears 177 kg, but it's far above the rail.
   var bridge = Bridge(:brook)

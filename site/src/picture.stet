@@ -6,12 +6,14 @@ import ./art/pen { Pen }
 import ./art/people
 import ./art/roots
 import ./art/weather
+import ./game { Survey }
 import ./gorge { height, river_y, width }
 import ./interlude { Interlude, pose_of }
 import ./legend
 import ./play
 import ./point { Point }
 import ./villagers { Villager }
+import ./words
 
 // `seconds` moves the water, the mist and the birds.
 pub fn draw(pen: Pen, seconds: F64) {
@@ -88,13 +90,17 @@ fn draw_growing_season(pen: Pen, seconds: F64) {
   bridge = play.game.bridge
   draw_roots(pen, bridge.living_knots())
   if not legend.is_showing { roots.draw_grafts(pen, bridge) }
-  if play.survey is some(survey) {
-    guides.weak_stretch(pen, bridge.places_of(survey.weakest_knots))
-  }
-
+  if play.survey is some(survey) { draw_survey(pen, survey) }
   weather.river(pen, river_y, legend.is_showing, seconds)
   guides.flood_marks(pen, bridge.gorge, play.game.years_passed)
   draw_steering(pen, seconds)
+}
+
+fn draw_survey(pen: Pen, survey: Survey) {
+  bridge = play.game.bridge
+  weakest = survey.weakest_knots
+  labeled = bridge.knots[survey.need?.knot else weakest[weakest.size / 2]].place
+  guides.weak_stretch(pen, bridge.places_of(weakest), labeled, words.weak_label(survey.need?.part))
 }
 
 fn draw_steering(pen: Pen, seconds: F64) {

@@ -1,6 +1,6 @@
 import test_tabs { BrowserTab, TestColor, wait }
-import ./helpers { lone_span }
-import ./page_helpers { color, lead_east, open_game, pass_years, point, resume }
+import ./helpers { bridge_of, game_with, handrail, lone_span }
+import ./page_helpers { color, lead_east, open_game, pass_years, point, resume, status }
 
 with test_tabs
 
@@ -51,6 +51,19 @@ test "a lone root is weakest all along, so its middle is labeled" {
   wait(300ms)
   expect color(tab, 600.0, 287.0).a > 190 and color(tab, 500.0, 287.0).a == 0
   expect color(tab, 450.0, 353.0).r > 240
+}
+
+test "the label grows with its words, from Weakest to a hanger and a handrail" {
+  set_time_limit(2m)
+  (game, advice, inside, outside) = each(
+    (lone_span(19), "Weave", 635.0, 655.0),
+    (game_with(bridge_of([(:footway, 50), (handrail, 3)])), "Grow a hanger", 660.0, 680.0),
+    (lone_span(50), "Grow a handrail", 675.0, 695.0),
+  )
+  tab = resume(game)
+  wait(300ms)
+  expect status(tab).starts_with(advice)
+  expect color(tab, inside, 290.0).a > 190 and color(tab, outside, 290.0).a < 20
 }
 
 // Pixels on the river's surface, in the mist, and on the chosen bud's ring.

@@ -1,5 +1,5 @@
 // What the page says about the season.
-import ./bracing { unhung_limit, unrailed_limit }
+import ./bracing { Part, unhung_limit, unrailed_limit }
 import ./bridge { Bridge }
 import ./game { Game, Report, Survey }
 import ./gorge { Gorge, meter }
@@ -18,10 +18,24 @@ pub fn advice(game: Game, survey: Survey?) -> Text {
     none if is_first_root => "Press a glowing bud, and lead its root out over the river."
     none if hangs_low(game, survey) =>
       "The span dips under a flood mark. Lead the next root over it, higher up."
+    none if survey?.need is some(need) => bracing_advice(need.part, need.only_needs_time)
     none if survey is not none =>
       "Weave a new root through the weakest stretch. Fused roots share the load."
     none => "Lead a new root along the old ones, and it will reach further. Use both trees."
   }
+}
+
+table bracing_advice(part: Part, only_needs_time: Bool) -> Str {
+  :handrail | false => "Grow a handrail: lead a root a meter above the path, and dip to touch it every 3 m."
+  :handrail | true  => "The handrail is in place, and only needs time. It holds at three years old."
+  :hanger   | false => "Grow a hanger: lead a root out high from a bough, then drop it onto the marked stretch."
+  :hanger   | true  => "The hanger is in place, and only needs time. It holds at three years old."
+}
+
+pub table weak_label(need: Part?) -> Str {
+  some(:handrail) => "Needs a handrail"
+  some(:hanger)   => "Needs a hanger"
+  none            => "Weakest"
 }
 
 // Whether the next great flood would cut the strongest route.

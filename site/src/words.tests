@@ -1,9 +1,39 @@
-import ./helpers { game_with, lay, woven_game }
+import ./helpers { Root, bridge_of, east_hanger, game_with, handrail, lay, west_hanger, woven_game }
 
 test "the advice moves on as a span is made, and is then raised above the floods" {
   (years, opening) = each((1, "Lead a new root"), (3, "The span dips"), (8, "Weave a new root"))
   game = woven_game(years)
   expect advice(game, game.survey()).starts_with(opening)
+}
+
+// The weak stretch's label, and how the advice begins.
+fn said_of(roots: [(Root, Int)]) -> (Text, Text) {
+  game = game_with(bridge_of(roots))
+  (weak_label(game.survey()?.need?.part), advice(game, game.survey()).cut(':').0.cut('.').0)
+}
+
+test said_of {
+  [(:footway, 19)]                                     => ("Weakest", "Weave a new root through the weakest stretch")
+  // At 20 years, the wood itself bears just 60 kg.
+  [(:footway, 20)]                                     => ("Weakest", "Weave a new root through the weakest stretch")
+  [(:footway, 21)]                                     => ("Needs a handrail", "Grow a handrail")
+  [(:footway, 50), (handrail, 2)]                      => ("Needs a handrail", "The handrail is in place, and only needs time")
+  [(:footway, 50), (:rail(40, [480, 720]), 2)]         => ("Needs a handrail", "Grow a handrail")
+  [(:footway, 50), (west_hanger, 4), (east_hanger, 3)] => ("Needs a handrail", "Grow a handrail")
+  [(:footway, 33), (handrail, 3)]                      => ("Weakest", "Weave a new root through the weakest stretch")
+  [(:footway, 50), (handrail, 3)]                      => ("Needs a hanger", "Grow a hanger")
+  [(:footway, 50), (handrail, 10), (west_hanger, 2)]   => ("Needs a hanger", "Grow a hanger")
+  [(:footway, 50), (handrail, 10), (west_hanger, 3), (east_hanger, 2)] => ("Needs a hanger", "The hanger is in place, and only needs time")
+  [(:footway, 51), (handrail, 11), (west_hanger, 4), (east_hanger, 3)] => ("Weakest", "Weave a new root through the weakest stretch")
+}
+
+test "a warning of a flood comes before the want of a handrail" {
+  var bridge = Bridge(:brook)
+  lay(edit bridge, :west_foot, [(600, 470), (860, 360)])
+  for _ in 0..30 { bridge.add_a_year() }
+  game = game_with(bridge)
+  expect game.survey()?.need?.part == Part.handrail
+  expect advice(game, game.survey()).starts_with("The span dips")
 }
 
 test "the summary counts only the wood and the grafts that are alive" {

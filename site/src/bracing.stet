@@ -78,8 +78,8 @@ pub data Need { part: Part, only_needs_time: Bool, knot: Size }
 
 // What a path needs, if a limit holds it to this strength.
 pub fn Bracing.need(self, path: [Size], strength: Int) -> Need {
-  (part, braces) =
-    if strength == unrailed_limit { (Part.handrail, @rails) } else { (Part.hanger, @hangers) }
+  part: Part = if strength == unrailed_limit { :handrail } else { :hanger }
+  braces = if part == :handrail { @rails[..] } else { @hangers[..] }
   only_needs_time = not braces.has(:missing)
   lacking = stretches(path, braces, if only_needs_time { :young } else { :missing })
   longest = lacking.max_by(knots => knots.size) else panic("a limit holds only an unbraced knot")
@@ -91,7 +91,11 @@ pub fn stretches(path: [Size], braces: [Brace], brace: Brace) -> List<List<Size>
   var found = List<List<Size>>()
   for i, knot in path {
     if braces[i] != brace { continue }
-    if i > 0 and braces[i - 1] == brace { found[found.size - 1].push(knot) } else { found.push([knot]) }
+    if i > 0 and braces[i - 1] == brace {
+      found[found.size - 1].push(knot)
+    } else {
+      found.push([knot])
+    }
   }
 
   found

@@ -1,11 +1,13 @@
 // Draws one frame of everything that moves, over the scenery.
 import browser
 import ./art/ages
+import ./art/braces
 import ./art/guides
 import ./art/pen { Pen }
 import ./art/people
 import ./art/roots
 import ./art/weather
+import ./bracing { Brace }
 import ./game { Survey }
 import ./gorge { height, river_y, width }
 import ./interlude { Interlude, pose_of }
@@ -98,6 +100,16 @@ fn draw_growing_season(pen: Pen, seconds: F64) {
 
 fn draw_survey(pen: Pen, survey: Survey) {
   bridge = play.game.bridge
+  for brace in [Brace.missing, Brace.young] {
+    for knots in bracing.stretches(survey.route.knots, survey.bracing.rails, brace) {
+      braces.rail_band(pen, bridge.places_of(knots), brace)
+    }
+
+    for knots in bracing.stretches(survey.route.knots, survey.bracing.hangers, brace) {
+      braces.hanger_bracket(pen, bridge.places_of(knots), brace)
+    }
+  }
+
   weakest = survey.weakest_knots
   labeled = bridge.knots[survey.need?.knot else weakest[weakest.size / 2]].place
   guides.weak_stretch(pen, bridge.places_of(weakest), labeled, words.weak_label(survey.need?.part))

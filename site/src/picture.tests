@@ -1,5 +1,6 @@
+import json
 import test_tabs { BrowserTab, TestColor, wait }
-import ./helpers { bridge_of, game_with, handrail, lone_span }
+import ./helpers { bridge_of, east_hanger, game_with, handrail, lay_root, lone_span, west_hanger }
 import ./page_helpers { color, lead_east, open_game, pass_years, point, resume, status }
 
 with test_tabs
@@ -64,6 +65,80 @@ test "the label grows with its words, from Weakest to a hanger and a handrail" {
   wait(300ms)
   expect status(tab).starts_with(advice)
   expect color(tab, inside, 290.0).a > 190 and color(tab, outside, 290.0).a < 20
+}
+
+// The band is pale, where the mist and the river are blue.
+fn has_band(tab: BrowserTab, x: F64, y: F64) -> Bool {
+  pixel = color(tab, x, y)
+  50 < pixel.a < 100 and pixel.r > pixel.b + 20
+}
+
+test "a band from 0.75 to 1.5 m high covers just the unrailed stretch, while a root can be grown" {
+  set_time_limit(2m)
+  tab = resume(game_with(bridge_of([(:footway, 50), (:rail(40, [480, 720]), 10)])))
+  wait(300ms)
+
+  // The knots from 550 to 650 are unrailed.
+  expect has_band(tab, 550.0, 306.0) and has_band(tab, 650.0, 306.0)
+  for x in [440.0, 540.0, 660.0, 760.0] { expect not has_band(tab, x, 306.0) }
+  lead_east(tab, 500ms)
+  expect has_band(tab, 550.0, 306.0)
+  tab.pointer_up()
+  tab.click("End the season")
+  wait(300ms)
+  expect not has_band(tab, 550.0, 306.0)
+}
+
+test "a bare footway has the band over all that sways" {
+  tab = resume(lone_span(5))
+  wait(300ms)
+  for x in [430.0, 770.0] {
+    expect has_band(tab, x, 303.0) and has_band(tab, x, 327.0)
+    expect not has_band(tab, x, 296.0) and not has_band(tab, x, 334.0)
+  }
+
+  expect not has_band(tab, 420.0, 315.0) and not has_band(tab, 780.0, 315.0)
+}
+
+// A clock's face is dark, to the left of its hands.
+fn has_clock(tab: BrowserTab, x: F64, y: F64) -> Bool {
+  pixel = color(tab, x - 5.0, y)
+  pixel.a > 190 and pixel.r < 50 and color(tab, x, y - 3.0).g > 150
+}
+
+// Which of the footway's knots have an arrow under them.
+fn arrows(tab: BrowserTab) -> List<Int> {
+  blue = TestColor { r: 170, g: 225, b: 255, a: 255 }
+  List.filled_by(53, i => 340 + 10 * i).filter(x => color(tab, F64(x) + 3.0, 393.0) == blue)
+}
+
+test "a rail that's too young has clocks in place of the band, until it holds" {
+  set_time_limit(2m)
+  tab = resume(game_with(bridge_of([(:footway, 50), (handrail, 2)])))
+  wait(300ms)
+  expect has_clock(tab, 510.0, 315.0) and not has_band(tab, 550.0, 306.0)
+  expect status(tab).contains("only needs time")
+  pass_years(tab, 1)
+  wait(300ms)
+  expect not has_clock(tab, 510.0, 315.0) and not has_band(tab, 550.0, 306.0)
+}
+
+test "arrows mark just the stretch that isn't hung, and a clock one whose hanger is too young" {
+  set_time_limit(2m)
+  var bridge = bridge_of([(:footway, 50), (handrail, 10), (west_hanger, 3)])
+  tab = resume(game_with(bridge))
+  wait(300ms)
+
+  // The knots from 680 to 770 aren't hung.
+  expect arrows(tab) == [700, 750] and not has_clock(tab, 730.0, 390.0)
+  lay_root(edit bridge, east_hanger)
+  bridge.add_a_year()
+  tab.store(:local, "game", json.encode(game_with(bridge)))
+  wait(300ms)
+  expect arrows(tab).is_empty() and has_clock(tab, 730.0, 390.0)
+  pass_years(tab, 2)
+  wait(300ms)
+  expect arrows(tab).is_empty() and not has_clock(tab, 730.0, 390.0)
 }
 
 // Pixels on the river's surface, in the mist, and on the chosen bud's ring.

@@ -26,9 +26,9 @@ pub fn advice(game: Game, survey: Survey?) -> Text {
 }
 
 table bracing_advice(part: Part, only_needs_time: Bool) -> Str {
-  :handrail | false => "Grow a handrail: lead a root a meter above the path, and dip to touch it every 3 m."
+  :handrail | false => "Grow a handrail: lead a root along the band, and dip to touch the path every 3 m."
   :handrail | true  => "The handrail is in place, and only needs time. It holds at three years old."
-  :hanger   | false => "Grow a hanger: lead a root out high from a bough, then drop it onto the marked stretch."
+  :hanger   | false => "Grow a hanger: lead a root out high from a bough, then drop it to the path at the arrows."
   :hanger   | true  => "The hanger is in place, and only needs time. It holds at three years old."
 }
 

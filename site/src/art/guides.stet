@@ -69,14 +69,14 @@ fn flood_mark(pen: Pen, gorge: Gorge, years: Size, text: Str, color: Str) {
   label(pen, gorge.cliff_at(:east, y) + Point(90.0, 0.0), text, color)
 }
 
-// The label points at `center`.
+// The label points at `center`, from above where a handrail goes.
 pub fn weak_stretch(pen: Pen, places: [Point], center: Point, text: Str) {
   for place in places { glow(pen, place, 17.0, 17.0, "255 110 80", 0.4) }
   pen.begin_path()
   pen.arc(center.x, center.y, 12, 0, tau)
   ink(pen, 2.0, "#ff9c80")
-  line(pen, [center + Point(0.0, -12.0), center + Point(0.0, -52.0)], 1.2, "#ffc0ab")
-  label(pen, center + Point(0.0, -64.0), text, "#ffc0ab")
+  line(pen, [center + Point(0.0, -12.0), center + Point(0.0, -66.0)], 1.2, "#ffc0ab")
+  label(pen, center + Point(0.0, -78.0), text, "#ffc0ab")
 }
 
 pub fn chosen_route(pen: Pen, places: [Point]) {

@@ -4,3 +4,4 @@ b { font: 1.15rem var(--font-heading); color: var(--cream) }
 small { color: var(--muted-foreground) }
 em { margin-top: 0.4rem; font-style: normal; color: var(--gold) }
 .earlier { font-size: 0.8rem; white-space: normal; color: var(--muted-foreground) }
+.earlier span { white-space: nowrap }

@@ -53,5 +53,7 @@ view Times(gorge: Gorge) {
   } else if @earlier is none {
     <em>"Not bridged"</em>
   }
-  if @earlier is some(years) { <em class="earlier">"Before bracing: {years} years"</em> }
+  if @earlier is some(years) {
+    <em class="earlier">"Before bracing: " <span>"{years} years"</span></em>
+  }
 }

@@ -62,6 +62,8 @@ main > header {
   h1 { font-size: 1.45rem }
   .scene { margin-inline: -0.9rem; border-radius: 0 }
   .stage { grid-template-columns: calc(100% * 30 / (var(--span) + 7.5)) }
+  /* The finale looks 1.75 meters further east, where the village has gathered. */
+  .stage.celebrating canvas { translate: calc(-100% * 1.75 / 30) }
   .season-bar { flex-wrap: wrap; justify-content: space-between; column-gap: 0.4rem; padding: 0.7rem 0.9rem }
   .season-bar h2 { flex: 1; min-width: 0; font-size: 1.3rem }
   .season-bar p { order: 1; flex-basis: 100%; min-height: 2.7em }

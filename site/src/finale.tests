@@ -1,6 +1,11 @@
-import test_tabs { wait }
-import ./helpers { braced_span }
-import ./page_helpers { color, lead_east, meters_left, pass_years, resume, text, year }
+import test_tabs { css, wait }
+import ./footpath { resting_place }
+import ./gorge { Gorge }
+import ./helpers { braced_game, braced_span }
+import ./page_helpers {
+  canvas, color, lead_east, meters_left, pass_years, resume, scale, text, year,
+}
+import ./villagers { Villager }
 
 with test_tabs
 
@@ -25,4 +30,33 @@ test "nothing grows during the finale, and the game goes on after it" {
   expect year(tab) == "Year 43" and meters_left(tab) == 18.0 and not tab.is_checked("Color by age")
   pass_years(tab, 1)
   expect not tab.is_visible("Keep growing") and text(tab, "dd").starts_with("129 kg")
+}
+
+test "on a phone, the finale shows the whole bridge and all six, at every gorge" {
+  set_time_limit(3m)
+  (land, years) = each((Gorge.brook, 16), (Gorge.falls, 17), (Gorge.chasm, 18))
+  game = braced_game(land, years)
+  tab = resume(game)
+  tab.resize(390, 800)
+  wait(300ms)
+  (picture, scene) = (tab.bounding_box(canvas()), tab.bounding_box(css(".scene")))
+  expect picture.x <= scene.x + 0.5 and picture.x + picture.width >= scene.x + scene.width - 0.5
+  expect picture.y >= 0.0 and picture.y + picture.height <= tab.bounding_box(css(".finale")).y + 0.5
+  expect not tab.overflows_horizontally(css("html"))
+
+  // Nobody reaches more than 25 units from their feet, and no root more than 10 from its knots.
+  first = (scene.x - picture.x) / scale(tab)
+  last = first + scene.width / scale(tab)
+  for villager in Villager.all {
+    expect first + 25.0 < resting_place(land, villager).x < last - 25.0
+  }
+
+  for place in game.bridge.places_of(game.bridge.living_knots()) {
+    expect first + 10.0 < place.x < last - 10.0
+  }
+
+  // Afterward the gorge is in the middle again.
+  tab.click("Keep growing")
+  after = tab.bounding_box(canvas())
+  expect (after.x + after.width / 2.0).is_near(scene.x + scene.width / 2.0, 1.0)
 }

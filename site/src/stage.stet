@@ -36,7 +36,7 @@ fn choose_nearest_bud(event: PointerEvent) {
 pub view Stage() {
   live setting = play.game.bridge.gorge
 
-  <div class="stage" style.--span="{@setting.span_meters}">
+  <div class="stage" class.celebrating={play.is_celebrating} style.--span="{@setting.span_meters}">
     <canvas
       key={@setting}
       width={width * @sharpness}

@@ -49,7 +49,9 @@ view VillagerRow(villager: Villager) {
     <span class="dot" style.color={villager.color}></span>
     <div>
       {villager.label}<small>{villager.errand}</small>
-      if words.needs_of(villager) is some(needs) { <small class="needs">{needs}</small> }
+      if @stage != :across and words.needs_of(villager) is some(needs) {
+        <small class="needs">{needs}</small>
+      }
     </div>
     <b>
       match (@stage, play.game.crossing_years.get(Int(villager))) {

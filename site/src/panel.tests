@@ -137,3 +137,9 @@ test "the village list says who needs a handrail, and who needs hangers too" {
     "Kynsai with a paving stone needs a handrail and hangers",
   ]
 }
+
+test "those who are across need nothing more" {
+  tab = resume(game_of([(:footway, 50), (handrail, 10)]))
+  pass_years(tab, 1)
+  expect text(tab, ".needs") == "needs a handrail and hangers"
+}

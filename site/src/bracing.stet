@@ -2,8 +2,10 @@
 // hangers from the boughs to hold it up.
 import ./bridge { Bridge }
 import ./gorge { Bank, ground_y, meter }
-import ./network
+import ./network { is_walk, is_within }
 import ./point { Point }
+
+part proofs/bracing
 
 // The most kilograms that a swaying knot bears with no handrail, and with a handrail but no hanger.
 pub const unrailed_limit = 60
@@ -29,8 +31,72 @@ const hanger_joins = 24
 // subtraction was rounded.
 const rounding_error = 1e-9
 
+// Whether a knot is more than 2 m from both cliff tops, measured level.
+pub spec fn is_swaying(bridge: Bridge, knot: Size) -> Bool {
+  x = bridge.knots.get(knot)?.place.x else return false
+  (x - bridge.gorge.cliff_at(:west, ground_y).x).abs() > 2.0 * meter + 1e-9
+    and (x - bridge.gorge.cliff_at(:east, ground_y).x).abs() > 2.0 * meter + 1e-9
+}
+
+// A way between two knots that's alive, and has at most this many recorded joins.
+pub spec fn is_tie(bridge: Bridge, walk: [Size], from: Size, to: Size, joins: Int) -> Bool {
+  is_walk(bridge.joins, walk)
+    and (every knot in walk { bridge.is_alive(knot) })
+    and walk[0] == from
+    and walk[walk.size - 1] == to
+    and walk.size - 1 <= joins
+}
+
+pub spec fn is_tied(bridge: Bridge, from: Size, to: Size, joins: Int) -> Bool {
+  any walk: List<Size> { is_tie(bridge, walk, from, to, joins) }
+}
+
+// Whether `rail` is a living knot of this age or more, from 0.75 to 1.5 m higher than `knot`, at
+// most 0.5 m to either side, and at most 16 joins away.
+pub spec fn is_rail_of(bridge: Bridge, rail: Size, knot: Size, age: Int) -> Bool {
+  upper = bridge.knots.get(rail)?.place else return false
+  lower = bridge.knots.get(knot)?.place else return false
+  bridge.is_alive(rail)
+    and bridge.age_at(rail) >= age
+    and 0.75 * meter - 1e-9 <= lower.y - upper.y <= 1.5 * meter + 1e-9
+    and (lower.x - upper.x).abs() <= 0.5 * meter + 1e-9
+    and is_tied(bridge, rail, knot, 16)
+}
+
+// Whether `hanger` is a living knot of a root from a bough, of this age or more, at least 2 m above
+// the cliff tops, and at most 24 joins from `knot`.
+pub spec fn is_hanger_of(bridge: Bridge, hanger: Size, knot: Size, age: Int) -> Bool {
+  bridge.is_alive(hanger)
+    and bridge.age_at(hanger) >= age
+    and bridge.strands[bridge.knots[hanger].strand].bud is :west_bough | :east_bough
+    and ground_y - bridge.knots[hanger].place.y >= 2.0 * meter - 1e-9
+    and is_tied(bridge, hanger, knot, 24)
+}
+
+pub spec fn is_railed(bridge: Bridge, knot: Size, age: Int) -> Bool {
+  any rail in 0..bridge.knots.size { is_rail_of(bridge, rail, knot, age) }
+}
+
+pub spec fn is_hung(bridge: Bridge, knot: Size, age: Int) -> Bool {
+  any hanger in 0..bridge.knots.size { is_hanger_of(bridge, hanger, knot, age) }
+}
+
+// What a living knot bears, if its wood bears this much.
+pub spec fn limited(bridge: Bridge, knot: Size, wood: Int) -> Int {
+  if not is_swaying(bridge, knot) { return wood }
+  if not is_railed(bridge, knot, 3) { return min(wood, 60) }
+  if is_hung(bridge, knot, 3) { wood } else { min(wood, 100) }
+}
+
 // What each knot bears, given what its wood does.
 pub fn limit(bridge: Bridge, wood: [Size]) -> List<Size> {
+  proved require wood.size == bridge.knots.size
+  claim result.size == wood.size
+  claim every knot in 0..result.size {
+    result[knot]
+      == if bridge.is_alive(knot) { limited(bridge, knot, wood[knot]) } else { wood[knot] }
+  }
+
   swaying = bridge.living_knots().filter(knot => sways(bridge, knot))
   var strengths: List<Size> = wood
   cap(edit strengths, unrailed(bridge, swaying, bracing_age), unrailed_limit)
@@ -39,6 +105,12 @@ pub fn limit(bridge: Bridge, wood: [Size]) -> List<Size> {
 }
 
 fn cap(edit strengths: List<Size>, knots: [Size], kilograms: Size) {
+  claim strengths.size == old strengths.size
+  claim every knot in 0..strengths.size {
+    before = (old strengths)[knot]
+    strengths[knot] == if knots.has(knot) { min(before, kilograms) } else { before }
+  }
+
   for knot in knots { strengths[knot] = min(strengths[knot], kilograms) }
 }
 
@@ -101,7 +173,9 @@ pub fn stretches(path: [Size], braces: [Brace], brace: Brace) -> List<List<Size>
   found
 }
 
-pub fn sways(bridge: Bridge, knot: Size) -> Bool {
+fn sways(bridge: Bridge, knot: Size) -> Bool {
+  claim result == is_swaying(bridge, knot)
+
   x = bridge.knots[knot].place.x
   Bank.all.all(
     bank => (x - bridge.gorge.cliff_at(bank, ground_y).x).abs() > steady_reach + rounding_error
@@ -109,28 +183,61 @@ pub fn sways(bridge: Bridge, knot: Size) -> Bool {
 }
 
 // Those of these knots that have no handrail of at least this age.
-pub fn unrailed(bridge: Bridge, knots: [Size], least_age: Size) -> List<Size> {
+fn unrailed(bridge: Bridge, knots: [Size], least_age: Size) -> List<Size> {
+  claim every knot: Size {
+    result.has(knot) == (knots.has(knot) and not is_railed(bridge, knot, least_age))
+  }
+
   neighbors = bridge.neighbors()
   var left: List<Size> = knots
   for rail in 0..bridge.knots.size {
+    invariant every knot: Size {
+      left.has(knot)
+        == (knots.has(knot)
+          and not any done in 0..rail { is_rail_of(bridge, done, knot, least_age) })
+    }
+
     if not is_grown(bridge, rail, least_age) { continue }
     place = bridge.knots[rail].place
 
     // One search serves all the knots under a rail, and most knots have none under them.
     if not left.any(knot => is_over(place, bridge.knots[knot].place)) { continue }
-    is_tied = network.within(neighbors, [rail], rail_joins)
-    left.retain(knot => not (is_tied[knot] and is_over(place, bridge.knots[knot].place)))
+    is_near = tied_to(bridge, neighbors, [rail], rail_joins)
+    left.retain(knot => not (is_near[knot] and is_over(place, bridge.knots[knot].place)))
   }
 
   left
 }
 
 // Those of these knots that have no hanger of at least this age.
-pub fn unhung(bridge: Bridge, knots: [Size], least_age: Size) -> List<Size> {
+fn unhung(bridge: Bridge, knots: [Size], least_age: Size) -> List<Size> {
+  claim every knot: Size {
+    result.has(knot) == (knots.has(knot) and not is_hung(bridge, knot, least_age))
+  }
+
   hangers = bridge.living_knots()
     .filter(knot => is_grown(bridge, knot, least_age) and is_aloft(bridge, knot))
-  is_tied = network.within(bridge.neighbors(), hangers, hanger_joins)
-  knots.filter(knot => not is_tied[knot])
+  is_near = tied_to(bridge, bridge.neighbors(), hangers, hanger_joins)
+  knots.filter(knot => not is_near[knot])
+}
+
+// For each knot, whether it's at most this many joins from one of these.
+fn tied_to(bridge: Bridge, neighbors: [List<Size>], starts: [Size], joins: u8) -> List<Bool> {
+  proved require bridge.has_neighbors(neighbors)
+    and every start in starts { bridge.is_alive(start) }
+  claim result.size == bridge.knots.size
+  claim every knot in 0..result.size {
+    result[knot] == any start in starts { is_tied(bridge, start, knot, joins) }
+  }
+
+  prove every knot in 0..bridge.knots.size {
+    is_within(neighbors, starts, joins, knot)
+      == any start in starts { is_tied(bridge, start, knot, joins) }
+  } by {
+    finds_just_ties(bridge, neighbors, starts, joins, knot)
+  }
+
+  network.within(neighbors, starts, joins)
 }
 
 fn is_grown(bridge: Bridge, knot: Size, least_age: Size) -> Bool {

@@ -105,10 +105,30 @@ pub fn Bridge.is_graft(self, join: Join) -> Bool {
     and @is_alive(join.newer)
 }
 
-// For each living knot, the living knots that are joined to it.
+// Whether these lists have, for each living knot, just the living knots that are joined to it.
+pub spec fn Bridge.has_neighbors(self, neighbors: [List<Size>]) -> Bool {
+  neighbors.size == @knots.size and every knot in 0..neighbors.size {
+    every other: Size {
+      neighbors[knot].has(other)
+        == (@is_alive(knot) and @is_alive(other) and any join in @joins { join.links(knot, other) })
+    }
+  }
+}
+
 pub fn Bridge.neighbors(self) -> List<List<Size>> {
+  claim @has_neighbors(result)
+
   var neighbors = List.filled(@knots.size, List<Size>())
-  for join in @joins {
+  for number, join in @joins {
+    invariant every knot in 0..neighbors.size {
+      every other: Size {
+        neighbors[knot].has(other)
+          == (@is_alive(knot)
+            and @is_alive(other)
+            and any done in 0..number { @joins[done].links(knot, other) })
+      }
+    }
+
     if not (@is_alive(join.older) and @is_alive(join.newer)) { continue }
     neighbors[join.older].push(join.newer)
     neighbors[join.newer].push(join.older)

@@ -174,26 +174,69 @@ pub fn walk_to(joins: [Join], marks: [Mark?], end: Size) -> List<Size> {
   walk
 }
 
-// For each knot, whether it's at most `limit` steps from a start. `neighbors` has the knots that
-// are a step from each. Unlike `explore`, this looks no further, so it's quick enough to call
-// often.
+// Whether a knot is at most `limit` steps from a start. `neighbors` has the knots that are a step
+// from each.
+pub spec fn is_within(neighbors: [List<Size>], starts: [Size], limit: Int, knot: Size) -> Bool {
+  decreases max(limit, 0)
+
+  if limit <= 0 { return starts.has(knot) }
+  is_within(neighbors, starts, limit - 1, knot) or any before in 0..neighbors.size {
+    neighbors[before].has(knot) and is_within(neighbors, starts, limit - 1, before)
+  }
+}
+
+// Answers that for each knot. Unlike `explore`, this looks no further than the limit, so it's quick
+// enough to call often.
 pub fn within(neighbors: [List<Size>], starts: [Size], limit: Size) -> List<Bool> {
-  var is_reached = List.filled(neighbors.size, false), edge = List<Size>()
-  reach(edit is_reached, edit edge, starts)
-  for _ in 0..limit {
-    var next = List<Size>()
-    for knot in edge { reach(edit is_reached, edit next, neighbors[knot]) }
-    edge = next
+  claim terminates
+  claim result.size == neighbors.size
+  claim every knot in 0..result.size { result[knot] == is_within(neighbors, starts, limit, knot) }
+
+  var is_reached = List.filled(neighbors.size, false), edge: List<Size> = starts
+  for start in starts { is_reached[start] = true }
+  for steps in 0..limit {
+    invariant every knot in 0..is_reached.size {
+      is_reached[knot] == is_within(neighbors, starts, steps, knot)
+    }
+
+    // Only the knots on the edge can lead anywhere new.
+    invariant every knot in edge { knot < is_reached.size and is_reached[knot] }
+    invariant every knot in 0..is_reached.size {
+      if is_reached[knot] and not edge.has(knot) {
+        every other in neighbors[knot] { other < is_reached.size and is_reached[other] }
+      }
+    }
+
+    edge = spread(neighbors, edit is_reached, edge)
   }
 
   is_reached
 }
 
-// Marks these knots, and adds to `fresh` those that weren't marked yet.
-fn reach(edit is_reached: List<Bool>, edit fresh: List<Size>, knots: [Size]) {
-  for knot in knots {
-    if is_reached[knot] { continue }
-    is_reached[knot] = true
-    fresh.push(knot)
+// Marks the neighbors of the knots on an edge, and returns those that weren't marked yet.
+fn spread(neighbors: [List<Size>], edit is_reached: List<Bool>, edge: [Size]) -> List<Size> {
+  claim is_reached.size == old is_reached.size
+  claim every knot in edge {
+    every other in neighbors[knot] { other < is_reached.size }
   }
+
+  claim every knot in 0..is_reached.size {
+    is_reached[knot]
+      == ((old is_reached)[knot] or any before in edge { neighbors[before].has(knot) })
+  }
+
+  claim every knot: Size {
+    result.has(knot) == (knot < is_reached.size and is_reached[knot] and not (old is_reached)[knot])
+  }
+
+  var fresh = List<Size>()
+  for before in edge {
+    for knot in neighbors[before] {
+      if is_reached[knot] { continue }
+      is_reached[knot] = true
+      fresh.push(knot)
+    }
+  }
+
+  fresh
 }

@@ -1,6 +1,6 @@
 // What each knot can bear. Wood gets stronger every year, and fused strands share a load where they
 // lie side by side. Where the bridge sways, it bears less unless it's braced.
-import ./bracing
+import ./bracing { is_hung, is_railed, is_swaying, limited }
 import ./bridge { Bridge, are_close }
 import ./gorge { meter }
 import ./network { Join }
@@ -61,7 +61,29 @@ pub spec fn lent_years(bridge: Bridge, knot: Int) -> Int {
 pub spec fn age_of(bridge: Bridge, strand: Int) -> Int { bridge.strands.get(strand)?.age else 0 }
 
 // The load in kilograms for each of the bridge's knots.
-pub fn of_knots(bridge: Bridge) -> List<Size> { bracing.limit(bridge, of_wood(bridge)) }
+pub fn of_knots(bridge: Bridge) -> List<Size> {
+  claim result.size == bridge.knots.size
+  claim every knot in 0..result.size { bridge.is_alive(knot) or result[knot] == 0 }
+
+  // A living knot bears what its wood does, within the limit that its bracing sets.
+  claim every knot in 0..result.size {
+    wood = 3 * (bridge.age_at(knot) + lent_years(bridge, knot))
+    if bridge.is_alive(knot) { result[knot] == limited(bridge, knot, wood) }
+  }
+
+  // Bracing never makes a knot bear more than its wood does.
+  claim every knot in 0..result.size { result[knot] <= of_wood(bridge)[knot] }
+
+  // No swaying knot bears over 60 kg without a handrail, or over 100 kg without a hanger too.
+  claim every knot in 0..result.size {
+    if is_swaying(bridge, knot) {
+      (result[knot] <= 60 or is_railed(bridge, knot, 3))
+        and (result[knot] <= 100 or is_hung(bridge, knot, 3))
+    }
+  }
+
+  bracing.limit(bridge, of_wood(bridge))
+}
 
 // What each knot's wood would bear if nothing swayed.
 pub fn of_wood(bridge: Bridge) -> List<Size> {

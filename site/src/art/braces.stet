@@ -31,7 +31,10 @@ pub fn rail_band(pen: Pen, places: [Point], brace: Brace) {
 pub fn hanger_bracket(pen: Pen, places: [Point], brace: Brace) {
   under = raised(widened(places), -hanger_drop)
   outline(pen, raised(under[..1], 8.0) + under + raised(under[under.size - 1..], 8.0))
-  if brace == :young { return ink_as_young(pen, raised(places, -hanger_drop), hanger_rgb) }
+  if brace == :young {
+    return ink_as_young(pen, raised(places, -hanger_drop), hanger_rgb)
+  }
+
   ink_as_missing(pen, hanger_rgb)
   for place in raised(spread(places, places.size.ceil_div(8)), -hanger_drop) { arrow(pen, place) }
 }

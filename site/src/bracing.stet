@@ -120,7 +120,23 @@ pub type Brace = needless | missing | young | sound
 // How each knot of a path is braced, in the path's order.
 pub data Bracing { rails: List<Brace>, hangers: List<Brace> }
 
+spec fn brace_for(is_needed: Bool, does_hold: Bool, is_in_place: Bool) -> Brace {
+  if not is_needed { return :needless }
+  if does_hold { :sound } else if is_in_place { :young } else { :missing }
+}
+
 pub fn of_path(bridge: Bridge, path: [Size]) -> Bracing {
+  claim result.rails.size == path.size and result.hangers.size == path.size
+  claim every i, knot in path {
+    result.rails[i]
+      == brace_for(is_swaying(bridge, knot), is_railed(bridge, knot, 3), is_railed(bridge, knot, 1))
+  }
+
+  claim every i, knot in path {
+    result.hangers[i]
+      == brace_for(is_swaying(bridge, knot), is_hung(bridge, knot, 3), is_hung(bridge, knot, 1))
+  }
+
   swaying = path.filter(knot => sways(bridge, knot))
   no_rail = unrailed(bridge, swaying, bracing_age)
   no_hanger = unhung(bridge, swaying, bracing_age)

@@ -1,6 +1,6 @@
 // A whole game: a root grows, the year turns, and the villagers see whether they can cross.
 import json { Json }
-import ./bracing { Bracing, Need }
+import ./bracing { Bracing, Need, is_hung, is_railed, is_swaying }
 import ./bridge { Bridge, Strand }
 import ./gorge { Bud, Gorge }
 import ./route { Route, bears, is_crossing, is_shortest }
@@ -162,6 +162,18 @@ pub fn Game.end_season(edit self) -> Report {
   // Nobody steps on a knot that's too weak for them, or gets over in any other way.
   claim every walker in result.walkers {
     result.route is some(route) and bears(strength.of_knots(@bridge), route.knots, walker.kilograms)
+  }
+
+  // Where the bridge sways, the three heaviest step only where it's railed, and Kynsai only where
+  // it's hung too.
+  claim if result.route is some(route) {
+    every walker in result.walkers {
+      every knot in route.knots {
+        if is_swaying(@bridge, knot) and walker is :teacher | :farmer | :mason {
+          is_railed(@bridge, knot, 3) and (walker != :mason or is_hung(@bridge, knot, 3))
+        }
+      }
+    }
   }
 
   claim @crossing_years.size == old @crossing_years.size + result.walkers.size

@@ -2,8 +2,9 @@
 
 A patient game of steering, inspired by the living bridges that Khasi and Jaintia communities grow in
 Meghalaya. Each year you lead one fig root out over a river. It droops, the monsoon takes what hangs
-low, and the rest thickens into support for the next root. When the whole village has crossed, night
-falls, and the bridge is shown with every strand colored by its age.
+low, and the rest thickens into support for the next root. The heavier villagers need a handrail, and
+the heaviest needs hangers from the boughs too. When the whole village has crossed, night falls, and
+the bridge is shown with every strand colored by its age.
 
 **To play,** press a glowing bud, and hold the pointer where the tip should go. The root grows only
 while you hold, and dots show where it's heading. The arrow keys steer too, and with Shift they show
@@ -28,7 +29,9 @@ the next, and wherever two roots fuse.
 | **Villagers take the strongest continuous path.** If living knots link the banks, a path is found. No other could bear a kilogram more, and none that's as strong has fewer steps. A knot counts as in a bank just if it lies there. | The exact line of each cliff, which is proved only to within a meter, in the picture and above the river. |
 | **Nobody steps on a knot that's too weak for them,** and nobody is kept waiting by a path that would bear them. Only the year's walkers are ever walking. | That a walker is drawn on the ground, a ladder or wood that bears them, all the way. |
 | **There's never more weight on the roots than the chosen path bears.** At most one villager is walking at any moment, and the others are at their places on the banks. | That they go lightest first, that those places are on the ground and apart, and that the page draws them so. |
-| **Wood gets strength only from living wood that's fused to it and lies beside it.** Each knot bears exactly what the formula below says. | That the figure and the marked weak stretch show this. |
+| **Wood gets strength only from living wood that's fused to it and lies beside it.** Each knot's wood bears exactly what the formula below says. | That the figure and the marked weak stretch show this. |
+| **No swaying knot bears over 60 kg without a living handrail tied to it by recorded joins, or over 100 kg without a living hanger too.** Bracing never makes a knot bear more than its wood does. Each bears exactly what the rules of bracing say, and those are the strengths by which villagers choose a path and cross. | Where the cliff tops are. That the percentages, the marks, the label and the advice show this. |
+| A game gets its time in the season that finishes it, so one that was finished before bracing never has one. | That the page keeps the best of those times, and leaves the old ones alone. |
 | **Each season adds exactly one year to every strand,** and growing a root ages none of them. No strand is older than the game, or as old as another. Each villager crosses at most once, in turn, in a year that has ended. | That the page ends a season just once, through double clicks, held keys, reloads and a second tab. The compiler checks that only one of its functions can end one. |
 | A flood takes every knot that it reaches, and none that still has a dry way to a tree. It brings none back to life, moves no knot or join, and stays under the top of the cliffs. The season's report has just the knots that died. | How high each flood is, and what the page says about it. |
 | A root starts at the bud that it's given, and gains a knot with each step until it has ended. Older knots and joins stay as they were. | How the tip turns and sags, when a root ends, and the steering, which is the same from both sides. |
@@ -43,9 +46,10 @@ that contradicts itself, but not a careful forgery. One of over a billion years 
 
 Page tests read back the figures, the messages and pixels of the canvas, with and without reduced
 motion. A scripted player finishes each gorge, by the rules alone and without the page. Generated
-games are saved and read back, and their strengths are compared with a plain count. When the page
+games are saved and read back, and their wood and bracing are compared with a plain count. When the page
 saves, that it doesn't save over a newer game, that it tells of a refused one, and that aiming with
-Shift changes nothing, are only tested. Nothing checks how the notes sound.
+Shift changes nothing, are only tested. Nothing checks how the notes sound. Speed is measured by hand:
+in Chromium, a season of a 30-year game ends in under 0.2 s, braced or not.
 
 ## Bracing
 
@@ -57,8 +61,17 @@ Shift changes nothing, are only tested. Nothing checks how the notes sound.
   cliff tops, and at most 24 joins away.
 - Every limit includes its ends, and joins are counted through living knots of any age. Bracing is
   worked out after the flood and the ageing, so this season's root counts for nothing until then.
+- A billionth of a unit is allowed at each limit, so that rounding can't put a knot outside it.
+- The marks and the percentages are for the chosen path alone. A dashed band shows where a rail is
+  missing, and a dashed bracket with arrows what isn't hung. Wood that's only too young has a solid
+  line, and a clock if the stretch is a meter long.
+- The status line says that a brace only needs time if that's so for every knot of the path that lacks
+  it. Otherwise it says how to grow one, and the label points into the longest stretch that has none.
+  Once a root has sprouted, the line is about its tip.
+- The village list gives a villager's needs until they're across.
 - Best times count only games that were finished with bracing, even if they were begun before it.
-  Older times are shown as "Before bracing", and never change.
+  Older times are shown as "Before bracing", and never change. A gorge that has one doesn't say "Not
+  bridged".
 
 ## What the brief left open
 
@@ -69,12 +82,12 @@ Shift changes nothing, are only tested. Nothing checks how the notes sound.
 - A knot's wood bears 3 kg for each year of its own age. Another root adds its years, once, if it's
   fused to the knot's root within a meter, and also has a living knot within 0.4 m in a straight
   line. Young and old help each other alike. A path is as strong as its weakest knot.
-- A saved game's strengths are worked out afresh, but its crossings and the best times stand.
+- A saved game's strengths are worked out afresh, but its crossings stand.
 - Those who cross in one year go one at a time, lightest first. Each waits on the west bank until the
   one before has arrived. Skip ends the whole crossing.
 - A path starts and ends in a bank, where ladders reach any hold on a cliff. Nobody climbs a trunk,
   but they follow roots at any slope, even straight up one that hangs, or over a bough.
-- A game has no end. A bridge takes about 13 years, but it can be grown for ever. Tight weaving makes
+- A game has no end. A bridge takes about 16 years, but it can be grown for ever. Tight weaving makes
   a save of 1.3 MB by year 60, and of 5 MB, about all that a browser keeps, by year 130. The page then
   says that it couldn't save, and seasons end slowly.
 - A piece that's cut off from both trees dies, even if it has rooted in a bank.
@@ -91,6 +104,7 @@ Shift changes nothing, are only tested. Nothing checks how the notes sound.
   pauses a root, which saves it as letting go does. A held arrow always takes over from the pointer,
   so with Shift it pauses that too. Shift alone doesn't.
 - What the bridge is shown to bear leaves out this season's root, until the season ends.
+- On an upright phone, the finale's picture slides east, to take in the whole village.
 - With reduced motion, the water, mist, birds, rain and lights keep still. Roots still grow, floods
   rise and villagers walk.
 
@@ -98,9 +112,9 @@ Shift changes nothing, are only tested. Nothing checks how the notes sound.
 
 All of it is in site/src.
 
-- **The rules** have no vars or views: `gorge`, `network`, `bridge`, `tip`, `strength`, `route`,
-  `villagers` and `game`. `Game.end_season` and the types `Bridge` and `Game` state most of what's
-  proved.
+- **The rules** have no vars or views: `gorge`, `network`, `bridge`, `tip`, `strength`, `bracing`,
+  `route`, `villagers` and `game`. `Game.end_season`, `strength.of_knots` and the types `Bridge` and
+  `Game` state most of what's proved.
 - **The state** is in `play`, `steering` and `records`. `interlude` and `footpath` time the monsoon
   and the crossings, and `words` has what's said about them.
 - **The views** start at `app`. `stage` has the canvases, and `picture` draws a frame from art/.

@@ -66,12 +66,27 @@ in Chromium, a season of a 30-year game ends in under 0.2 s, braced or not.
   missing, and a dashed bracket with arrows what isn't hung. Wood that's only too young has a solid
   line, and a clock if the stretch is a meter long.
 - The status line says that a brace only needs time if that's so for every knot of the path that lacks
-  it. Otherwise it says how to grow one, and the label points into the longest stretch that has none.
-  Once a root has sprouted, the line is about its tip.
+  it, or if the bridge would bear more, by any path, with all its living roots counted as old enough to
+  brace. Their wood still counts at its real age. Otherwise it says how to grow one. Once a root has
+  sprouted, the line is about its tip.
+- The label points into the path's longest stretch that has no such brace, or if there's none, into
+  the longest whose brace is too young.
 - The village list gives a villager's needs until they're across.
 - Best times count only games that were finished with bracing, even if they were begun before it.
   Older times are shown as "Before bracing", and never change. A gorge that has one doesn't say "Not
   bridged".
+
+## Cutting
+
+- A root that's picked in the key of ages can be cut, before this season's root sprouts or in the
+  finale, but not during a monsoon or a crossing. The page asks first, and saves the game afterward.
+- The whole root goes, from its bud on. It never again bears a villager, lends strength, braces
+  anything, or holds up or fuses with a tip. Its bud can be used again.
+- Wood of other roots that reached a tree only through it dies with it, as it would after a flood.
+- Cutting passes no year, ages no root, and undoes no crossing or best time.
+- The colors of age run up to the oldest root that's left. Once all are cut, the page guides the next
+  root as it does a game's first.
+- If another tab changes the game while the question is open, the question goes, and nothing is cut.
 
 ## What the brief left open
 

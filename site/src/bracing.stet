@@ -81,26 +81,26 @@ pub spec fn is_hung(bridge: Bridge, knot: Size, age: Int) -> Bool {
   any hanger in 0..bridge.knots.size { is_hanger_of(bridge, hanger, knot, age) }
 }
 
-// What a living knot bears, if its wood bears this much.
-pub spec fn limited(bridge: Bridge, knot: Size, wood: Int) -> Int {
+// What a living knot bears, if its wood bears this much, and roots brace from this age.
+pub spec fn limited(bridge: Bridge, knot: Size, wood: Int, age: Int) -> Int {
   if not is_swaying(bridge, knot) { return wood }
-  if not is_railed(bridge, knot, 3) { return min(wood, 60) }
-  if is_hung(bridge, knot, 3) { wood } else { min(wood, 100) }
+  if not is_railed(bridge, knot, age) { return min(wood, 60) }
+  if is_hung(bridge, knot, age) { wood } else { min(wood, 100) }
 }
 
-// What each knot bears, given what its wood does.
-pub fn limit(bridge: Bridge, wood: [Size]) -> List<Size> {
+// What each knot bears, given what its wood does, if roots brace from this age.
+pub fn limit(bridge: Bridge, wood: [Size], least_age: Size) -> List<Size> {
   proved require wood.size == bridge.knots.size
   claim result.size == wood.size
   claim every knot in 0..result.size {
     result[knot]
-      == if bridge.is_alive(knot) { limited(bridge, knot, wood[knot]) } else { wood[knot] }
+      == if bridge.is_alive(knot) { limited(bridge, knot, wood[knot], least_age) } else { wood[knot] }
   }
 
   swaying = bridge.living_knots().filter(knot => sways(bridge, knot))
   var strengths: List<Size> = wood
-  cap(edit strengths, unrailed(bridge, swaying, bracing_age), unrailed_limit)
-  cap(edit strengths, unhung(bridge, swaying, bracing_age), unhung_limit)
+  cap(edit strengths, unrailed(bridge, swaying, least_age), unrailed_limit)
+  cap(edit strengths, unhung(bridge, swaying, least_age), unhung_limit)
   strengths
 }
 

@@ -54,7 +54,7 @@ pub fn strongest(bridge: Bridge, strengths: [Size]) -> Route? {
 }
 
 // The shortest route that can bear this load.
-fn route_for(bridge: Bridge, strengths: [Size], load: Int) -> Route? {
+pub fn route_for(bridge: Bridge, strengths: [Size], load: Int) -> Route? {
   proved require strengths.size == bridge.knots.size
   claim terminates
   claim if result is some(route) {

@@ -1,6 +1,6 @@
 // What each knot can bear. Wood gets stronger every year, and fused strands share a load where they
 // lie side by side. Where the bridge sways, it bears less unless it's braced.
-import ./bracing { is_hung, is_railed, is_swaying, limited }
+import ./bracing { bracing_age, is_hung, is_railed, is_swaying, limited }
 import ./bridge { Bridge, are_close }
 import ./gorge { meter }
 import ./network { Join }
@@ -68,7 +68,7 @@ pub fn of_knots(bridge: Bridge) -> List<Size> {
   // A living knot bears what its wood does, within the limit that its bracing sets.
   claim every knot in 0..result.size {
     wood = 3 * (bridge.age_at(knot) + lent_years(bridge, knot))
-    if bridge.is_alive(knot) { result[knot] == limited(bridge, knot, wood) }
+    if bridge.is_alive(knot) { result[knot] == limited(bridge, knot, wood, 3) }
   }
 
   // Bracing never makes a knot bear more than its wood does.
@@ -82,7 +82,7 @@ pub fn of_knots(bridge: Bridge) -> List<Size> {
     }
   }
 
-  bracing.limit(bridge, of_wood(bridge))
+  bracing.limit(bridge, of_wood(bridge), bracing_age)
 }
 
 // What each knot's wood would bear if nothing swayed.

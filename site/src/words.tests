@@ -1,4 +1,7 @@
-import ./helpers { Root, bridge_of, east_hanger, game_with, handrail, lay, west_hanger, woven_game }
+import ./helpers {
+  Root, braced_game, fuse_here, lay_on, stretch, bridge_of, east_hanger, game_with, handrail, lay,
+  west_hanger, woven_game,
+}
 
 test "the advice moves on as a span is made, and is then raised above the floods" {
   (years, opening) = each((1, "Lead a new root"), (3, "The span dips"), (8, "Weave a new root"))
@@ -25,6 +28,47 @@ test said_of {
   [(:footway, 50), (handrail, 10), (west_hanger, 2)]   => ("Needs a hanger", "Grow a hanger")
   [(:footway, 50), (handrail, 10), (west_hanger, 3), (east_hanger, 2)] => ("Needs a hanger", "The hanger is in place, and only needs time")
   [(:footway, 51), (handrail, 11), (west_hanger, 4), (east_hanger, 3)] => ("Weakest", "Weave a new root through the weakest stretch")
+}
+
+test "a player whose rails only need time is told so, though the chosen path has a bare knot" {
+  set_time_limit(2m)
+  (year, opening) = each(
+    (11, "Grow a handrail"),
+    (12, "Grow a handrail"),
+    (13, "The handrail is in place, and only needs time"),
+    (14, "The handrail is in place, and only needs time"),
+    (15, "Grow a hanger"),
+  )
+  game = braced_game(:brook, year - 1)
+  expect advice(game, game.survey()).starts_with(opening)
+}
+
+// A bare 50-year footway, and a slightly longer way of this age, which has a one-year handrail.
+fn footway_and_detour(age: Int) -> Game {
+  var bridge = bridge_of([(:footway, 50 - age)])
+  lay(edit bridge, :west_foot, [(340, 350), (860, 350), (860, 360)])
+  for _ in 1..age { bridge.add_a_year() }
+  lay(edit bridge, :west_foot, [(340, 310)])
+  for x in [480, 600, 720] {
+    lay_on(edit bridge, [(x, 310), (x, 350)])
+    fuse_here(edit bridge)
+    lay_on(edit bridge, [(x, 310)])
+  }
+
+  lay_on(edit bridge, [(860, 310)])
+  bridge.add_a_year()
+  game_with(bridge)
+}
+
+test "a young rail on another path only needs time if that path's wood bears over 60 kg" {
+  (age, opening) = each((20, "Grow a handrail"), (21, "The handrail is in place"))
+  game = footway_and_detour(age)
+  expect advice(game, game.survey()).starts_with(opening)
+
+  // The marks and the label are still the bare footway's.
+  survey = game.survey() else panic("the footway is a span")
+  expect survey.route.knots == stretch(0, 52) and survey.need?.knot == 26
+  expect survey.bracing.rails[9..=43] == List.filled(35, bracing.Brace.missing)
 }
 
 test "a warning of a flood comes before the want of a handrail" {

@@ -94,7 +94,11 @@ pub fn limit(bridge: Bridge, wood: [Size], least_age: Size) -> List<Size> {
   claim result.size == wood.size
   claim every knot in 0..result.size {
     result[knot]
-      == if bridge.is_alive(knot) { limited(bridge, knot, wood[knot], least_age) } else { wood[knot] }
+      == if bridge.is_alive(knot) {
+        limited(bridge, knot, wood[knot], least_age)
+      } else {
+        wood[knot]
+      }
   }
 
   swaying = bridge.living_knots().filter(knot => sways(bridge, knot))

@@ -14,13 +14,14 @@ pub data Strand { bud: Bud, age: Size = 0 }
 pub data Knot { place: Point, strand: Size, is_on_tree: Bool = false, bank: Bank? = none }
 
 // A knot is never removed, so it keeps its number. It's alive for as long as it has a lifeline,
-// which is its first step toward a tree.
+// which is its first step toward a tree. A strand that's been cut keeps its number too.
 pub type Bridge {
   pub readonly gorge: Gorge,
   pub readonly strands: List<Strand> = [],
   pub readonly knots: List<Knot> = [],
   pub readonly joins: List<Join> = [],
   lifelines: List<Mark?> = [],
+  pub readonly cut_strands: List<Size> = [],
 }
   claim @lifelines.size == @knots.size
   claim every knot in @knots { knot.strand < @strands.size }
@@ -58,10 +59,16 @@ pub type Bridge {
   claim every lifeline in @lifelines {
     if lifeline is some(mark) { mark.steps < @knots.size }
   }
+  claim every strand in @cut_strands { strand < @strands.size }
+  // No knot of a cut strand is alive.
+  // allow(slow-guard): one root grows a year, so a save that a browser can keep has few to cut.
+  claim every knot in 0..@knots.size {
+    if @cut_strands.has(@knots[knot].strand) { @lifelines[knot] is none }
+  }
 
 pub Strand is Json
 pub Knot is Json
-pub Bridge is Json
+pub Bridge is Json { omits_defaults = true }
 
 pub fn are_close(older: Point, newer: Point) -> Bool { newer.distance_to(older) <= longest_join }
 
@@ -150,6 +157,7 @@ pub fn Bridge.sap_line(self, knot: Size) -> List<Size> {
 // Whether this has all of an earlier bridge as it was, and whatever has been added is alive.
 pub spec fn Bridge.has_grown_from(self, before: Bridge) -> Bool {
   @gorge == before.gorge
+    and @cut_strands == before.cut_strands
     and @knots.size >= before.knots.size
     and @joins.size >= before.joins.size
     and (every knot in 0..before.knots.size { identical(@knots[knot], before.knots[knot]) })
@@ -228,6 +236,35 @@ pub fn Bridge.flood(edit self, flood_y: F64) {
   }
 
   @lifelines = marks
+}
+
+// A way from a tree that's alive, and keeps off this strand.
+pub spec fn Bridge.is_line_without(self, walk: [Size], strand: Size) -> Bool {
+  is_walk(@joins, walk)
+    and (every knot in walk { @is_alive(knot) and @knots[knot].strand != strand })
+    and @knots[walk[0]].is_on_tree
+}
+
+// Takes away a whole strand, and whatever then has no way to a tree.
+pub fn Bridge.cut(edit self, strand: Size) {
+  require strand < @strands.size
+  claim identical(self, Bridge { ..old self, lifelines: @lifelines, cut_strands: @cut_strands })
+  claim @cut_strands == old @cut_strands + [strand]
+
+  // Nothing comes back to life, and no other wood is lost while it has a way to either tree.
+  claim every knot in 0..@knots.size {
+    if @is_alive(knot) { (old self).is_alive(knot) }
+  }
+
+  claim every walk: List<Size> {
+    if (old self).is_line_without(walk, strand) {
+      every knot in walk { @is_alive(knot) }
+    }
+  }
+
+  access = List.filled_by(@knots.size, knot => @access_for_sap(knot, @knots[knot].strand != strand))
+  @lifelines = network.explore(@joins, access)
+  @cut_strands.push(strand)
 }
 
 fn Bridge.access_for_sap(self, knot: Size, is_spared: Bool) -> Access {

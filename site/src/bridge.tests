@@ -27,6 +27,26 @@ test "a cut root lives on through a younger one from the other tree" {
   expect bridge.sap_line(3) == stretch(5, 54) + [4, 3]
 }
 
+test "cutting takes a whole strand, even where another tree feeds it, and spares the other" {
+  (strand, left) = each((0, stretch(5, 54)), (1, stretch(0, 4)))
+  var bridge = dipping_root()
+  lay(edit bridge, :east_foot, [(370, 360)])
+  bridge.fuse(4)
+  bridge.cut(strand)
+  expect bridge.living_knots() == left
+  bridge.flood(600.0)
+  expect bridge.living_knots() == left
+}
+
+test "wood that lived on only through a strand dies when that's cut" {
+  var bridge = dipping_root()
+  lay(edit bridge, :east_foot, [(370, 360)])
+  bridge.fuse(4)
+  bridge.flood(370.0)
+  bridge.cut(1)
+  expect bridge.living_knots() == [0, 1] and bridge.cut_strands == [1]
+}
+
 test "a hold on the far bank doesn't keep a root alive without a tree" {
   var bridge = Bridge(:brook)
   lay(edit bridge, :west_foot, [(346, 368), (352, 360), (860, 360)])

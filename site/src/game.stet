@@ -127,6 +127,36 @@ pub fn Game.grow(edit self, bud: Bud, aim: F64) {
   @tip = tip
 }
 
+// Cuts a root away, which can't be done once this season's has sprouted.
+pub fn Game.cut(edit self, strand: Size) {
+  require @tip is none and strand < @bridge.strands.size
+  claim terminates
+
+  // Cutting passes no year, ages no root and undoes no crossing. This year's root can still grow.
+  claim @years_passed == old @years_passed and identical(@bridge.strands, old @bridge.strands)
+  claim @crossing_years == old @crossing_years and @braced_finish == old @braced_finish
+  claim @tip is none
+
+  // The whole root goes, and no other is cut. No knot or join moves, or comes back to life.
+  claim @bridge.cut_strands == old @bridge.cut_strands + [strand]
+  claim identical(@bridge.knots, old @bridge.knots) and identical(@bridge.joins, old @bridge.joins)
+  claim @bridge.gorge == old @bridge.gorge
+  claim every knot in 0..@bridge.knots.size {
+    if @bridge.is_alive(knot) {
+      (old @bridge).is_alive(knot) and @bridge.knots[knot].strand != strand
+    }
+  }
+
+  // Other wood dies only if that was its last way to a tree.
+  claim every walk: List<Size> {
+    if (old @bridge).is_line_without(walk, strand) {
+      every knot in walk { @bridge.is_alive(knot) }
+    }
+  }
+
+  @bridge.cut(strand)
+}
+
 pub fn Game.end_season(edit self) -> Report {
   claim terminates
 
@@ -138,6 +168,7 @@ pub fn Game.end_season(edit self) -> Report {
   claim identical(@bridge.knots, old @bridge.knots) and identical(@bridge.joins, old @bridge.joins)
   claim every i, strand in old @bridge.strands { @bridge.strands[i].bud == strand.bud }
   claim @bridge.gorge == old @bridge.gorge and @tip is none
+  claim @bridge.cut_strands == old @bridge.cut_strands
 
   // The report has just the knots that died this year, each once and in order.
   claim every knot: Size {

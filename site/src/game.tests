@@ -1,7 +1,9 @@
 import ./helpers {
   Plan, Root, braced_game, braced_span, bridge_of, fuse_here, lay_on, lay_root, east_hanger, follow,
   game_of, game_with, handrail, lay, shoot_over_gap, stretch, weave, west_hanger, woven_game,
+  year_fifty, lone_span,
 }
+import ./point { Point }
 
 test "a lone root gains 3 kg a year up to 60, and three villagers cross, when it just bears them" {
   var bridge = Bridge(:brook)
@@ -225,4 +227,57 @@ test "a tie that's grown this season braces nothing until the season ends" {
   expect game.survey()?.route.strength == 60
   expect game.survey()?.bracing.rails[21..=31] == List.filled(11, bracing.Brace.missing)
   expect outcome(edit game).0 == 100
+}
+
+// What the bridge bears, and the percentages that are railed and hung.
+fn figures(game: Game) -> (Int, Int, Int)? {
+  survey = try game.survey()
+  braced = survey.bracing
+  (survey.route.strength, bracing.percent(braced.rails), bracing.percent(braced.hangers))
+}
+
+test "with its rail cut, the footway bears 60 kg at once, and only three cross that year" {
+  var game = year_fifty()
+  expect figures(game) == (100, 100, 71)
+  game.cut(1)
+  expect figures(game) == (60, 14, 71) and game.survey()?.need?.part == bracing.Part.handrail
+  expect game.years_passed == 49 and game.crossing_years.is_empty()
+  expect game.end_season().walkers == [:dog, :child, :grandmother]
+  expect figures(game) == (60, 28, 100)
+}
+
+test "the crossings stand, whichever root of the finished bridge is cut" {
+  (strand, left) = each((2, some((100, 100, 71))), (0, none))
+  var game = year_fifty()
+  expect outcome(edit game).0 == 150
+  game.cut(strand)
+  expect figures(game) == left
+  expect game.crossing_years == List.filled(6, 50) and game.braced_finish == 50
+}
+
+test "a cut root lends no years to the one that was fused to it" {
+  var game = lone_span(5)
+  weave(edit game, dip: 0.0)
+  expect outcome(edit game).0 == 21
+  game.cut(0)
+  expect game.survey()?.route.strength == 3
+}
+
+// The places of a root that's led level from the west foot, and how many times it fuses.
+fn course(take game: Game) -> (List<Point>, Int) {
+  (first, join_count) = (game.bridge.knots.size, game.bridge.joins.size)
+  while game.ending() is none {
+    y = game.tip?.place.y else gorge.ground_y
+    game.grow(:west_foot, Point(40.0, gorge.ground_y - y).angle())
+  }
+
+  places = game.bridge.places_of(stretch(first, game.bridge.knots.size - 1))
+  (places, game.bridge.joins.size - join_count - (places.size - 1))
+}
+
+test "a root that's led along a cut footway goes as a game's first does, and fuses with nothing" {
+  var game = lone_span(5)
+  expect course(game).1 > 0
+  game.cut(0)
+  expect course(game) == (course(Game(:brook)).0, 0)
 }

@@ -205,6 +205,11 @@ pub fn game_of(roots: [(Root, Int)]) -> Game {
   game_with(bridge_of(roots.map(((root, age)) => (root, age - 1))))
 }
 
+// The braced footway as year 50 begins. Its roots are 49, 9, 3 and 2 years old.
+pub fn year_fifty() -> Game {
+  game_of([(:footway, 50), (handrail, 10), (west_hanger, 4), (east_hanger, 3)])
+}
+
 // The brook with two level stubs, whose ends are this many units apart. The west one is 5.5 m long
 // and 42 years old, and the east one is 41.
 pub fn old_stubs(gap: Int, is_braced: Bool) -> Game {

@@ -3,7 +3,7 @@ import json
 import math { pi }
 import ./game { Game }
 import ./gorge { Bud, Gorge }
-import ./helpers { weave }
+import ./helpers { Plan, follow, weave, woven_game, year_fifty }
 
 // The first version of the page saved this in year 6, five steps into its fourth root.
 const sample: Str = embed "samples/first_version.json"
@@ -95,6 +95,32 @@ test "the tip has to be where its root has got to" {
     (`"overhang":1,"steps":5`, `"overhang":6,"steps":5`),
   )
   expect not is_read(edited(sample, from, to))
+}
+
+test "a save is refused if a root that's cut is alive in it, or was never grown" {
+  var game = year_fifty()
+  game.cut(1)
+  expect Game.from_save(json.encode(game)) == game
+  to = each(`"cut_strands":[1,2]`, `"cut_strands":[1,4]`)
+  expect not is_read(edited(json.encode(game), `"cut_strands":[1]`, to))
+}
+
+test "whichever roots are cut, they stay dead through reloads, growth and floods" (
+  seasons: [(u8, Plan); 3],
+) {
+  set_time_limit(2m)
+  var game = woven_game(3), cut = List<Size>()
+  for (choice, plan) in seasons {
+    strand = Int(choice) % game.bridge.strands.size
+    game.cut(strand)
+    cut.push(strand)
+    game = Game.from_save(json.encode(game)) else panic("the save is refused")
+    join_count = game.bridge.joins.size
+    follow(edit game, plan)
+    _ = game.end_season()
+    touched = game.bridge.living_knots() + game.bridge.joins[join_count..].map(join => join.older)
+    expect touched.all(knot => not cut.has(game.bridge.knots[knot].strand))
+  }
 }
 
 // This also tries the test in Bridge.extend, that a step is short enough to join.

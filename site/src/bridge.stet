@@ -103,7 +103,18 @@ pub fn Bridge.places_of(self, knots: [Size]) -> List<Point> {
 
 pub fn Bridge.age_at(self, knot: Size) -> Size { @strands[@knots[knot].strand].age }
 
+// This counts cut strands too, whose records go on ageing.
 pub fn Bridge.oldest_age(self) -> Size { @strands.first()?.age else 0 }
+
+// The numbers of the strands that haven't been cut, oldest first.
+pub fn Bridge.uncut_strands(self) -> List<Size> {
+  List.filled_by(@strands.size, strand => Size(strand))
+    .filter(strand => not @cut_strands.has(strand))
+}
+
+pub fn Bridge.oldest_uncut_age(self) -> Size {
+  @strands[@uncut_strands().first() else return 0].age
+}
 
 // Whether this join is where two living strands have fused.
 pub fn Bridge.is_graft(self, join: Join) -> Bool {

@@ -13,14 +13,17 @@ pub fn toggle() {
   if not play.is_celebrating { @is_switched_on = not @is_switched_on }
 }
 
-// A new root shouldn't start out dimmed, and a new bridge has other strands.
+// A new root shouldn't start out dimmed, a new bridge has other strands, and a cut one is gone.
 task forget_pick {
-  restart on play.game.bridge.strands.size
+  restart on play.game.bridge.strands.size, play.game.bridge.cut_strands.size
 
   @picked = none
 }
 
 pub view Legend() {
+  live uncut = play.game.bridge.uncut_strands()
+  live oldest = play.game.bridge.oldest_uncut_age()
+
   <label>
     <input
       type="checkbox"
@@ -33,20 +36,22 @@ pub view Legend() {
   </label>
   if play.game.bridge.strands.is_empty() {
     <p>"None has been grown yet."</p>
+  } else if @uncut.is_empty() {
+    <p>"All have been cut."</p>
   } else if @is_showing {
     <div class="key" role="group" aria-label="Each root’s age in years">
-      for number, strand in play.game.bridge.strands key number {
-        <Chip strand={number} age={strand.age}/>
+      for strand in @uncut {
+        <Chip strand={strand} age={play.game.bridge.strands[strand].age} oldest={@oldest}/>
       }
     </div>
     <p>"Ages are in years. Pick one to trace that root."</p>
   }
 }
 
-view Chip(strand: Size, age: Size) {
+view Chip(strand: Size, age: Size, oldest: Size) {
   <button
     class="plain"
-    style.background-color="hsl({ages.hue(age, play.game.bridge.oldest_age())} 90% 68%)"
+    style.background-color="hsl({ages.hue(age, oldest)} 90% 68%)"
     aria-label="{age.with_noun("year", "years")} old"
     aria-pressed={@picked == strand}
     on.click={@picked = if @picked == strand { none } else { some(strand) }}

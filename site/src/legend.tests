@@ -1,3 +1,4 @@
+import json
 import test_tabs { TestColor, css, wait }
 import ./helpers { woven_game }
 import ./page_helpers { color, pass_years, resume, text }
@@ -39,4 +40,19 @@ test "strands that were led along the same line don't all hide behind the newest
   // The newest is lime, and only strands that are several years older have so little green.
   above_line = List.filled_by(20, i => color(tab, 500.0 + 10.0 * F64(i), 365.0))
   expect above_line.count(pixel => pixel.a == 255 and pixel.r > 200 and pixel.g < 170) >= 2
+}
+
+test "a cut root leaves the picture and the key, and the oldest that's left is blue" {
+  var game = woven_game(2)
+  tab = resume(game)
+  tab.click("Color by age")
+  tab.click("2 years old")
+
+  // Another tab cuts the root that this one has picked, and the other isn't left dimmed.
+  game.cut(0)
+  tab.store(:local, "game", json.encode(game))
+  wait(300ms)
+  expect text(tab, ".key button") == "1"
+  expect tab.attribute(css(".key button"), "style") == "background-color: rgb(100, 173, 247);"
+  expect color(tab, 389.0, 368.0).a < 255 and color(tab, 811.0, 368.0) == blue
 }

@@ -124,7 +124,7 @@ fn draw_steering(pen: Pen, seconds: F64) {
   }
 
   guides.buds(pen, play.game.bridge.gorge, play.bud, seconds)
-  if play.game.bridge.strands.is_empty() {
+  if play.game.bridge.uncut_strands().is_empty() {
     guides.label(
       pen,
       place + Point(-play.bud.bank.side * 125.0, -46.0),

@@ -9,7 +9,7 @@ import ./villagers { Villager }
 pub fn length_of(steps: Int) -> Text { "{(F64(steps) * step_length / meter).to_fixed(1)} m" }
 
 pub fn advice(game: Game, survey: Survey?) -> Text {
-  is_first_root = game.bridge.strands.all(strand => strand.age == 0)
+  is_first_root = game.bridge.oldest_uncut_age() == 0
   match game.tip {
     some(tip) if tip.can_climb() =>
       "Hold to grow, and let go to think. Aim a little high, since the root will sag."
@@ -91,7 +91,7 @@ fn listed(names: [Text]) -> Text {
 }
 
 pub fn summary(bridge: Bridge) -> Text {
-  roots = bridge.strands.size.with_noun("root", "roots")
+  roots = bridge.uncut_strands().size.with_noun("root", "roots")
   length = length_of(bridge.living_knots().count(knot => not bridge.knots[knot].is_on_tree))
   grafts = bridge.joins.count(join => bridge.is_graft(join)).with_noun("place", "places")
   "{roots}, with {length} of living wood, fused in {grafts}."

@@ -1,6 +1,6 @@
 import ./helpers {
   Root, braced_game, fuse_here, lay_on, stretch, bridge_of, east_hanger, game_with, handrail, lay,
-  west_hanger, woven_game,
+  west_hanger, woven_game, year_fifty,
 }
 
 test "the advice moves on as a span is made, and is then raised above the floods" {
@@ -91,6 +91,24 @@ test "the summary counts only the wood and the grafts that are alive" {
 
   // The three roots keep 24, 15 and 53 steps.
   expect summary(bridge) == "3 roots, with 23.0 m of living wood, fused in 1 place."
+}
+
+test "the summary doesn't count a cut root, or the places where it was fused" {
+  var game = year_fifty()
+  game.cut(2)
+  expect summary(game.bridge) == "3 roots, with 40.8 m of living wood, fused in 4 places."
+  for strand in [0, 1, 3] { game.cut(strand) }
+  expect summary(game.bridge) == "0 roots, with 0.0 m of living wood, fused in 0 places."
+}
+
+test "once every root is cut, the next is advised on as a game's first is" {
+  var game = woven_game(2)
+  game.cut(0)
+  expect advice(game, game.survey()).starts_with("Lead a new root along the old ones")
+  game.cut(1)
+  expect advice(game, game.survey()).starts_with("Press a glowing bud")
+  for _ in 0..16 { game.grow(:west_foot, 0.0) }
+  expect advice(game, game.survey()).starts_with("It droops, as a first root must")
 }
 
 test "a great flood is announced by the year that the page will show" {

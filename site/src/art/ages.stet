@@ -24,9 +24,10 @@ fn strands(pen: Pen, bridge: Bridge, knots: [Size]) {
     line(pen, bridge.places_of(piece), 18.0, "rgb(255 190 170 / 0.045)")
   }
 
+  oldest = bridge.oldest_uncut_age()
   for piece in pieces {
     age = bridge.age_at(piece[0])
-    color = "hsl({hue(age, bridge.oldest_age())} 90% 68%)"
+    color = "hsl({hue(age, oldest)} 90% 68%)"
     places = roots.twined(bridge, piece, F64(age), looseness: 2.0)
     roots.body(pen, bridge, piece, places, min(4.0 + F64(age) * 0.25, 8.0), color)
   }

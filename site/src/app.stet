@@ -1,5 +1,6 @@
 // A game in which the player grows a living bridge, one root a year.
 import icons { Icon }
+import widgets/dialog
 import ./finale { Finale }
 import ./game { Game }
 import ./help { Help }
@@ -16,6 +17,10 @@ import ./words
 // No handler or task can pass a year in any other way.
 claim never uses Game.end_season except [play.end_season]
 
+// Nor can one cut a root without a yes.
+claim before play.cut(_) { dialog.confirm returned true }
+claim never uses Game.cut except [play.cut]
+
 view Page() {
   <main class="dark" on.keydown={keys.press(event)} on.keyup={steering.lift_key(event)}>
     <Header/>
@@ -27,6 +32,7 @@ view Page() {
     <Panel/>
     <Help/>
     <NewBridge/>
+    <dialog.ConfirmDialog/>
   </main>
 }
 

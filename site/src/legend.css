@@ -12,3 +12,5 @@ p { margin-top: 0.5rem; font-size: 0.8rem; color: var(--muted-foreground) }
   color: #14121f;
 }
 .key [aria-pressed="true"] { box-shadow: 0 0 0 2px var(--forest), 0 0 0 4px var(--cream) }
+
+.cut { margin-top: 0.6rem }

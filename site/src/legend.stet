@@ -1,6 +1,10 @@
-// The switch that colors the strands by age, and the key to those colors.
+// The switch that colors the strands by age, and the key to those colors, from which a root can be
+// cut.
+import icons { Icon }
+import widgets/dialog
 import ./art/ages
 import ./play
+import ./steering
 
 var is_switched_on = false
 
@@ -15,9 +19,32 @@ pub fn toggle() {
 
 // A new root shouldn't start out dimmed, a new bridge has other strands, and a cut one is gone.
 task forget_pick {
-  restart on play.game.bridge.strands.size, play.game.bridge.cut_strands.size
+  restart on play.game.bridge.strands.size, play.game.bridge.cut_strands
 
   @picked = none
+}
+
+action ask_to_cut(strand: Size) {
+  skip if running
+
+  steering.let_go()
+  is_sure = await dialog.confirm(
+    "Cut the {play.game.bridge.strands[strand].age}-year-old root?",
+    detail: "It won't grow back.",
+    accept: "Cut",
+    decline: "Keep",
+    is_destructive: true,
+  )
+  if is_sure { play.cut(strand) }
+}
+
+// Once another tab has changed the game, a yes could cut a root that wasn't asked about.
+task withdraw_question {
+  run while ask_to_cut.running
+
+  asked_about = copy play.game
+  await until play.game != asked_about
+  ask_to_cut.stop()
 }
 
 pub view Legend() {
@@ -44,7 +71,13 @@ pub view Legend() {
         <Chip strand={strand} age={play.game.bridge.strands[strand].age} oldest={@oldest}/>
       }
     </div>
-    <p>"Ages are in years. Pick one to trace that root."</p>
+    if @picked is some(strand) {
+      <button class="cut" disabled={not play.can_cut} on.click={ask_to_cut(strand)}>
+        <Icon name={icons.scissors}/>"Cut this root"
+      </button>
+    } else {
+      <p>"Ages are in years. Pick one to trace that root, or to cut it."</p>
+    }
   }
 }
 

@@ -15,7 +15,8 @@ pub view Panel() {
         for villager in Villager.all { <VillagerRow villager={villager}/> }
       </ul>
     </section>
-    <section>
+    // This takes the focus when the button that had it goes with its root.
+    <section class="roots" tabindex="-1" aria-label="The roots">
       <h2>"The roots"</h2>
       <Legend/>
     </section>

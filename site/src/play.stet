@@ -12,7 +12,7 @@ import ./tip { Tip, steps_in_a_season }
 const steps_a_second = 8.0
 const forecast_steps = 20
 
-// The game is saved whenever the player lets go, and at the end of each season.
+// The game is saved whenever the player lets go or cuts a root, and at the end of each season.
 // A slot doesn't write a value that it already has. So it has none until there's a game to read, or
 // a new one at the brook wouldn't replace a refused save.
 live saved =
@@ -42,6 +42,8 @@ pub live is_celebrating = @game.finishing_year() == @game.years_passed
   and not @has_left_finale
 
 pub live can_grow = @interlude is none and not @is_celebrating
+
+pub live can_cut = @interlude is none and @game.tip is none
 
 // An interlude, or the finale, belongs to the year that it ends.
 pub live year = @game.years_passed + if @can_grow { 1 } else { 0 }
@@ -113,6 +115,14 @@ pub fn end_season() {
   @survey = @game.survey()
   save()
   if @game.braced_finish is some(years) { records.note(@game.bridge.gorge, years) }
+}
+
+pub fn cut(strand: Size) {
+  if not @can_cut { return }
+
+  @game.cut(strand)
+  @survey = @game.survey()
+  save()
 }
 
 task play_interlude {

@@ -30,7 +30,10 @@ pub view Help() {
       </div>
       <div class="columns">
         <BracingRules/>
-        <BracingPicture/>
+        <div class="stack">
+          <BracingPicture/>
+          <Cutting/>
+        </div>
       </div>
       <footer>
         <button class="primary" on.click={@is_open = false}>"Back to the gorge"</button>
@@ -62,6 +65,15 @@ view Rules() {
       "path has to start and end in a bank, since they won’t climb a trunk."
     </p>
   </div>
+}
+
+view Cutting() {
+  <p>
+    <b>"Prune what you don’t want. "</b>
+    "Before the year’s root sprouts, or in the finale, pick a root in the key under “Color by age”, "
+    "and press “Cut this root”. That takes no time. The whole root goes for good, and so does any "
+    "wood that reached a tree only through it."
+  </p>
 }
 
 view BracingRules() {

@@ -20,3 +20,10 @@ test "the help explains handrails and hangers, with a picture that fits a phone"
   picture = tab.bounding_box(css(".help svg[role=img]"))
   expect picture.width > 250.0 and picture.x >= 0.0 and picture.x + picture.width <= 390.0
 }
+
+test "the help says how to cut a root" {
+  tab = open_game()
+  tab.click("How to play")
+  expect tab.screen()
+    .contains("pick a root in the key under “Color by age”, and press “Cut this root”")
+}

@@ -102,6 +102,10 @@ pub fn limit(bridge: Bridge, wood: [Size], least_age: Size) -> List<Size> {
   }
 
   swaying = bridge.living_knots().filter(knot => sways(bridge, knot))
+  prove every knot in 0..wood.size {
+    swaying.has(knot) == (bridge.is_alive(knot) and is_swaying(bridge, knot))
+  }
+
   var strengths: List<Size> = wood
   cap(edit strengths, unrailed(bridge, swaying, least_age), unrailed_limit)
   cap(edit strengths, unhung(bridge, swaying, least_age), unhung_limit)

@@ -108,7 +108,8 @@ pub fn Bridge.oldest_age(self) -> Size { @strands.first()?.age else 0 }
 
 // The numbers of the strands that haven't been cut, oldest first.
 pub fn Bridge.uncut_strands(self) -> List<Size> {
-  List.filled_by(@strands.size, strand => Size(strand))
+  List
+    .filled_by(@strands.size, strand => Size(strand))
     .filter(strand => not @cut_strands.has(strand))
 }
 

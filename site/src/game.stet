@@ -3,6 +3,7 @@ import json { Json }
 import ./bracing { Bracing, Need, bracing_age, is_hung, is_railed, is_swaying, limited }
 import ./bridge { Bridge, Strand }
 import ./gorge { Bud, Gorge }
+import ./point { Point }
 import ./route { Route, bears, is_crossing, is_shortest }
 import ./strength
 import ./tip { Ending, Tip }
@@ -157,6 +158,28 @@ pub fn Game.cut(edit self, strand: Size) {
   @bridge.cut(strand)
 }
 
+// In any bridge, a knot of a cut root bears nothing, lends nothing, braces nothing and ties no
+// brace on, and no tip presses on it.
+pub proof fn cut_root_does_nothing(bridge: Bridge, cut: Size, other: Size, place: Point, age: Int) {
+  require cut < bridge.knots.size and bridge.cut_strands.has(bridge.knots[cut].strand)
+  claim if strength.of_knots(bridge) returns strengths { strengths[cut] == 0 }
+  claim not strength.is_partner(bridge, bridge.knots[cut].strand, other)
+  claim not bracing.is_rail_of(bridge, cut, other, age)
+  claim not bracing.is_hanger_of(bridge, cut, other, age)
+  claim every walk: List<Size> {
+    if walk.has(cut) { not bracing.is_tie(bridge, walk, walk[0], other, walk.size) }
+  }
+
+  claim not tip.presses_on(bridge, place, cut)
+}
+
+// The roots that were cut when a game was saved are cut when it's read.
+pub proof fn cuts_are_saved(game: Game) {
+  claim if Game.from_save(json.encode(game)) is some(saved) {
+    saved.bridge.cut_strands == game.bridge.cut_strands
+  }
+}
+
 pub fn Game.end_season(edit self) -> Report {
   claim terminates
 
@@ -202,6 +225,11 @@ pub fn Game.end_season(edit self) -> Report {
       result.route is some(route)
         and not bears(strength.of_knots(@bridge), walk, route.strength + 1)
     }
+  }
+
+  // Nobody steps on a root that's been cut.
+  claim if result.route is some(route) {
+    every knot in route.knots { not @bridge.cut_strands.has(@bridge.knots[knot].strand) }
   }
 
   // Of the ways that are as strong, none has fewer steps.

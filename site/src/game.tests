@@ -3,7 +3,6 @@ import ./helpers {
   game_of, game_with, handrail, lay, shoot_over_gap, stretch, weave, west_hanger, woven_game,
   year_fifty, lone_span,
 }
-import ./point { Point }
 
 test "a lone root gains 3 kg a year up to 60, and three villagers cross, when it just bears them" {
   var bridge = Bridge(:brook)

@@ -114,6 +114,10 @@ fn pressed_knots(bridge: Bridge, place: Point) -> List<Size> {
 pub fn Tip.stepped(self, bridge: Bridge, aim: F64) -> Tip {
   claim result.steps == @steps + 1 and result.overhang <= @overhang + 1
 
+  // Only wood that it presses on holds it up.
+  claim result.overhang == @overhang + 1
+    or any knot in 0..bridge.knots.size { presses_on(bridge, result.place, knot) }
+
   heading = @heading + @turn_toward(@pull(aim)).clamp(-sharpest_turn, sharpest_turn)
   exact = @place + Point.at_angle(heading) * step_length
 

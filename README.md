@@ -8,8 +8,9 @@ the bridge is shown with every strand colored by its age.
 
 **To play,** press a glowing bud, and hold the pointer where the tip should go. The root grows only
 while you hold, and dots show where it's heading. The arrow keys steer too, and with Shift they show
-the dots without growing. 1 to 4 choose a bud, and `?` opens the help. There are three gorges. The
-game and your best times are saved in the browser.
+the dots without growing. 1 to 4 choose a bud, and `?` opens the help. To prune a root, pick it in the
+key of ages, and press "Cut this root". There are three gorges. The game and your best times are saved
+in the browser.
 
     stet run --watch    # serves the page
     stet test           # runs the tests, of which the page's need Chromium
@@ -31,6 +32,9 @@ the next, and wherever two roots fuse.
 | **There's never more weight on the roots than the chosen path bears.** At most one villager is walking at any moment, and the others are at their places on the banks. | That they go lightest first, that those places are on the ground and apart, and that the page draws them so. |
 | **Wood gets strength only from living wood that's fused to it and lies beside it.** Each knot's wood bears exactly what the formula below says. | That the figure and the marked weak stretch show this. |
 | **No swaying knot bears over 60 kg without a living handrail tied to it by recorded joins, or over 100 kg without a living hanger too.** Bracing never makes a knot bear more than its wood does. Each bears exactly what the rules of bracing say, and those are the strengths by which villagers choose a path and cross. | Where the cliff tops are. That the percentages, the marks, the label and the advice show this. |
+| **A cut root never again bears a villager, lends strength, braces anything, or holds up or fuses with a tip.** None of its knots is alive in any game, growing and seasons leave it cut, and so does saving and reading the game. | That the page saves after a cut, that the save is accepted, and that a tab which slept can't bring the root back. That it leaves the picture, the key and the finale's count. |
+| **Cutting passes no year, ages no root, and undoes no crossing.** It takes the whole root, and no other wood that still has a way to a tree. The page cuts only after a yes. | That it cuts the root that was asked about, and when the button is disabled. That the figures, the marks and the advice follow at once. |
+| The search behind "only needs time" says yes just if some path would bear more with every living root counted as old enough to brace. | That the status line follows it. |
 | A game gets its time in the season that finishes it, so one that was finished before bracing never has one. | That the page keeps the best of those times, and leaves the old ones alone. |
 | **Each season adds exactly one year to every strand,** and growing a root ages none of them. No strand is older than the game, or as old as another. Each villager crosses at most once, in turn, in a year that has ended. | That the page ends a season just once, through double clicks, held keys, reloads and a second tab. The compiler checks that only one of its functions can end one. |
 | A flood takes every knot that it reaches, and none that still has a dry way to a tree. It brings none back to life, moves no knot or join, and stays under the top of the cliffs. The season's report has just the knots that died. | How high each flood is, and what the page says about it. |
@@ -49,7 +53,7 @@ motion. A scripted player finishes each gorge, by the rules alone and without th
 games are saved and read back, and their wood and bracing are compared with a plain count. When the page
 saves, that it doesn't save over a newer game, that it tells of a refused one, and that aiming with
 Shift changes nothing, are only tested. Nothing checks how the notes sound. Speed is measured by hand:
-in Chromium, a season of a 30-year game ends in under 0.2 s, braced or not.
+in Chromium, a season of a 30-year game ends in under 0.2 s, braced or not, and a cut takes under 0.1 s.
 
 ## Bracing
 
@@ -84,6 +88,8 @@ in Chromium, a season of a 30-year game ends in under 0.2 s, braced or not.
   anything, or holds up or fuses with a tip. Its bud can be used again.
 - Wood of other roots that reached a tree only through it dies with it, as it would after a flood.
 - Cutting passes no year, ages no root, and undoes no crossing or best time.
+- A cut root stays in the save as dead wood, so cutting frees little room. If the browser can't save,
+  the page says so, and a reload goes back to the last save, as with any other move.
 - The colors of age run up to the oldest root that's left. Once all are cut, the page guides the next
   root as it does a game's first.
 - If another tab changes the game while the question is open, the question goes, and nothing is cut.
@@ -112,8 +118,8 @@ in Chromium, a season of a 30-year game ends in under 0.2 s, braced or not.
 - There's one saved game, which all tabs share. If its trees, banks, joins, ages, crossings or tip
   break the rules above, it's refused, and a new game starts. The status line says so until you grow a
   root, let a year pass or start a new bridge. Best times are kept.
-- The game is saved when you let go, leave the page or end a season. A tab that slept through
-  another's saves drops its next move, and shows the newer game.
+- The game is saved when you let go, leave the page, cut a root or end a season. A tab that slept
+  through another's saves drops its next move, and shows the newer game.
 - The up arrow alone lifts a root the way that it's already going. A shortcut acts once for each press.
 - While Shift is down, held arrows only aim, and change nothing in the game or its save. Pressing it
   pauses a root, which saves it as letting go does. A held arrow always takes over from the pointer,
@@ -128,8 +134,8 @@ in Chromium, a season of a 30-year game ends in under 0.2 s, braced or not.
 All of it is in site/src.
 
 - **The rules** have no vars or views: `gorge`, `network`, `bridge`, `tip`, `strength`, `bracing`,
-  `route`, `villagers` and `game`. `Game.end_season`, `strength.of_knots` and the types `Bridge` and
-  `Game` state most of what's proved.
+  `route`, `villagers` and `game`. `Game.end_season`, `Game.cut`, `cut_root_does_nothing`,
+  `strength.of_knots` and the types `Bridge` and `Game` state most of what's proved.
 - **The state** is in `play`, `steering` and `records`. `interlude` and `footpath` time the monsoon
   and the crossings, and `words` has what's said about them.
 - **The views** start at `app`. `stage` has the canvases, and `picture` draws a frame from art/.

@@ -17,7 +17,7 @@ test "a flood takes the low knots, and the dry ones beyond them" {
   expect bridge.living_knots() == [0, 1]
 }
 
-test "a cut root lives on through a younger one from the other tree" {
+test "a root that a flood has parted lives on through a younger one from the other tree" {
   var bridge = dipping_root()
   lay(edit bridge, :east_foot, [(370, 360)])
   bridge.fuse(4)

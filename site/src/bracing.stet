@@ -241,7 +241,12 @@ fn unhung(bridge: Bridge, knots: [Size], least_age: Size) -> List<Size> {
 
   hangers = bridge.living_knots()
     .filter(knot => is_grown(bridge, knot, least_age) and is_aloft(bridge, knot))
+  prove every hanger: Size {
+    hangers.has(hanger) == (is_grown(bridge, hanger, least_age) and is_aloft(bridge, hanger))
+  }
+
   is_near = tied_to(bridge, bridge.neighbors(), hangers, hanger_joins)
+  prove every knot in 0..is_near.size { is_near[knot] == is_hung(bridge, knot, least_age) }
   knots.filter(knot => not is_near[knot])
 }
 

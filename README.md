@@ -24,36 +24,48 @@ It's written in Stet, whose pages are experimental. It has been tried only in Ch
 A root is a row of *knots*, a quarter of a meter apart. A *join* is recorded between each knot and
 the next, and wherever two roots fuse.
 
+Three gaps apply to every rule below.
+
+- **What the page shows is only tested.** That's the picture, the kilograms or "No span", the
+  percentages, the marks, the advice, the key and the finale. The proofs are of the rules behind them.
+- **That the page saves each move is only tested,** and so is that an out-of-date tab doesn't save over
+  a newer game. A move that isn't saved, even a cut, is undone by a reload. That can happen if the
+  browser crashes, or its storage is full or blocked. The page warns of a failed save, but once you
+  dismiss the warning, it stays away while saves go on failing.
+- **Places and distances are mostly only tested:** where the buds and the cliff tops are, how a distance
+  is measured, and that knots are a quarter of a meter apart. The proofs count a meter along a root as
+  four knots, and fix each bank's edge only to within a meter.
+
 | Proved | Only tested |
 |-|-|
-| **Every living root stays connected to a tree,** through recorded joins between living knots. The way ends at a bud, and no join is longer than 0.4 m. | Where the buds are, and how a distance is measured. |
-| **Villagers take the strongest continuous path.** If living knots link the banks, a path is found. No other could bear a kilogram more, and none that's as strong has fewer steps. A knot counts as in a bank just if it lies there. | The exact line of each cliff, which is proved only to within a meter, in the picture and above the river. |
-| **Nobody steps on a knot that's too weak for them,** and nobody is kept waiting by a path that would bear them. Only the year's walkers are ever walking. | That a walker is drawn on the ground, a ladder or wood that bears them, all the way. |
-| **There's never more weight on the roots than the chosen path bears.** At most one villager is walking at any moment, and the others are at their places on the banks. | That they go lightest first, that those places are on the ground and apart, and that the page draws them so. |
-| **Wood gets strength only from living wood that's fused to it and lies beside it.** Each knot's wood bears exactly what the formula below says. | That the figure and the marked weak stretch show this. |
-| **No swaying knot bears over 60 kg without a living handrail tied to it by recorded joins, or over 100 kg without a living hanger too.** Bracing never makes a knot bear more than its wood does. Each bears exactly what the rules of bracing say, and those are the strengths by which villagers choose a path and cross. | Where the cliff tops are. That the percentages, the marks, the label and the advice show this. |
-| **A cut root never again bears a villager, lends strength, braces anything, or holds up or fuses with a tip.** None of its knots is alive in any game, growing and seasons leave it cut, and so does saving and reading the game. | That the page saves after a cut, that the save is accepted, and that a tab which slept can't bring the root back. That it leaves the picture, the key and the finale's count. |
-| **Cutting passes no year, ages no root, and undoes no crossing.** It takes the whole root, and no other wood that still has a way to a tree. The page cuts only after a yes. | That it cuts the root that was asked about, and when the button is disabled. That the figures, the marks and the advice follow at once. |
-| The search behind "only needs time" says yes just if some path would bear more with every living root counted as old enough to brace. | That the status line follows it. |
-| A game gets its time in the season that finishes it, so one that was finished before bracing never has one. | That the page keeps the best of those times, and leaves the old ones alone. |
-| **Each season adds exactly one year to every strand,** and growing a root ages none of them. No strand is older than the game, or as old as another. Each villager crosses at most once, in turn, in a year that has ended. | That the page ends a season just once, through double clicks, held keys, reloads and a second tab. The compiler checks that only one of its functions can end one. |
-| A flood takes every knot that it reaches, and none that still has a dry way to a tree. It brings none back to life, moves no knot or join, and stays under the top of the cliffs. The season's report has just the knots that died. | How high each flood is, and what the page says about it. |
-| A root starts at the bud that it's given, and gains a knot with each step until it has ended. Older knots and joins stay as they were. | How the tip turns and sags, when a root ends, and the steering, which is the same from both sides. |
-| A step (`Tip.grow`) leaves the tip joined, within its last meter, to the wood around every knot that it presses on: within 2 m along that root, with no break between. It fuses with nothing else. It presses on all living older wood within 0.2 m, and on none beyond 0.4 m. | What counts as pressing between those two distances, and that the game grows a root only by that step. |
-| The span in the page's survey never goes over this season's root. | That the survey is of the path that the villagers last chose, even after a reload in mid-season. |
-| A step, the end of a season, a survey and the flood forecast always finish. A flood and the search for a path can't panic. | That nothing else panics. The other proofs are about calls that return. |
+| **Every living root stays connected to a tree.** Recorded joins lead from each living knot to a bud, through living knots. | |
+| **Villagers take the strongest continuous path.** If living wood links the banks, a path is found. No other bears more, and none that's as strong has fewer steps. | |
+| **Nobody steps on a knot that's too weak for them,** and nobody is kept waiting by a path that would bear them. | That a walker's feet stay on the ground, a ladder or that path, all the way. |
+| **There's never more weight on the roots than the chosen path bears.** Only that year's walkers set out, one at a time, while the others stay at their places. | That they go lightest first, and that those places are on the ground. |
+| **Wood gets strength only from living wood that's fused to it and lies beside it.** Each knot's wood bears exactly what the formula under "What the brief left open" says. | |
+| **No swaying knot bears over 60 kg without a living handrail tied to it, or over 100 kg without a living hanger too.** Each bears exactly what "Bracing" says, and never more than its wood does. Villagers go by those strengths. | |
+| **A cut root never again bears a villager, lends strength, braces anything, or holds up or fuses with a tip.** All its knots are dead, and they stay dead through growing, seasons, and a save that's read back. For the tip, what's proved is that it can't press on them. | That a cut root makes no other difference to how a tip grows. That a save made after a cut isn't refused. |
+| **Cutting passes no year, ages no root, and undoes no crossing.** It takes the whole root, and no other wood that still has a way to a tree. The page cuts only after a yes. | That it cuts the root that was asked about, and when the button is disabled. |
+| The search behind "only needs time" is exact. It finds whether any path would bear more than a given weight, if every living root were old enough to brace. | That it's given the wood's real strength and what the bridge bears now, and that the advice follows its answer. |
+| A game's time is set once, in the season when the last villager crosses. A game that was finished before bracing was added never gets one. | That the page keeps the best time, and leaves the old ones alone. |
+| **Each season adds exactly one year to every root,** and growing a root ages none. No root is older than the game, or as old as another. Each villager crosses at most once, in turn. | That the page ends a season just once, through double clicks, held keys, reloads and a second tab. |
+| A flood takes every knot that it reaches, and none that still has a dry way to a tree. It revives nothing, moves nothing, and stays under the cliff tops. The season's report lists just the knots that died. | How high each flood is. |
+| A root starts at the bud that it's given, and gains a knot with each step until it ends. Older knots and joins stay as they were. | How the tip turns and sags, when a root ends, and that steering is the same from both sides. |
+| A tip fuses with the older roots that it presses on, and with nothing else. The join is in the tip's last meter, and within 2 m of the pressed knot, along unbroken wood. It presses on every living older knot within 0.2 m, and on none beyond 0.4 m. | What counts as pressing between those distances. The proof is of one step (`Tip.grow`), and it's only tested that the game grows roots in no other way. |
+| The path that's worked out for the panel never goes over this season's root. | That it's the path that the villagers last chose, even after a reload in mid-season. |
+| Growing a step, cutting, ending a season, working out the panel's path and forecasting floods always finish. A flood and the search for a path can't crash. | That nothing else crashes. The other proofs say nothing about a call that does. |
 
-**Checked at run time:** each new join is measured as it's made, and one that was too long would
-panic, so its limit rests on that check. Tests steer roots at random, and it has never failed. A
-saved game is checked against all the claims on `Bridge` and `Game` when it's read. That refuses one
-that contradicts itself, but not a careful forgery. One of over a billion years is refused too.
+**Checked at run time:** no join is longer than 0.4 m. Each is measured as it's made, and a longer one
+would stop the move with an error. That has never happened in tests that steer at random. A saved game
+is checked as it's read, and is refused if it contradicts itself or is over a billion years old. A
+careful forgery would pass.
 
 Page tests read back the figures, the messages and pixels of the canvas, with and without reduced
-motion. A scripted player finishes each gorge, by the rules alone and without the page. Generated
-games are saved and read back, and their wood and bracing are compared with a plain count. When the page
-saves, that it doesn't save over a newer game, that it tells of a refused one, and that aiming with
-Shift changes nothing, are only tested. Nothing checks how the notes sound. Speed is measured by hand:
-in Chromium, a season of a 30-year game ends in under 0.2 s, braced or not, and a cut takes under 0.1 s.
+motion. They also check that the page tells of a refused save, and that aiming with Shift changes
+nothing. A scripted player finishes each gorge, by the rules alone and without the page. Generated
+games are saved and read back, and their wood and bracing are compared with a plain count. Nothing
+checks how the notes sound. Speed is measured by hand: in Chromium, a season of a 30-year game ends in
+up to about 0.25 s, braced or not, and a cut takes up to about 0.15 s.
 
 ## Bracing
 

@@ -1,7 +1,7 @@
 import json
 import test_tabs { BrowserTab, TestColor, becomes_true, css, role, wait }
 import ./helpers { lone_span, woven_game, year_fifty }
-import ./page_helpers { color, lead_east, meters_left, pass_years, resume, status, text, year }
+import ./page_helpers { ask, color, cut, lead_east, meters_left, open_key, pass_years, resume, status, text, year }
 
 with test_tabs
 
@@ -58,21 +58,6 @@ test "a cut root leaves the picture and the key, and the oldest that's left is b
 }
 
 const question = "Cut the 9-year-old root? It won't grow back. Keep Cut"
-
-fn open_key(tab: BrowserTab) -> BrowserTab {
-  tab.click("Color by age")
-  tab
-}
-
-fn ask(tab: BrowserTab, age: Int) {
-  tab.click("{age} years old")
-  tab.click("Cut this root")
-}
-
-fn cut(tab: BrowserTab, age: Int) {
-  ask(tab, age)
-  tab.click("Cut")
-}
 
 test "a picked root is cut only after a yes, and Keep and Escape change nothing" {
   set_time_limit(2m)

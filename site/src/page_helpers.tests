@@ -54,6 +54,22 @@ pub fn pass_years(tab: BrowserTab, years: Int) {
   }
 }
 
+pub fn open_key(tab: BrowserTab) -> BrowserTab {
+  tab.click("Color by age")
+  tab
+}
+
+// Picks the root of this age in the key, and asks to cut it.
+pub fn ask(tab: BrowserTab, age: Int) {
+  tab.click("{age} years old")
+  tab.click("Cut this root")
+}
+
+pub fn cut(tab: BrowserTab, age: Int) {
+  ask(tab, age)
+  tab.click("Cut")
+}
+
 // Plays a season at the brook, from each foot in turn, with the pointer kept ahead of the tip.
 // `sway` is how far it weaves up and down.
 pub fn lead_across(tab: BrowserTab, season: Int, sway: F64 = 0.0) {

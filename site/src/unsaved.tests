@@ -1,6 +1,7 @@
 // What the page says, and what it keeps, when the browser won't save.
-import test_tabs { BrowserTab, css, role }
-import ./helpers { year_fifty }
+import json
+import test_tabs { BrowserTab, css, role, wait }
+import ./helpers { lone_span, year_fifty }
 import ./page_helpers {
   canvas, cut, lead_east, open_game, open_key, pass_years, resume, status, text, year,
 }
@@ -58,4 +59,114 @@ test "a cut that isn't saved is warned of, in any window, until a reload undoes 
   tab.reload()
   expect text(open_key(tab), ".key button") == "49 | 9 | 3 | 2"
   expect text(tab, "dd").starts_with("100 kg") and not is_warned(tab)
+}
+
+// Everything that changes what's saved. On the laid bridge, a year also sets a best time.
+type Move = cut | grow | pass_a_year | start_over
+
+// Returns false if the rules don't allow the move.
+fn make_move(tab: BrowserTab, move: Move) -> Bool {
+  match move {
+    :cut => {
+      if not tab.is_visible("Let a year pass") or tab.count(css(".key button")) == 0 {
+        return false
+      }
+
+      tab.click(css(".key > :last-child"))
+      tab.click("Cut this root")
+      tab.click("Cut")
+    }
+    :grow => {
+      wait(500ms)
+      lead_east(tab, 500ms)
+      tab.pointer_up()
+    }
+    :pass_a_year => {
+      tab.press("e")
+      tab.click("Skip")
+    }
+    :start_over => {
+      tab.click("New bridge")
+      tab.click(css("b", text: "Orange Brook"))
+    }
+  }
+
+  true
+}
+
+// All that the page shows of the game and the best times, once any finale has been left.
+fn progress(tab: BrowserTab) -> Text {
+  if tab.is_visible("Keep growing") { tab.click("Keep growing") }
+  if not tab.is_checked("Color by age") { tab.click("Color by age") }
+  tab.click("New bridge")
+  shown = text(tab, ".season-bar h2, .growth span, dd, .villagers b, .key button, .gorges em")
+  tab.press("escape")
+  shown
+}
+
+fn laid_bridge_with_full_storage() -> BrowserTab {
+  tab = open_key(resume(year_fifty()))
+  tab.store(:local, "braced_records", `[{"gorge":"falls","years":20}]`)
+  tab.set_storage_full(true)
+  tab.set_frame_rate(4)
+  tab
+}
+
+test "whatever the moves, the page either warns, or a reload loses nothing" {
+  set_time_limit(5m)
+  (first, second) = (each(Move.all), each(Move.all))
+  tab = laid_bridge_with_full_storage()
+  expect make_move(tab, first) and is_warned(tab)
+
+  // There's room again, but only the sound is saved.
+  tab.set_storage_full(false)
+  tab.click("Sound")
+  _ = progress(tab)
+  expect is_warned(tab)
+  if not make_move(tab, second) { return }
+  expect_all_saved(tab)
+}
+
+fn expect_all_saved(tab: BrowserTab) {
+  expect not is_warned(tab)
+  shown = progress(tab)
+  tab.reload()
+  expect progress(tab) == shown
+}
+
+test "saves work again if room is made by clearing the storage" {
+  set_time_limit(2m)
+  tab = laid_bridge_with_full_storage()
+  pass_years(tab, 1)
+  expect is_warned(tab)
+  for key in tab.stored_keys(:local) { tab.store(:local, key, none) }
+  tab.set_storage_full(false)
+  cut(tab, 3)
+  expect_all_saved(tab)
+}
+
+// A blocked storage looks empty, and refuses every write.
+test "play goes on while the storage is blocked, and it's all saved once it isn't" {
+  set_time_limit(2m)
+  tab = laid_bridge_with_full_storage()
+  before = tab.stored_keys(:local).map(key => (key, tab.stored(:local, key)))
+  for (key, _) in before { tab.store(:local, key, none, is_heard: false) }
+  pass_years(tab, 1)
+  expect year(tab) == "Year 50" and is_warned(tab)
+  for (key, value) in before { tab.store(:local, key, value, is_heard: false) }
+  tab.set_storage_full(false)
+  cut(tab, 3)
+  expect_all_saved(tab)
+  expect progress(tab).ends_with("50 | 10 | 4 | Best: 50 years | Best: 20 years | Not bridged")
+}
+
+test "a tab that couldn't save keeps its moves and its warning, and leaves another tab's game alone" {
+  set_time_limit(2m)
+  tab = laid_bridge_with_full_storage()
+  cut(tab, 9)
+  tab.set_storage_full(false)
+  other = json.encode(lone_span(20))
+  tab.store(:local, "game", other)
+  pass_years(tab, 1)
+  expect year(tab) == "Year 51" and is_warned(tab) and tab.stored(:local, "game") == other
 }

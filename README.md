@@ -30,8 +30,8 @@ Three gaps apply to every rule below.
   percentages, the marks, the advice, the key and the finale. The proofs are of the rules behind them.
 - **That the page saves each move is only tested,** and so is that an out-of-date tab doesn't save over
   a newer game. A move that isn't saved, even a cut, is undone by a reload. That can happen if the
-  browser crashes, or its storage is full or blocked. The page warns of a failed save, but once you
-  dismiss the warning, it stays away while saves go on failing.
+  browser is killed, or its storage is full or blocked. That the page warns for as long as saves fail
+  is only tested too.
 - **Places and distances are mostly only tested:** where the buds and the cliff tops are, how a distance
   is measured, and that knots are a quarter of a meter apart. The proofs count a meter along a root as
   four knots, and fix each bank's edge only to within a meter.
@@ -132,6 +132,10 @@ up to about 0.25 s, braced or not, and a cut takes up to about 0.15 s.
   root, let a year pass or start a new bridge. Best times are kept.
 - The game is saved when you let go, leave the page, cut a root or end a season. A tab that slept
   through another's saves drops its next move, and shows the newer game.
+- From a failed save of the game or a best time until the next that works, "Not saved" stands by the
+  year, and can't be dismissed. Play goes on, and that next save keeps everything. But if another tab
+  has saved meanwhile, this one won't save over it, and keeps its warning until it's reloaded. Muting
+  isn't a move, so if that can't be saved, there's only a notice.
 - The up arrow alone lifts a root the way that it's already going. A shortcut acts once for each press.
 - While Shift is down, held arrows only aim, and change nothing in the game or its save. Pressing it
   pauses a root, which saves it as letting go does. A held arrow always takes over from the pointer,

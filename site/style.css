@@ -44,11 +44,12 @@ main > header {
 .stage { grid-area: 1 / 1; display: grid; grid-template-columns: 100%; justify-content: center }
 .stage canvas { grid-area: 1 / 1; width: 100%; height: auto; touch-action: none; user-select: none; cursor: crosshair }
 
-.season-bar { display: flex; align-items: center; gap: 0.5rem 1.25rem; min-height: 5.5rem; padding: 0.5rem 1.1rem }
+.season-bar { display: flex; flex-wrap: wrap; align-content: center; align-items: center; gap: 0.2rem 1.25rem; min-height: 5.5rem; padding: 0.5rem 1.1rem }
 .season-bar h2 { min-width: 5.2rem; font-size: 1.6rem; white-space: nowrap }
 .season-bar button { flex: none; min-width: 8.6rem }
 .season-bar p { flex: 1; font-size: 1.02rem; line-height: 1.35; color: var(--cream) }
 .season-bar .skip { min-width: 7.4rem }
+.unsaved { order: 1; flex-basis: 100%; font-size: 0.9rem; font-weight: 600; line-height: 1.3; color: #ffb4a0 }
 .growth { flex: none; width: 7.4rem; font-size: 0.8rem; font-variant-numeric: tabular-nums; color: var(--muted-foreground) }
 .growth progress { width: 100% }
 
@@ -64,7 +65,7 @@ main > header {
   .stage { grid-template-columns: calc(100% * 30 / (var(--span) + 7.5)) }
   /* The finale looks 1.75 meters further east, where the village has gathered. */
   .stage.celebrating canvas { translate: calc(-100% * 1.75 / 30) }
-  .season-bar { flex-wrap: wrap; justify-content: space-between; column-gap: 0.4rem; padding: 0.7rem 0.9rem }
+  .season-bar { justify-content: space-between; gap: 0.5rem 0.4rem; padding: 0.7rem 0.9rem }
   .season-bar h2 { flex: 1; min-width: 0; font-size: 1.3rem }
   .season-bar p { order: 1; flex-basis: 100%; min-height: 2.7em }
 }

@@ -71,6 +71,9 @@ view SeasonBar() {
 
   <div class="season-bar">
     <h2>"Year {play.year}"</h2>
+    if play.is_unsaved {
+      <strong class="unsaved" role="alert">"Not saved: a reload will lose your latest moves."</strong>
+    }
     <p role="status">{@message}</p>
     // Skip has a place of its own, so that a double click on it can't cost a year.
     if play.can_grow {

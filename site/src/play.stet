@@ -16,13 +16,21 @@ const forecast_steps = 20
 // A slot doesn't write a value that it already has. So it has none until there's a game to read, or
 // a new one at the brook wouldn't replace a refused save.
 live saved =
-  storage.slot<Game?>("game", none, from_text: read_save, on.outside_change: follow_other_tab())
+  storage.slot<Game?>("game", none, from_text: read_save, shows_notice: false, on.outside_change: follow_other_tab())
 
 fn read_save(text: Str) -> Game?? { some(some(try Game.from_save(text))) }
+
+fn stored_text() -> Text? { Storage.get(:local, "game") }
+
+// The last save that this tab read or wrote.
+var known_text = stored_text()
 
 live saved_game = @saved.value else Game(:brook)
 
 pub var game = @saved_game
+
+// Whether a reload would lose a move, or a best time.
+pub live is_unsaved = @saved.has_failed or records.is_unsaved
 
 // Whether this game stands in for a saved one that was refused, and has had no move yet.
 pub var has_lost_bridge = @saved.is_unreadable
@@ -152,8 +160,23 @@ pub fn start_over(gorge: Gorge) {
   save()
 }
 
-// A tab that was asleep may have missed another's saves. It then takes up that game instead.
 fn save() {
+  records.save_again()
+
+  // A storage that's blocked or cleared holds no newer game, and nor does one that has come back as
+  // it was. But `change` would take each of those for another tab's save.
+  found = stored_text()
+  if found is none or (@saved.has_failed and found == @known_text) {
+    @saved.set(@game)
+  } else {
+    save_if_current()
+  }
+
+  if not @saved.has_failed { @known_text = stored_text() }
+}
+
+// A tab that was asleep may have missed another's saves. It then takes up that game instead.
+fn save_if_current() {
   (known, ours) = (copy @saved.value, copy @game)
   was_current = @saved.change(newest => {
     if newest != known { return false }
@@ -164,7 +187,10 @@ fn save() {
   if not was_current { follow_other_tab() }
 }
 
-fn follow_other_tab() { take_up(@saved_game) }
+fn follow_other_tab() {
+  @known_text = stored_text()
+  take_up(@saved_game)
+}
 
 // Drops whatever was going on, and plays this game instead.
 fn take_up(other: Game) {

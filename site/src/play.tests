@@ -189,7 +189,7 @@ test "while the storage is full the game goes on, and it's saved once there's ro
   tab = resume(lone_span(3))
   tab.set_storage_full(true)
   pass_years(tab, 3)
-  expect year(tab) == "Year 7" and tab.has_text(css("body"), "couldn't be saved")
+  expect year(tab) == "Year 7" and tab.has_text(css("body"), "Not saved")
   tab.set_storage_full(false)
   pass_years(tab, 1)
   tab.reload()

@@ -6,7 +6,9 @@ import ./gorge { Gorge }
 data Record { gorge: Gorge, years: Size }
 Record is Json
 
-live saved = storage.slot("braced_records", List<Record>())
+live saved = storage.slot("braced_records", List<Record>(), shows_notice: false)
+
+pub live is_unsaved = @saved.has_failed
 
 // These were set before bridges needed bracing, and are only read.
 live before_bracing = storage.slot("records", List<Record>())
@@ -19,9 +21,20 @@ fn years_at(records: [Record], gorge: Gorge) -> Size? {
 }
 
 pub fn note(gorge: Gorge, years: Size) {
-  @saved.change(records => {
-    if records.any(record => record.gorge == gorge and record.years <= years) { return }
-    records.retain(record => record.gorge != gorge)
-    records.push(Record { gorge, years })
-  })
+  @saved.change(records => keep_best(edit records, Record { gorge, years }))
+}
+
+// Adds the times that couldn't be saved to whichever are stored by now.
+pub fn save_again() {
+  if not @is_unsaved { return }
+
+  var records = json.try_decode<List<Record>>(Storage.get(:local, "braced_records") else "") else []
+  for record in @saved.value { keep_best(edit records, record) }
+  @saved.set(records)
+}
+
+fn keep_best(edit records: List<Record>, time: Record) {
+  if records.any(record => record.gorge == time.gorge and record.years <= time.years) { return }
+  records.retain(record => record.gorge != time.gorge)
+  records.push(time)
 }

@@ -1,7 +1,11 @@
 // The second half of a double click can land on the picture, once the first has uncovered it.
+import json
 import test_tabs { BrowserTab, css, wait }
-import ./helpers { year_fifty }
-import ./page_helpers { ask, meters_left, open_key, resume, text }
+import ./game { Game }
+import ./helpers { east_hanger, game_of, handrail, west_hanger, year_fifty }
+import ./page_helpers {
+  ask, canvas, lead_east, meters_left, open_key, pass_years, resume, scale, text, year,
+}
 
 with test_tabs
 
@@ -30,4 +34,114 @@ test "double clicks on Cut leave the year's root ungrown, and another root can b
   expect text(tab, "dd") == "100 kg | 6.0 m | 100% | 0%"
   tab.click("9 years old")
   expect tab.is_enabled("Cut this root")
+}
+
+// Every way in which a click can close a dialog or the finale's card, and the year that it leaves.
+table Closer   | label: Str          | year: Int {
+  cut          | "Cut"               | 50
+  keep         | "Keep"              | 50
+  cancel       | "Cancel"            | 50
+  gorge        | "Cloud Falls"       | 1
+  back         | "Back to the gorge" | 50
+  keep_growing | "Keep growing"      | 51
+  outside      | ""                  | 50
+}
+
+// Opens the laid bridge with that on show, and returns what to click.
+fn open_before(closer: Closer) -> (BrowserTab, Text) {
+  tab = resume(year_fifty())
+  match closer {
+    :cut | :keep => ask(open_key(tab), 2)
+    :cancel | :gorge | :outside => tab.click("New bridge")
+    :back => tab.click("How to play")
+    :keep_growing => pass_years(tab, 1)
+  }
+
+  wait(600ms)
+  (tab, if closer == :gorge { css("b", text: closer.label) } else { closer.label })
+}
+
+fn saved_game(tab: BrowserTab) -> Game {
+  json.try_decode<Game>(tab.stored(:local, "game") else "") else panic("no game is saved")
+}
+
+test "a button that's pressed twice does its job once, and only a later press grows a root" {
+  set_time_limit(5m)
+  closer = each(Closer.all.filter(it => it != :outside))
+  (tab, target) = open_before(closer)
+  press_twice(tab, target, 160ms, 500ms)
+  expect tab.count(css("dialog, .finale")) == 0
+  expect year(tab) == "Year {closer.year}" and meters_left(tab) == 18.0
+  expect saved_game(tab).bridge.cut_strands.size == Int(closer == :cut)
+  wait(1s)
+  lead_east(tab, 1060ms)
+  tab.pointer_up()
+  expect meters_left(tab) == 16.0 and saved_game(tab).bridge.strands.last()?.bud == :west_foot
+}
+
+test "after a click or a tap closes anything, a press anywhere counts only from half a second on" {
+  set_time_limit(5m)
+  closer = each(Closer.all)
+  (is_tap, delay) = each((false, 450ms), (true, 450ms), (true, 550ms))
+  (tab, target) = open_before(closer)
+  if closer == :outside {
+    // This is the dialog's backdrop, over the picture.
+    tab.point_at(css("dialog"), -100.0, 50.0)
+    tab.pointer_down()
+    tab.pointer_up()
+  } else if is_tap {
+    tab.tap(target)
+  } else {
+    tab.click(target)
+  }
+
+  wait(delay)
+  tab.finger_down(canvas(), 700.0 * scale(tab), 330.0 * scale(tab))
+  wait(1s)
+  expect (meters_left(tab) < 18.0) == (delay > 500ms)
+}
+
+test "a press that's ignored chooses no bud, and doesn't stop a later finger" {
+  set_time_limit(2m)
+  (tab, target) = open_before(:cancel)
+  tab.press("escape")
+  tab.press("2")
+  tab.click("New bridge")
+  tab.tap(target)
+  tab.finger_down(canvas(), 800.0 * scale(tab), 360.0 * scale(tab))
+  tab.finger_move(canvas(), 750.0 * scale(tab), 360.0 * scale(tab))
+  if each(true, false) {
+    tab.key_down("right")
+    wait(500ms)
+    tab.key_up("right")
+    expect saved_game(tab).bridge.strands.last()?.bud == :west_bough
+  } else {
+    wait(600ms)
+    tab.finger_down(canvas(), 500.0 * scale(tab), 360.0 * scale(tab), finger: 2)
+    wait(1060ms)
+    expect meters_left(tab) == 16.0
+  }
+}
+
+test "a press works at once after a key has closed a dialog" {
+  set_time_limit(2m)
+  (tab, _) = open_before(:cancel)
+  tab.press(each("escape", "enter"))
+  lead_east(tab, 1060ms)
+  expect meters_left(tab) == 16.0
+}
+
+// Skip shortens the village's list. On a page that's scrolled to its end, all the rest moves down.
+test "a double click on Skip grows no root, though the picture slides under it" {
+  set_time_limit(3m)
+  (width, height) = each((390, 844), (360, 740))
+  tab = resume(game_of([(:footway, 50), (handrail, 10), (west_hanger, 3), (east_hanger, 2)]))
+  tab.resize(width, height)
+  tab.click("Let a year pass")
+  wait(3s)
+  tab.scroll_by(css(".season-bar"), 0.0, 2000.0)
+  skip = tab.bounding_box("Skip")
+  press_twice(tab, "Skip", 160ms, 500ms)
+  expect tab.bounding_box(canvas()).overlaps(skip)
+  expect year(tab) == "Year 51" and meters_left(tab) == 18.0
 }

@@ -136,6 +136,10 @@ up to about 0.25 s, braced or not, and a cut takes up to about 0.15 s.
   year, and can't be dismissed. Play goes on, and that next save keeps everything. But if another tab
   has saved meanwhile, this one won't save over it, and keeps its warning until it's reloaded. Muting
   isn't a move, so if that can't be saved, there's only a notice.
+- A double click on a button grows no root. After a click or a tap closes a dialog or the finale's
+  card, a press on the picture that begins in the next half second does nothing, however long it's
+  held. After one on any other button, that goes for a press within 40 pixels, since the picture can
+  slide under the pointer.
 - The up arrow alone lifts a root the way that it's already going. A shortcut acts once for each press.
 - While Shift is down, held arrows only aim, and change nothing in the game or its save. Pressing it
   pauses a root, which saves it as letting go does. A held arrow always takes over from the pointer,

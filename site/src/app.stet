@@ -1,6 +1,8 @@
 // A game in which the player grows a living bridge, one root a year.
+import browser
 import icons { Icon }
 import widgets/dialog
+import ./double_clicks
 import ./finale { Finale }
 import ./game { Game }
 import ./help { Help }
@@ -22,7 +24,7 @@ claim before play.cut(_) { dialog.confirm returned true }
 claim never uses Game.cut except [play.cut]
 
 view Page() {
-  <main class="dark" on.keydown={keys.press(event)} on.keyup={steering.lift_key(event)}>
+  <main class="dark" on.mount={double_clicks.watch(element)} on.keydown={keys.press(event)} on.keyup={steering.lift_key(event)}>
     <Header/>
     <section class="scene" aria-label="The season">
       <Stage/>

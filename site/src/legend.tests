@@ -147,7 +147,7 @@ test "once the only root is cut, none is drawn, the key is empty, and its bud gr
   wait(300ms)
   expect color(tab, 700.0, 360.0).a == 255
   cut(tab, 5)
-  wait(300ms)
+  wait(625ms)
   expect color(tab, 700.0, 360.0).a < 255 and tab.count(css(".key button")) == 0
   expect tab.is_visible("All have been cut.") and status(tab).starts_with("Press a glowing bud")
   lead_east(tab, 1060ms)

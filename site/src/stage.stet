@@ -2,6 +2,7 @@
 import browser
 import ./art/pen { Pen }
 import ./art/scenery
+import ./double_clicks
 import ./gorge { height, width }
 import ./picture
 import ./play
@@ -33,6 +34,11 @@ fn choose_nearest_bud(event: PointerEvent) {
   }
 }
 
+fn lift(event: PointerEvent) {
+  double_clicks.lift(event)
+  steering.lift(event)
+}
+
 pub view Stage() {
   live setting = play.game.bridge.gorge
 
@@ -51,15 +57,18 @@ pub view Stage() {
       aria-label="The gorge"
       on.mount={await animate(element)}
       on.pointerdown={
+        double_clicks.press(event)
+        if double_clicks.is_ignored(event) { return }
         choose_nearest_bud(event)
         steering.press(event)
       }
       on.pointermove={
+        if double_clicks.is_ignored(event) { return }
         choose_nearest_bud(event)
         steering.move(event)
       }
-      on.pointerup={steering.lift(event)}
-      on.pointercancel={steering.lift(event)}
+      on.pointerup={lift(event)}
+      on.pointercancel={lift(event)}
       on.pointerleave={steering.leave()}
     ></canvas>
   </div>

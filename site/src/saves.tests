@@ -189,3 +189,9 @@ test "a save with any number made huge is either refused, or can be played on" {
     expect game.years_passed == years_before + 1
   }
 }
+
+const laid_bridge: Str = embed "samples/year_fifty.json"
+
+test "the save that test/graphics_restart.mjs opens is the laid bridge" {
+  expect Game.from_save(laid_bridge) == year_fifty()
+}

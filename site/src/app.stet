@@ -24,7 +24,12 @@ claim before play.cut(_) { dialog.confirm returned true }
 claim never uses Game.cut except [play.cut]
 
 view Page() {
-  <main class="dark" on.mount={double_clicks.watch(element)} on.keydown={keys.press(event)} on.keyup={steering.lift_key(event)}>
+  <main
+    class="dark"
+    on.mount={double_clicks.watch(element)}
+    on.keydown={keys.press(event)}
+    on.keyup={steering.lift_key(event)}
+  >
     <Header/>
     <section class="scene" aria-label="The season">
       <Stage/>
@@ -74,7 +79,9 @@ view SeasonBar() {
   <div class="season-bar">
     <h2>"Year {play.year}"</h2>
     if play.is_unsaved {
-      <strong class="unsaved" role="alert">"Not saved: a reload will lose your latest moves."</strong>
+      <strong class="unsaved" role="alert">
+        "Not saved: a reload will lose your latest moves."
+      </strong>
     }
     <p role="status">{@message}</p>
     // Skip has a place of its own, so that a double click on it can't cost a year.

@@ -1,7 +1,9 @@
 import json
 import test_tabs { BrowserTab, TestColor, becomes_true, css, role, wait }
 import ./helpers { lone_span, woven_game, year_fifty }
-import ./page_helpers { ask, color, cut, lead_east, meters_left, open_key, pass_years, resume, status, text, year }
+import ./page_helpers {
+  ask, color, cut, lead_east, meters_left, open_key, pass_years, resume, status, text, year,
+}
 
 with test_tabs
 

@@ -15,8 +15,13 @@ const forecast_steps = 20
 // The game is saved whenever the player lets go or cuts a root, and at the end of each season.
 // A slot doesn't write a value that it already has. So it has none until there's a game to read, or
 // a new one at the brook wouldn't replace a refused save.
-live saved =
-  storage.slot<Game?>("game", none, from_text: read_save, shows_notice: false, on.outside_change: follow_other_tab())
+live saved = storage.slot<Game?>(
+  "game",
+  none,
+  from_text: read_save,
+  shows_notice: false,
+  on.outside_change: follow_other_tab(),
+)
 
 fn read_save(text: Str) -> Game?? { some(some(try Game.from_save(text))) }
 

@@ -74,3 +74,36 @@ await with_tab(process.env.SITE, async tab => {
   await until("it's saved", () => tab.evaluate("JSON.parse(localStorage.game).tip != null"))
   assert.equal(await tab.evaluate("JSON.parse(localStorage.game).bridge.strands.at(-1).bud"), "east_foot")
 })
+
+async function press_key(tab, key) {
+  for (const type of ["keyDown", "keyUp"]) await tab.send("Input.dispatchKeyEvent", { type, key })
+}
+
+const click = (tab, label) => tab.evaluate(`[...document.querySelectorAll("button")]
+  .find(button => button.innerText.startsWith(${JSON.stringify(label)})).click()`)
+
+// Each of these follows on from the one before. Chromium quits at its sixth restart.
+const scenes = {
+  "as the page opens": async () => {},
+  "after an earlier restart": async () => {},
+  "in the finale": async tab => {
+    await press_key(tab, "e")
+    await press_key(tab, "s")
+    await until("the finale begins", async () => (await season_bar(tab)).includes("whole village"))
+  },
+  "at another gorge": async tab => {
+    await click(tab, "Try another gorge")
+    await click(tab, "Cloud Falls")
+    await until("it starts", async () => (await season_bar(tab)).includes("Year 1"))
+  },
+}
+
+for (const pixel_ratio of [1, 2]) {
+  await with_tab(process.env.SITE, async tab => {
+    await open_laid_bridge(tab, pixel_ratio)
+    for (const [name, go_there] of Object.entries(scenes)) {
+      await go_there(tab)
+      await expect_same_after_restart(tab, `${name}, at a pixel ratio of ${pixel_ratio}`)
+    }
+  })
+}

@@ -14,6 +14,7 @@ in the browser.
 
     stet run --watch    # serves the page
     stet test           # runs the tests, of which the page's need Chromium
+    stet test --scripts # also restarts Chromium's graphics under the built page
     stet prove          # proves the claims
     stet release        # writes the site to site/dist
 
@@ -146,6 +147,7 @@ up to about 0.25 s, braced or not, and a cut takes up to about 0.15 s.
   so with Shift it pauses that too. Shift alone doesn't.
 - What the bridge is shown to bear leaves out this season's root, until the season ends.
 - On an upright phone, the finale's picture slides east, to take in the whole village.
+- If the browser restarts its graphics, the whole picture comes back without a reload.
 - With reduced motion, the water, mist, birds, rain and lights keep still. Roots still grow, floods
   rise and villagers walk.
 

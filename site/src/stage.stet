@@ -11,18 +11,28 @@ import ./steering
 // The canvases' pixels for each of the picture's units.
 var sharpness = if F64(Window.size().0) * window.device_pixel_ratio > 1550.0 { 2.0 } else { 1.0 }
 
+// A browser that restarts its graphics wipes each canvas and resets its pen, so none is kept.
 fn pen_for(canvas: HTMLCanvasElement) -> Pen? {
   pen = try canvas.get_context("2d")
-  pen.scale(@sharpness, @sharpness)
+  pen.set_transform(@sharpness, 0, 0, @sharpness, 0, 0)
   pen.line_cap = :round
   pen.line_join = :round
   pen
 }
 
+fn paint_scenery(canvas: HTMLCanvasElement) {
+  if pen_for(canvas) is some(pen) { scenery.draw(pen, play.game.bridge.gorge) }
+}
+
+fn keep_scenery_painted(canvas: HTMLCanvasElement) {
+  canvas.on_contextrestored(_ => paint_scenery(canvas))
+  paint_scenery(canvas)
+}
+
 fn animate(canvas: HTMLCanvasElement) {
-  pen = pen_for(canvas) else return
   loop {
     milliseconds = await Window.next_frame()
+    pen = pen_for(canvas) else continue
     is_still = Window.matches_media("(prefers-reduced-motion: reduce)")
     picture.draw(pen, if is_still { 0.0 } else { milliseconds / 1000.0 })
   }
@@ -48,7 +58,7 @@ pub view Stage() {
       width={width * @sharpness}
       height={height * @sharpness}
       aria-hidden="true"
-      on.mount={if pen_for(element) is some(pen) { scenery.draw(pen, @setting) }}
+      on.mount={keep_scenery_painted(element)}
     ></canvas>
     <canvas
       width={width * @sharpness}

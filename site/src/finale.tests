@@ -1,7 +1,7 @@
-import test_tabs { css, wait }
+import test_tabs { BrowserTab, becomes_true, css, wait }
 import ./footpath { resting_place }
 import ./gorge { Gorge }
-import ./helpers { braced_game, braced_span }
+import ./helpers { braced_game, braced_span, year_fifty }
 import ./page_helpers {
   canvas, color, lead_east, meters_left, pass_years, resume, scale, text, year,
 }
@@ -59,4 +59,34 @@ test "on a phone, the finale shows the whole bridge and all six, at every gorge"
   tab.click("Keep growing")
   after = tab.bounding_box(canvas())
   expect (after.x + after.width / 2.0).is_near(scene.x + scene.width / 2.0, 1.0)
+}
+
+// Lets the laid bridge's last year pass, and scrolls toward having the picture's top at this
+// height.
+fn watch_last_crossing(width: Int, height: Int, top: F64) -> BrowserTab {
+  tab = resume(year_fifty())
+  tab.resize(width, height)
+  tab.press("e")
+  tab.scroll_by(css("h1"), 0.0, tab.bounding_box(canvas()).y - top)
+  tab
+}
+
+test "on a phone that's on its side, the finale leaves the bridge in the window" {
+  set_time_limit(3m)
+  (width, height) = each((844, 390), (667, 375))
+  tab = watch_last_crossing(width, height, 0.0)
+  before = tab.bounding_box(canvas())
+  expect before.y.abs() < 1.0
+  tab.set_frame_rate(4)
+  expect becomes_true(60s, () => tab.is_visible("Keep growing"))
+  wait(1s)
+  expect tab.bounding_box(canvas()) == before
+
+  // The boughs' buds are at 210, and the footway at 360.
+  tab.visit("/?afresh")
+  wait(1s)
+  top = tab.bounding_box(canvas()).y
+  expect top + 200.0 * scale(tab) > 0.0 and top + 370.0 * scale(tab) < F64(height)
+  tab.press("enter")
+  expect year(tab) == "Year 51"
 }

@@ -90,3 +90,15 @@ test "on a phone that's on its side, the finale leaves the bridge in the window"
   tab.press("enter")
   expect year(tab) == "Year 51"
 }
+
+test "in any window, the finale scrolls nothing, and the keyboard reaches both its buttons" {
+  set_time_limit(5m)
+  (width, height) = each((844, 340), (568, 320), (390, 500), (390, 844), (1280, 500), (1280, 800))
+  tab = watch_last_crossing(width, height, each(200.0, -150.0))
+  before = tab.bounding_box(css("main")).y
+  tab.press("s")
+  wait(500ms)
+  expect tab.bounding_box(css("main")).y == before and tab.is_focused("Keep growing")
+  tab.press("tab")
+  expect tab.is_focused("Try another gorge")
+}

@@ -146,7 +146,8 @@ up to about 0.25 s, braced or not, and a cut takes up to about 0.15 s.
   pauses a root, which saves it as letting go does. A held arrow always takes over from the pointer,
   so with Shift it pauses that too. Shift alone doesn't.
 - What the bridge is shown to bear leaves out this season's root, until the season ends.
-- On an upright phone, the finale's picture slides east, to take in the whole village.
+- The finale doesn't scroll the page, even if its card is below the window. "Keep growing" takes the
+  focus all the same. On an upright phone, the picture slides east, to take in the whole village.
 - If the browser restarts its graphics, the whole picture comes back without a reload.
 - With reduced motion, the water, mist, birds, rain and lights keep still. Roots still grow, floods
   rise and villagers walk.

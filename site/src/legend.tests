@@ -59,6 +59,41 @@ test "a cut root leaves the picture and the key, and the oldest that's left is b
   expect color(tab, 389.0, 368.0).a < 255 and color(tab, 811.0, 368.0) == blue
 }
 
+fn picked_age(tab: BrowserTab) -> Text { text(tab, ".key [aria-pressed=true]") }
+
+// Whether each of the laid bridge's roots is drawn at full strength, oldest first. They wind a
+// little, so this looks across each.
+fn bright_roots(tab: BrowserTab) -> List<Bool> {
+  wait(300ms)
+  [(800.0, 360.0), (800.0, 320.0), (450.0, 210.0), (750.0, 210.0)].map(
+    ((x, y)) => [0.0, -4.0, 4.0, -8.0, 8.0].any(offset => color(tab, x, y + offset).a == 255)
+  )
+}
+
+test "a pick that was put away doesn't fade the finale, or come back after it" {
+  set_time_limit(2m)
+  tab = open_key(resume(year_fifty()))
+  tab.click("3 years old")
+  tab.click("Color by age")
+  pass_years(tab, 1)
+  expect bright_roots(tab) == [true, true, true, true]
+  expect text(tab, ".key button") == "50 | 10 | 4 | 3" and picked_age(tab) == ""
+  expect not tab.is_visible("Cut this root")
+  tab.click("10 years old")
+  tab.click("Keep growing")
+  expect text(open_key(tab), ".key button") == "50 | 10 | 4 | 3" and picked_age(tab) == ""
+}
+
+test "a pick that stays on show is traced in the finale, and after it" {
+  set_time_limit(2m)
+  tab = open_key(resume(year_fifty()))
+  tab.click("3 years old")
+  pass_years(tab, 1)
+  expect picked_age(tab) == "4" and bright_roots(tab) == [false, false, true, false]
+  tab.click("Keep growing")
+  expect picked_age(tab) == "4"
+}
+
 const question = "Cut the 9-year-old root? It won't grow back. Keep Cut"
 
 test "a picked root is cut only after a yes, and Keep and Escape change nothing" {

@@ -13,6 +13,9 @@ pub var picked: Size? = none
 
 pub live is_showing = @is_switched_on or play.is_celebrating
 
+// No root is picked out of the player's sight.
+tested claim @is_showing or @picked is none
+
 pub fn toggle() {
   if not play.is_celebrating { @is_switched_on = not @is_switched_on }
 }

@@ -103,6 +103,9 @@ up to about 0.25 s, braced or not, and a cut takes up to about 0.15 s.
 - Cutting passes no year, ages no root, and undoes no crossing or best time.
 - A cut root stays in the save as dead wood, so cutting frees little room. If the browser can't save,
   the page says so, and a reload goes back to the last save, as with any other move.
+- A pick is forgotten whenever the key is hidden, so the finale opens with every root bright unless
+  one is being traced. While the key stays on show, its pick lasts through seasons and the finale,
+  until a root sprouts or is cut.
 - The colors of age run up to the oldest root that's left. Once all are cut, the page guides the next
   root as it does a game's first.
 - If another tab changes the game while the question is open, the question goes, and nothing is cut.

@@ -21,8 +21,9 @@ pub fn toggle() {
 }
 
 // A new root shouldn't start out dimmed, a new bridge has other strands, and a cut one is gone.
+// A pick is also put away with the key.
 task forget_pick {
-  restart on play.game.bridge.strands.size, play.game.bridge.cut_strands
+  restart on play.game.bridge.strands.size, play.game.bridge.cut_strands, @is_showing
 
   @picked = none
 }

@@ -3,8 +3,7 @@
 import browser
 import ./point { Point }
 
-// In milliseconds. A press goes by its own time stamp, since a cut can keep the page from hearing
-// it.
+// This is in milliseconds.
 const double_click_time = 500.0
 
 // How far a finger may stray between two taps, in the window's pixels.
@@ -12,7 +11,8 @@ const double_click_reach = 40.0
 
 data Click { time: F64, place: Point }
 
-// When a dialog or the finale's card was last clicked. A root can't grow until it has closed.
+// When a dialog or the finale's card was last clicked. No root grows while either is open, so the
+// only click that matters is the one that closes it.
 var closing_time: F64? = none
 
 var button_click: Click? = none
@@ -27,6 +27,8 @@ fn note(click: browser.PointerEvent) {
   if click.detail == 0 { return }
 
   target = click.target?.as<Element>() else return
+
+  // This is on the same clock as a press's time stamp. In a test, the click's own isn't.
   time = window.performance.now()
   if target.closest("dialog, .finale") is not none { @closing_time = time }
   if target.closest("button, label") is not none {
@@ -34,6 +36,7 @@ fn note(click: browser.PointerEvent) {
   }
 }
 
+// A press goes by when it began, since a slow cut can keep the page from hearing of it until later.
 fn is_too_soon(event: PointerEvent) -> Bool {
   if @closing_time is some(time) and event.time_stamp - time <= double_click_time { return true }
 

@@ -12,11 +12,11 @@ the dots without growing. 1 to 4 choose a bud, and `?` opens the help. To prune 
 key of ages, and press "Cut this root". There are three gorges. The game and your best times are saved
 in the browser.
 
-    stet run --watch    # serves the page
-    stet test           # runs the tests, of which the page's need Chromium
-    stet test --scripts # also restarts Chromium's graphics under the built page
-    stet prove          # proves the claims
-    stet release        # writes the site to site/dist
+    stet run --watch     # serves the page
+    stet test            # runs the tests, of which the page's need Chromium
+    stet test --scripts  # also restarts Chromium's graphics under the built page
+    stet prove           # proves the claims
+    stet release         # writes the site to site/dist
 
 It's written in Stet, whose pages are experimental. It has been tried only in Chromium.
 
@@ -62,11 +62,13 @@ is checked as it's read, and is refused if it contradicts itself or is over a bi
 careful forgery would pass.
 
 Page tests read back the figures, the messages and pixels of the canvas, with and without reduced
-motion. They also check that the page tells of a refused save, and that aiming with Shift changes
-nothing. A scripted player finishes each gorge, by the rules alone and without the page. Generated
-games are saved and read back, and their wood and bracing are compared with a plain count. Nothing
-checks how the notes sound. Speed is measured by hand: in Chromium, a season of a 30-year game ends in
-up to about 0.25 s, braced or not, and a cut takes up to about 0.15 s.
+motion. They also check that the page tells of a refused save, that aiming with Shift changes nothing,
+that a double click on a button grows no root, that the finale scrolls no window, and that no root is
+picked while the key is hidden. A script in test/, which needs node, compares the picture before and
+after Chromium restarts its graphics. A scripted player finishes each gorge, by the rules alone and
+without the page. Generated games are saved and read back, and their wood and bracing are compared
+with a plain count. Nothing checks how the notes sound. Speed is measured by hand: in Chromium, a
+season of a 30-year game ends in up to about 0.25 s, braced or not, and a cut takes up to about 0.15 s.
 
 ## Bracing
 
@@ -155,18 +157,27 @@ up to about 0.25 s, braced or not, and a cut takes up to about 0.15 s.
 - With reduced motion, the water, mist, birds, rain and lights keep still. Roots still grow, floods
   rise and villagers walk.
 
+## Limits
+
+- A browser that's killed can lose its last minute of saves.
+- The question before a cut doesn't list other wood that will die.
+- A reload after "Keep growing" shows the finale again, until a root sprouts or a year passes.
+- A swipe on the picture, or an arrow key, steers the root and doesn't scroll.
+- On a phone, you scroll between the key and the picture.
+- A press takes the nearest bud, so keep holding as you move off it.
+
 ## The code
 
-All of it is in site/src.
+The page is all in site/src.
 
 - **The rules** have no vars or views: `gorge`, `network`, `bridge`, `tip`, `strength`, `bracing`,
   `route`, `villagers` and `game`. `Game.end_season`, `Game.cut`, `cut_root_does_nothing`,
   `strength.of_knots` and the types `Bridge` and `Game` state most of what's proved.
-- **The state** is in `play`, `steering` and `records`. `interlude` and `footpath` time the monsoon
-  and the crossings, and `words` has what's said about them.
+- **The state** is in `play`, `steering`, `double_clicks` and `records`. `interlude` and `footpath`
+  time the monsoon and the crossings, and `words` has what's said about them.
 - **The views** start at `app`. `stage` has the canvases, and `picture` draws a frame from art/.
 
 The page uses Stet's look, dialogs, shortcuts and icons. It leaves extra/data_table, since the
 villagers are a short list in a fixed order, and toasts, since a season's news belongs in the status
-line and would otherwise cover the picture. The arrow keys bypass the shortcuts widget, because they
-act for as long as they're held.
+line and would otherwise cover the picture. "Not saved" isn't a toast or a notice, since it has to stay.
+The arrow keys bypass the shortcuts widget, because they act for as long as they're held.

@@ -38,10 +38,10 @@ fn note(click: browser.PointerEvent) {
 
 // A press goes by when it began, since a slow cut can keep the page from hearing of it until later.
 fn is_too_soon(event: PointerEvent) -> Bool {
-  if @closing_time is some(time) and event.time_stamp - time <= double_click_time { return true }
+  if @closing_time is some(time) and event.time_stamp - time < double_click_time { return true }
 
   click = @button_click else return false
-  event.time_stamp - click.time <= double_click_time
+  event.time_stamp - click.time < double_click_time
     and click.place.distance_to(Point(event.client_x, event.client_y)) <= double_click_reach
 }
 

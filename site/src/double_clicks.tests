@@ -82,7 +82,7 @@ test "a button that's pressed twice does its job once, and only a later press gr
 test "after a click or a tap closes anything, a press anywhere counts only from half a second on" {
   set_time_limit(5m)
   closer = each(Closer.all)
-  (is_tap, delay) = each((false, 450ms), (true, 450ms), (true, 550ms))
+  (is_tap, delay) = each((false, 499ms), (true, 499ms), (true, 500ms))
   (tab, target) = open_before(closer)
   if closer == :outside {
     // This is the dialog's backdrop, over the picture.
@@ -98,7 +98,7 @@ test "after a click or a tap closes anything, a press anywhere counts only from 
   wait(delay)
   tab.finger_down(canvas(), 700.0 * scale(tab), 330.0 * scale(tab))
   wait(1s)
-  expect (meters_left(tab) < 18.0) == (delay > 500ms)
+  expect (meters_left(tab) < 18.0) == (delay >= 500ms)
 }
 
 test "a press that's ignored chooses no bud, and doesn't stop a later finger" {

@@ -49,8 +49,8 @@ export async function with_tab(site, steps) {
     { stdio: ["ignore", "ignore", "ignore", "pipe", "pipe"], timeout: 180_000 },
   )
   const closed = new Promise(resolve => browser.on("close", resolve))
+  const send_to_browser = connect(browser)
   try {
-    const send_to_browser = connect(browser)
     const { targetId } = await send_to_browser("Target.createTarget", { url: "about:blank" })
     const { sessionId } = await send_to_browser("Target.attachToTarget", { targetId, flatten: true })
     const send = (method, params) => send_to_browser(method, params, sessionId)
@@ -66,10 +66,11 @@ export async function with_tab(site, steps) {
       },
     })
   } finally {
-    browser.kill()
+    // If it were killed, its helpers could go on writing to the profile. It may quit before it answers.
+    if (browser.exitCode === null && !browser.signalCode) send_to_browser("Browser.close").catch(() => {})
     await closed
     server.close()
-    fs.rmSync(profile, { recursive: true, force: true, maxRetries: 5 })
+    await fs.promises.rm(profile, { recursive: true, force: true, maxRetries: 10 })
   }
 }
 

@@ -1,16 +1,11 @@
 import ./gorge { Gorge }
 import ./helpers {
-  Plan, braced_game, bridge_of, east_hanger, follow, fuse_here, handrail, lay, lay_on, woven_game,
-  stretch, west_hanger,
+  Plan, add_years, braced_game, bridge_of, east_hanger, follow, fuse_here, handrail, lay, lay_on,
+  stretch, west_hanger, woven_game,
 }
 
 // The footway's knots from 2.25 to 10.75 m.
 fn middle() -> List<Size> { stretch(9, 43) }
-
-fn aged(take bridge: Bridge, years: Int) -> Bridge {
-  for _ in 0..years { bridge.add_a_year() }
-  bridge
-}
 
 test "a knot sways if it's more than 2 m from both cliff tops, however high or low it is" {
   (land, west, east) =
@@ -61,7 +56,8 @@ test "a knot that's exactly on a limit is within it, however its subtraction is 
 test "a root can be its own handrail" {
   var bridge = Bridge(:brook)
   lay(edit bridge, :west_foot, [(600, 360), (600, 320), (500, 320)])
-  expect unrailed(aged(bridge, 3), stretch(9, 26), bracing_age) == stretch(9, 18)
+  add_years(edit bridge, 3)
+  expect unrailed(bridge, stretch(9, 26), bracing_age) == stretch(9, 18)
 }
 
 test "a hanger counts from its third year, for 24 joins from where it's 2 m above the banks" {
@@ -91,12 +87,13 @@ test "a path tells apart the braces that are needless, missing, too young and so
 fn tied_by_a_shoot(y: Int) -> Bridge {
   var bridge = bridge_of([(:footway, 1)])
   lay(edit bridge, :west_bough, [(360, y), (840, y)])
-  bridge = aged(bridge, 9)
+  add_years(edit bridge, 9)
   lay(edit bridge, :east_bough, [(600, 210), (600, y)])
   fuse_here(edit bridge)
   lay_on(edit bridge, [(600, 380), (600, 360)])
   fuse_here(edit bridge)
-  aged(bridge, 1)
+  bridge.add_a_year()
+  bridge
 }
 
 test "young wood can tie a rail or a hanger on, but dead wood can't" {

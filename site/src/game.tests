@@ -1,7 +1,7 @@
 import ./helpers {
-  Plan, Root, braced_game, braced_span, bridge_of, fuse_here, lay_on, lay_root, east_hanger, follow,
-  game_of, game_with, handrail, lay, shoot_over_gap, stretch, weave, west_hanger, woven_game,
-  year_fifty, lone_span,
+  Plan, Root, add_years, braced_game, braced_span, bridge_of, east_hanger, follow, fuse_here,
+  game_of, game_with, handrail, lay, lay_on, lay_root, lone_span, shoot_over_gap, stretch, weave,
+  west_hanger, woven_game, year_fifty,
 }
 
 test "a lone root gains 3 kg a year up to 60, and three villagers cross, when it just bears them" {
@@ -205,11 +205,11 @@ test "villagers leave an older root that sways for a younger one that's railed" 
   // The arch's wood bears 177 kg, but it's far above the rail.
   var bridge = Bridge(:brook)
   lay(edit bridge, :east_foot, [(860, 200), (340, 200), (340, 360)])
-  for _ in 0..30 { bridge.add_a_year() }
+  add_years(edit bridge, 30)
   first = bridge.knots.size
   for root in [Root.footway, handrail] {
     lay_root(edit bridge, root)
-    for _ in 0..14 { bridge.add_a_year() }
+    add_years(edit bridge, 14)
   }
 
   var game = game_with(bridge)

@@ -30,6 +30,11 @@ pub fn fuse_here(edit bridge: Bridge) {
   bridge.fuse(older else panic("the newest knot is alive"))
 }
 
+// Ages every strand, with no floods and no crossings.
+pub fn add_years(edit bridge: Bridge, years: Int) {
+  for _ in 0..years { bridge.add_a_year() }
+}
+
 // A root to lay at the brook. Places are in the picture's units, in which the cliff tops are at 340
 // and 860, bank height is 360, and a meter is 40.
 pub type Root =
@@ -74,7 +79,7 @@ pub fn bridge_of(roots: [(Root, Int)]) -> Bridge {
   var bridge = Bridge(:brook)
   for i, (root, age) in roots {
     lay_root(edit bridge, root)
-    for _ in (roots.get(i + 1)?.1 else 0)..age { bridge.add_a_year() }
+    add_years(edit bridge, age - (roots.get(i + 1)?.1 else 0))
   }
 
   bridge
@@ -187,8 +192,7 @@ pub fn brace(edit bridge: Bridge) {
     bridge.add_a_year()
   }
 
-  bridge.add_a_year()
-  bridge.add_a_year()
+  add_years(edit bridge, 2)
 }
 
 // A game whose level root is this old, and has been braced since it was a year old.
@@ -217,9 +221,9 @@ pub fn old_stubs(gap: Int, is_braced: Bool) -> Game {
   lay(edit bridge, :west_foot, [(560, 360)])
   bridge.add_a_year()
   lay(edit bridge, :east_foot, [(560 + gap, 360)])
-  for _ in 0..36 { bridge.add_a_year() }
+  add_years(edit bridge, 36)
   if is_braced { brace(edit bridge) }
-  while bridge.oldest_age() < 42 { bridge.add_a_year() }
+  add_years(edit bridge, 42 - bridge.oldest_age())
   game_with(bridge)
 }
 

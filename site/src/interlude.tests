@@ -1,6 +1,6 @@
 import ./bridge { Bridge }
 import ./gorge { Bank, Gorge, ground_y, meter }
-import ./helpers { Plan, brace, follow, game_with, lay, shoot_over_gap, woven_game }
+import ./helpers { Plan, add_years, brace, follow, game_with, lay, shoot_over_gap, woven_game }
 import ./strength
 
 test "over the river, a walker is always drawn at a living knot that bears them" {
@@ -110,9 +110,9 @@ fn watch_season(edit game: Game) -> Report {
 test "two walkers both take the old arch, though a shorter root would bear the first" {
   var bridge = Bridge(:brook)
   lay(edit bridge, :east_foot, [(800, 300), (400, 300), (340, 360)])
-  for _ in 0..4 { bridge.add_a_year() }
+  add_years(edit bridge, 4)
   lay(edit bridge, :west_foot, [(860, 360)])
-  for _ in 0..4 { bridge.add_a_year() }
+  add_years(edit bridge, 4)
   var game = game_with(bridge)
   var playing = Interlude { report: watch_season(edit game) }
   expect playing.report.walkers == [Villager.dog, Villager.child]
@@ -136,7 +136,7 @@ test "the whole village keeps to the ladder or the ground, wherever a root has t
   )
   var bridge = Bridge(:brook)
   lay(edit bridge, bud, [(if bud == :west_foot { 800 } else { 400 }, 360), turn, hold])
-  for _ in 0..45 { bridge.add_a_year() }
+  add_years(edit bridge, 45)
   brace(edit bridge)
   var game = game_with(bridge)
   expect watch_season(edit game).walkers == Villager.all
@@ -173,7 +173,7 @@ test "however many a root bears, and wherever it hangs, it never has more weight
   var bridge = Bridge(:brook)
   (bud, end) = if is_from_west { (gorge.Bud.west_foot, 860) } else { (gorge.Bud.east_foot, 340) }
   lay(edit bridge, bud, [(600, 300 + Int(dip)), (end, 370)])
-  for _ in 0..Int(age) % 48 { bridge.add_a_year() }
+  add_years(edit bridge, Int(age) % 48)
   var game = game_with(bridge)
   report = game.end_season()
   watch_crowd(game, report)
@@ -182,7 +182,7 @@ test "however many a root bears, and wherever it hangs, it never has more weight
 test "on a root that bears 27 kg, Iba steps on only after Khlur is off" {
   var bridge = Bridge(:brook)
   lay(edit bridge, :west_foot, [(860, 360)])
-  for _ in 0..8 { bridge.add_a_year() }
+  add_years(edit bridge, 8)
   var game = game_with(bridge)
   var playing = Interlude { report: game.end_season() }
   expect playing.report.route?.strength == 27

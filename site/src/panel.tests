@@ -1,9 +1,7 @@
 import json
 import test_tabs { css, wait }
 import ./bridge { Bridge }
-import ./helpers {
-  east_hanger, game_of, game_with, handrail, lay, lone_span, shoot_over_gap, west_hanger,
-}
+import ./helpers { add_years, east_hanger, game_of, game_with, handrail, lay, lone_span, shoot_over_gap, west_hanger }
 import ./page_helpers { color, resume, lead_across, open_game, pass_years, status, text }
 
 with test_tabs
@@ -51,7 +49,7 @@ test "two who cross in one year take turns on the root, and climb the ladder fro
   set_time_limit(2m)
   var bridge = Bridge(:brook)
   lay(edit bridge, :west_foot, [(400, 440), (852, 440)])
-  for _ in 0..8 { bridge.add_a_year() }
+  add_years(edit bridge, 8)
   tab = resume(game_with(bridge))
   tab.click("Let a year pass")
   wait(8s)

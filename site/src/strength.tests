@@ -1,12 +1,11 @@
-import ./helpers { Plan, follow, lay, woven_game }
+import ./helpers { Plan, add_years, follow, lay, woven_game }
 import ./point { Point }
 
 // Knots 0 to 11 are three years old, and knot 8 hangs lower than the rest.
 fn old_root() -> Bridge {
   var bridge = Bridge(:brook)
   lay(edit bridge, :west_foot, [(410, 360), (416, 368), (422, 360), (442, 360)])
-  bridge.add_a_year()
-  bridge.add_a_year()
+  add_years(edit bridge, 2)
   bridge
 }
 

@@ -1,4 +1,4 @@
-import ./helpers { game_with, lay }
+import ./helpers { add_years, game_with, lay }
 
 const east = 0.0
 const downward: F64 = pi / 2.0
@@ -17,7 +17,7 @@ fn grow_from(edit bridge: Bridge, bud: Bud, aims: [F64]) -> Tip {
 fn with_beam(age: Size) -> Bridge {
   var bridge = Bridge(:brook)
   lay(edit bridge, :west_foot, List.filled_by(30, i => (350 + 10 * i, 360)))
-  for _ in 0..age { bridge.add_a_year() }
+  add_years(edit bridge, age)
   bridge
 }
 

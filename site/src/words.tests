@@ -1,6 +1,6 @@
 import ./helpers {
-  Root, braced_game, fuse_here, lay_on, stretch, bridge_of, east_hanger, game_with, handrail, lay,
-  west_hanger, woven_game, year_fifty,
+  Root, add_years, braced_game, bridge_of, east_hanger, fuse_here, game_with, handrail, lay, lay_on,
+  stretch, west_hanger, woven_game, year_fifty,
 }
 
 test "the advice moves on as a span is made, and is then raised above the floods" {
@@ -47,7 +47,7 @@ test "a player whose rails only need time is told so, though the chosen path has
 fn footway_and_detour(age: Int) -> Game {
   var bridge = bridge_of([(:footway, 50 - age)])
   lay(edit bridge, :west_foot, [(340, 350), (860, 350), (860, 360)])
-  for _ in 1..age { bridge.add_a_year() }
+  add_years(edit bridge, age - 1)
   lay(edit bridge, :west_foot, [(340, 310)])
   for x in [480, 600, 720] {
     lay_on(edit bridge, [(x, 310), (x, 350)])
@@ -74,7 +74,7 @@ test "a young rail on another path only needs time if that path's wood bears ove
 test "a warning of a flood comes before the want of a handrail" {
   var bridge = Bridge(:brook)
   lay(edit bridge, :west_foot, [(600, 470), (860, 360)])
-  for _ in 0..30 { bridge.add_a_year() }
+  add_years(edit bridge, 30)
   game = game_with(bridge)
   expect game.survey()?.need?.part == Part.handrail
   expect advice(game, game.survey()).starts_with("The span dips")
@@ -119,7 +119,7 @@ test "a great flood is announced by the year that the page will show" {
 test "three who cross in one year are listed with their weights, and go one at a time" {
   var bridge = Bridge(:brook)
   lay(edit bridge, :west_foot, [(860, 360)])
-  for _ in 0..16 { bridge.add_a_year() }
+  add_years(edit bridge, 16)
   var game = game_with(bridge)
   expect crossing(game.end_season())
     == "Khlur (12 kg), Iba (27 kg) and Kong Rilin (48 kg) go one at a time along the strongest "

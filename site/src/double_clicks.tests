@@ -135,7 +135,7 @@ test "a press works at once after a key has closed a dialog" {
 test "a double click on Skip grows no root, though the picture slides under it" {
   set_time_limit(3m)
   (width, height) = each((390, 844), (360, 740))
-  tab = resume(game_of([(:footway, 50), (handrail, 10), (west_hanger, 3), (east_hanger, 2)]))
+  tab = resume(game_of([(:footway, 49), (handrail, 9), (west_hanger, 2), (east_hanger, 1)]))
   tab.resize(width, height)
   tab.click("Let a year pass")
   wait(3s)

@@ -142,42 +142,49 @@ fn outcome(edit game: Game) -> (Int, List<Villager>) {
 }
 
 test "a footway alone bears 60 kg, unless its wood bears less" {
-  (age, kilograms) = each((50, 60), (19, 57))
+  (age, kilograms) = each((49, 60), (18, 57))
   var game = game_of([(:footway, age)])
   expect outcome(edit game) == (kilograms, [:dog, :child, :grandmother])
 }
 
 test "once its handrail is three years old it bears 100 kg, and Bah Phrang and Daphi cross" {
-  var game = game_of([(:footway, 50), (handrail, 2)])
+  var game = game_of([(:footway, 49), (handrail, 1)])
   expect outcome(edit game) == (60, [:dog, :child, :grandmother])
   expect outcome(edit game) == (100, [:teacher, :farmer])
 }
 
 test "once both its hangers are three years old it bears what its wood does, and Kynsai crosses" {
-  var game = game_of([(:footway, 50), (handrail, 10), (west_hanger, 3), (east_hanger, 2)])
+  var game = game_of([(:footway, 49), (handrail, 9), (west_hanger, 2), (east_hanger, 1)])
   expect outcome(edit game) == (100, [:dog, :child, :grandmother, :teacher, :farmer])
   expect outcome(edit game) == (153, [:mason])
 }
 
-// What the 50-year footway bears with these roots, and the percentages that are railed and hung.
-fn footway_with(roots: [(Root, Int)]) -> (Int, Int, Int) {
-  var game = game_of([(Root.footway, 50)] + roots)
-  kilograms = outcome(edit game).0
-  braced = game.survey()?.bracing else panic("the footway is a span")
-  (kilograms, bracing.percent(braced.rails), bracing.percent(braced.hangers))
+// What the bridge bears, and the percentages that are railed and hung.
+fn figures(game: Game) -> (Int, Int, Int)? {
+  survey = try game.survey()
+  braced = survey.bracing
+  (survey.route.strength, bracing.percent(braced.rails), bracing.percent(braced.hangers))
 }
 
-test footway_with {
+// Those figures for the 49-year footway and these roots, once they're all a year older.
+fn figures_next_year(roots: [(Root, Int)]) -> (Int, Int, Int)? {
+  var game = game_of([(Root.footway, 49)] + roots)
+  kilograms = outcome(edit game).0
+  expect figures(game)?.0 == kilograms
+  figures(game)
+}
+
+test figures_next_year {
   []                                   => (60, 0, 0)
-  [(handrail, 2)]                      => (60, 0, 0)
-  [(handrail, 3)]                      => (100, 100, 0)
-  [(:rail(40, [480, 720]), 10)]        => (60, 68, 0)
-  [(:rail(20, [480, 600, 720]), 10)]   => (60, 0, 0)
-  [(:rail(30, [480, 600, 720]), 10)]   => (100, 100, 0)
-  [(:rail(70, [480, 600, 720]), 10)]   => (60, 42, 0)
-  [(handrail, 10), (west_hanger, 3), (east_hanger, 2)] => (100, 100, 71)
-  [(handrail, 10), (:hanger(:west_bough, 600), 4)] => (100, 100, 88)
-  [(west_hanger, 4), (east_hanger, 3)] => (60, 28, 100)
+  [(handrail, 1)]                      => (60, 0, 0)
+  [(handrail, 2)]                      => (100, 100, 0)
+  [(:rail(40, [480, 720]), 9)]         => (60, 68, 0)
+  [(:rail(20, [480, 600, 720]), 9)]    => (60, 0, 0)
+  [(:rail(30, [480, 600, 720]), 9)]    => (100, 100, 0)
+  [(:rail(70, [480, 600, 720]), 9)]    => (60, 42, 0)
+  [(handrail, 9), (west_hanger, 2), (east_hanger, 1)] => (100, 100, 71)
+  [(handrail, 9), (:hanger(:west_bough, 600), 3)] => (100, 100, 88)
+  [(west_hanger, 3), (east_hanger, 2)] => (60, 28, 100)
 }
 
 test "the weakest knots are those that a limit holds, and the need points into their midst" {
@@ -188,7 +195,7 @@ test "the weakest knots are those that a limit holds, and the need points into t
     // Up to knot 20 the rail only needs time, so the need is for the rest.
     ([(:rail(40, [480]), 2)], stretch(9, 43), 32),
   )
-  survey = game_with(bridge_of([(Root.footway, 50)] + roots)).survey()
+  survey = game_of([(Root.footway, 50)] + roots).survey()
   expect survey?.weakest_knots == weakest and survey?.need?.knot == knot
 }
 
@@ -226,13 +233,6 @@ test "a tie that's grown this season braces nothing until the season ends" {
   expect game.survey()?.route.strength == 60
   expect game.survey()?.bracing.rails[21..=31] == List.filled(11, bracing.Brace.missing)
   expect outcome(edit game).0 == 100
-}
-
-// What the bridge bears, and the percentages that are railed and hung.
-fn figures(game: Game) -> (Int, Int, Int)? {
-  survey = try game.survey()
-  braced = survey.bracing
-  (survey.route.strength, bracing.percent(braced.rails), bracing.percent(braced.hangers))
 }
 
 test "with its rail cut, the footway bears 60 kg at once, and only three cross that year" {

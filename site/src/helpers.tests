@@ -204,14 +204,12 @@ pub fn braced_span(age: Int) -> Game {
   game
 }
 
-// A game in which nobody has crossed, and these roots will have these ages once the season ends.
-pub fn game_of(roots: [(Root, Int)]) -> Game {
-  game_with(bridge_of(roots.map(((root, age)) => (root, age - 1))))
-}
+// A game at the brook with these roots, oldest first, at these ages. Nobody has crossed.
+pub fn game_of(roots: [(Root, Int)]) -> Game { game_with(bridge_of(roots)) }
 
-// The braced footway as year 50 begins. Its roots are 49, 9, 3 and 2 years old.
+// The "laid bridge": the braced footway as year 50 begins, at the end of which all six will cross.
 pub fn year_fifty() -> Game {
-  game_of([(:footway, 50), (handrail, 10), (west_hanger, 4), (east_hanger, 3)])
+  game_of([(:footway, 49), (handrail, 9), (west_hanger, 3), (east_hanger, 2)])
 }
 
 // The brook with two level stubs, whose ends are this many units apart. The west one is 5.5 m long

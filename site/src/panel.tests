@@ -1,7 +1,9 @@
 import json
 import test_tabs { css, wait }
 import ./bridge { Bridge }
-import ./helpers { add_years, east_hanger, game_of, game_with, handrail, lay, lone_span, shoot_over_gap, west_hanger }
+import ./helpers {
+  add_years, east_hanger, game_of, game_with, handrail, lay, lone_span, shoot_over_gap, west_hanger,
+}
 import ./page_helpers { color, resume, lead_across, open_game, pass_years, status, text }
 
 with test_tabs
@@ -116,7 +118,7 @@ test "those who crossed on a bridge that now bears less stay across, and the bes
 
 test "the panel shows how much of the path is railed and hung, as each season leaves it" {
   set_time_limit(2m)
-  tab = resume(game_of([(:footway, 50), (handrail, 10), (west_hanger, 3), (east_hanger, 2)]))
+  tab = resume(game_of([(:footway, 49), (handrail, 9), (west_hanger, 2), (east_hanger, 1)]))
   expect text(tab, "dt").ends_with("Railed | Hung")
   expect text(tab, "dd") == "100 kg | 6.0 m | 100% | 0%"
   pass_years(tab, 1)
@@ -137,7 +139,7 @@ test "the village list says who needs a handrail, and who needs hangers too" {
 }
 
 test "those who are across need nothing more" {
-  tab = resume(game_of([(:footway, 50), (handrail, 10)]))
+  tab = resume(game_of([(:footway, 49), (handrail, 9)]))
   pass_years(tab, 1)
   expect text(tab, ".needs") == "needs a handrail and hangers"
 }

@@ -1,6 +1,8 @@
 import json
 import test_tabs { BrowserTab, TestColor, wait }
-import ./helpers { bridge_of, east_hanger, game_with, handrail, lay_root, lone_span, west_hanger }
+import ./helpers {
+  bridge_of, east_hanger, game_of, game_with, handrail, lay_root, lone_span, west_hanger,
+}
 import ./page_helpers { color, lead_east, open_game, pass_years, point, resume, status }
 
 with test_tabs
@@ -58,7 +60,7 @@ test "the label grows with its words, from Weakest to a hanger and a handrail" {
   set_time_limit(2m)
   (game, advice, inside, outside) = each(
     (lone_span(19), "Weave", 635.0, 655.0),
-    (game_with(bridge_of([(:footway, 50), (handrail, 3)])), "Grow a hanger", 660.0, 680.0),
+    (game_of([(:footway, 50), (handrail, 3)]), "Grow a hanger", 660.0, 680.0),
     (lone_span(50), "Grow a handrail", 675.0, 695.0),
   )
   tab = resume(game)
@@ -75,7 +77,7 @@ fn has_band(tab: BrowserTab, x: F64, y: F64) -> Bool {
 
 test "a band from 0.75 to 1.5 m high covers just the unrailed stretch, while a root can be grown" {
   set_time_limit(2m)
-  tab = resume(game_with(bridge_of([(:footway, 50), (:rail(40, [480, 720]), 10)])))
+  tab = resume(game_of([(:footway, 50), (:rail(40, [480, 720]), 10)]))
   wait(300ms)
 
   // The knots from 550 to 650 are unrailed.
@@ -114,7 +116,7 @@ fn arrows(tab: BrowserTab) -> List<Int> {
 
 test "a rail that's too young has clocks in place of the band, until it holds" {
   set_time_limit(2m)
-  tab = resume(game_with(bridge_of([(:footway, 50), (handrail, 2)])))
+  tab = resume(game_of([(:footway, 50), (handrail, 2)]))
   wait(300ms)
   expect has_clock(tab, 510.0, 315.0) and not has_band(tab, 550.0, 306.0)
   expect status(tab).contains("only needs time")

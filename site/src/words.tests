@@ -1,6 +1,6 @@
 import ./helpers {
-  Root, add_years, braced_game, bridge_of, east_hanger, fuse_here, game_with, handrail, lay, lay_on,
-  stretch, west_hanger, woven_game, year_fifty,
+  Root, add_years, braced_game, bridge_of, east_hanger, fuse_here, game_of, game_with, handrail,
+  lay, lay_on, stretch, west_hanger, woven_game, year_fifty,
 }
 
 test "the advice moves on as a span is made, and is then raised above the floods" {
@@ -11,7 +11,7 @@ test "the advice moves on as a span is made, and is then raised above the floods
 
 // The weak stretch's label, and how the advice begins.
 fn said_of(roots: [(Root, Int)]) -> (Text, Text) {
-  game = game_with(bridge_of(roots))
+  game = game_of(roots)
   (weak_label(game.survey()?.need?.part), advice(game, game.survey()).cut(':').0.cut('.').0)
 }
 

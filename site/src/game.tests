@@ -1,7 +1,7 @@
 import ./helpers {
   Plan, Root, add_years, braced_game, braced_span, bridge_of, east_hanger, follow, fuse_here,
-  game_of, game_with, handrail, lay, lay_on, lay_root, lone_span, shoot_over_gap, stretch, weave,
-  west_hanger, woven_game, year_fifty,
+  game_of, game_with, handrail, lay, lay_on, lay_root, lead, lone_span, shoot_over_gap, stretch,
+  weave, west_hanger, woven_game, year_fifty,
 }
 
 test "a lone root gains 3 kg a year up to 60, and three villagers cross, when it just bears them" {
@@ -51,13 +51,7 @@ test "a season has one root, which stops growing when it has ended" {
 test "steady weaving gets only three villagers over any gorge in 30 years" {
   set_time_limit(3m)
   dip = each(0.0, 10.0)
-  var game = Game(each(Gorge.brook, Gorge.falls, Gorge.chasm))
-  for _ in 0..30 {
-    weave(edit game, dip: dip)
-    _ = game.end_season()
-  }
-
-  expect game.crossing_years.size == 3
+  expect woven_game(30, land: each(Gorge.all), dip: dip).crossing_years.size == 3
 }
 
 test "a survey names the knots that hold the route back" {
@@ -77,12 +71,7 @@ test "a root that has only just reached across isn't surveyed as a span" {
 }
 
 test "a root that's still growing doesn't raise what the bridge is said to bear" {
-  var game = Game(:chasm)
-  for _ in 0..9 {
-    weave(edit game)
-    _ = game.end_season()
-  }
-
+  var game = woven_game(9, land: :chasm)
   expect game.survey()?.route.strength == 3
   weave(edit game)
   expect game.survey()?.route.strength == 3
@@ -265,11 +254,7 @@ test "a cut root lends no years to the one that was fused to it" {
 // The places of a root that's led level from the west foot, and how many times it fuses.
 fn course(take game: Game) -> (List<Point>, Int) {
   (first, join_count) = (game.bridge.knots.size, game.bridge.joins.size)
-  while game.ending() is none {
-    y = game.tip?.place.y else gorge.ground_y
-    game.grow(:west_foot, Point(40.0, gorge.ground_y - y).angle())
-  }
-
+  lead(edit game, :west_foot, 0.0)
   places = game.bridge.places_of(stretch(first, game.bridge.knots.size - 1))
   (places, game.bridge.joins.size - join_count - (places.size - 1))
 }

@@ -56,22 +56,25 @@ pub const east_hanger: Root = :hanger(:east_bough, 680)
 pub fn lay_root(edit bridge: Bridge, root: Root) {
   match root {
     :footway => lay(edit bridge, :west_foot, [(860, 360)])
-    :rail(rise, posts) => {
-      y = 360 - rise
-      lay(edit bridge, :west_foot, [(340, y)])
-      for x in posts {
-        lay_on(edit bridge, [(x, y), (x, 360)])
-        fuse_here(edit bridge)
-        lay_on(edit bridge, [(x, y)])
-      }
-
-      lay_on(edit bridge, [(860, y)])
-    }
+    :rail(rise, posts) => lay_rail(edit bridge, 360, rise, posts)
     :hanger(bud, x) => {
       lay(edit bridge, bud, [(x, 210), (x, 360)])
       fuse_here(edit bridge)
     }
   }
+}
+
+// Lays such a rail over a level path at the height `path_y`.
+pub fn lay_rail(edit bridge: Bridge, path_y: Int, rise: Int, posts: [Int]) {
+  y = path_y - rise
+  lay(edit bridge, :west_foot, [(340, y)])
+  for x in posts {
+    lay_on(edit bridge, [(x, y), (x, path_y)])
+    fuse_here(edit bridge)
+    lay_on(edit bridge, [(x, y)])
+  }
+
+  lay_on(edit bridge, [(860, y)])
 }
 
 // The brook with these roots, oldest first, at these ages.
@@ -91,8 +94,15 @@ pub fn stretch(first: Size, last: Size) -> List<Size> {
   List.filled_by((last - first).abs() + 1, i => Size(first + direction * i))
 }
 
-// Plays a season as a steady player would: from each foot in turn, along a line `dip` below the
-// top.
+// Grows this season's root from a bud until it ends, along a line `dip` below the cliff tops.
+pub fn lead(edit game: Game, bud: Bud, dip: F64) {
+  while game.ending() is none {
+    y = (game.tip?.place else game.bridge.gorge.place_of(bud)).y
+    game.grow(bud, Point(-bud.bank.side * 40.0, gorge.ground_y + dip - y).angle())
+  }
+}
+
+// Leads it as a steady player would, from each tree in turn.
 pub fn weave(edit game: Game, dip: F64 = 10.0, is_from_bough: Bool = false) {
   (west, east) = if is_from_bough {
     (Bud.west_bough, Bud.east_bough)
@@ -100,11 +110,7 @@ pub fn weave(edit game: Game, dip: F64 = 10.0, is_from_bough: Bool = false) {
     (Bud.west_foot, Bud.east_foot)
   }
 
-  bud = if game.years_passed % 2 == 0 { west } else { east }
-  while game.ending() is none {
-    y = (game.tip?.place else game.bridge.gorge.place_of(bud)).y
-    game.grow(bud, Point(-bud.bank.side * 40.0, gorge.ground_y + dip - y).angle())
-  }
+  lead(edit game, if game.years_passed % 2 == 0 { west } else { east }, dip)
 }
 
 // A game whose player weaves at bank height, except that after 10 years (12 at Thunder Gorge) they
@@ -144,11 +150,11 @@ pub fn follow(edit game: Game, plan: Plan) {
   }
 }
 
-// The brook after some years of steady play.
-pub fn woven_game(years: Int) -> Game {
-  var game = Game(:brook)
+// A game after some years of steady weaving.
+pub fn woven_game(years: Int, land: gorge.Gorge = :brook, dip: F64 = 10.0) -> Game {
+  var game = Game(land)
   for _ in 0..years {
-    weave(edit game)
+    weave(edit game, dip: dip)
     _ = game.end_season()
   }
 
@@ -177,9 +183,7 @@ pub fn game_with(bridge: Bridge) -> Game {
 
 // A game whose only root runs level, from one bank of the brook to the other, and is this old.
 pub fn lone_span(age: Int) -> Game {
-  var bridge = Bridge(:brook)
-  lay(edit bridge, :west_foot, [(860, 360)])
-  var game = game_with(bridge)
+  var game = game_of([(:footway, 0)])
   for _ in 0..age { _ = game.end_season() }
   game
 }

@@ -1,6 +1,8 @@
 import ./bridge { Bridge }
 import ./gorge { Bank, Gorge, ground_y, meter }
-import ./helpers { Plan, add_years, brace, follow, game_with, lay, shoot_over_gap, woven_game }
+import ./helpers {
+  Plan, add_years, brace, follow, game_of, game_with, lay, shoot_over_gap, woven_game,
+}
 import ./strength
 
 test "over the river, a walker is always drawn at a living knot that bears them" {
@@ -180,10 +182,7 @@ test "however many a root bears, and wherever it hangs, it never has more weight
 }
 
 test "on a root that bears 27 kg, Iba steps on only after Khlur is off" {
-  var bridge = Bridge(:brook)
-  lay(edit bridge, :west_foot, [(860, 360)])
-  add_years(edit bridge, 8)
-  var game = game_with(bridge)
+  var game = game_of([(:footway, 8)])
   var playing = Interlude { report: game.end_season() }
   expect playing.report.route?.strength == 27
   while pose_of(:dog, game, playing).place.x <= 860.0 {

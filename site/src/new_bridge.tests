@@ -1,7 +1,8 @@
 import json
 import test_tabs { BrowserTab, css }
-import ./game { Game }
-import ./helpers { brace, braced_span, bridge_of, game_with, last_braced_season, lone_span, weave }
+import ./helpers {
+  brace, braced_span, bridge_of, game_with, last_braced_season, lone_span, woven_game,
+}
 import ./page_helpers { open_game, pass_years, resume, text, year }
 
 with test_tabs
@@ -66,12 +67,7 @@ fn times(tab: BrowserTab) -> Text {
 
 // What the page saved before bracing, once a player who aims at bank height had finished the brook.
 fn old_finished_game() -> Text {
-  var game = Game(:brook)
-  for _ in 0..13 {
-    weave(edit game, dip: 0.0)
-    _ = game.end_season()
-  }
-
+  game = woven_game(13, dip: 0.0)
   json.encode(game).replace(`"crossing_years":[7,8,10]`, `"crossing_years":[7,8,10,11,12,13]`)
 }
 

@@ -1,6 +1,6 @@
 import ./helpers {
-  Root, add_years, braced_game, bridge_of, east_hanger, fuse_here, game_of, game_with, handrail,
-  lay, lay_on, stretch, west_hanger, woven_game, year_fifty,
+  Root, add_years, braced_game, bridge_of, east_hanger, game_of, game_with, handrail, lay, lay_rail,
+  stretch, west_hanger, woven_game, year_fifty,
 }
 
 test "the advice moves on as a span is made, and is then raised above the floods" {
@@ -48,14 +48,7 @@ fn footway_and_detour(age: Int) -> Game {
   var bridge = bridge_of([(:footway, 50 - age)])
   lay(edit bridge, :west_foot, [(340, 350), (860, 350), (860, 360)])
   add_years(edit bridge, age - 1)
-  lay(edit bridge, :west_foot, [(340, 310)])
-  for x in [480, 600, 720] {
-    lay_on(edit bridge, [(x, 310), (x, 350)])
-    fuse_here(edit bridge)
-    lay_on(edit bridge, [(x, 310)])
-  }
-
-  lay_on(edit bridge, [(860, 310)])
+  lay_rail(edit bridge, 350, 40, [480, 600, 720])
   bridge.add_a_year()
   game_with(bridge)
 }
@@ -117,10 +110,7 @@ test "a great flood is announced by the year that the page will show" {
 }
 
 test "three who cross in one year are listed with their weights, and go one at a time" {
-  var bridge = Bridge(:brook)
-  lay(edit bridge, :west_foot, [(860, 360)])
-  add_years(edit bridge, 16)
-  var game = game_with(bridge)
+  var game = game_of([(:footway, 16)])
   expect crossing(game.end_season())
     == "Khlur (12 kg), Iba (27 kg) and Kong Rilin (48 kg) go one at a time along the strongest "
       + "path, which bears 51 kg."

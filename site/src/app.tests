@@ -1,5 +1,5 @@
 import test_tabs { css, open_tab }
-import ./page_helpers { canvas, open_game, scale }
+import ./helpers/tabs { canvas, open_game, scale }
 
 with test_tabs
 

@@ -1,8 +1,8 @@
 import ./gorge { Gorge }
-import ./helpers {
-  Plan, add_years, braced_game, bridge_of, east_hanger, follow, fuse_here, handrail, lay, lay_on,
-  stretch, west_hanger, woven_game,
+import ./helpers/laid {
+  add_years, bridge_of, east_hanger, fuse_here, handrail, lay, lay_on, stretch, west_hanger,
 }
+import ./helpers/played { Plan, braced_game, follow, woven_game }
 
 // The footway's knots from 2.25 to 10.75 m.
 fn middle() -> List<Size> { stretch(9, 43) }

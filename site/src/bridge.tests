@@ -1,4 +1,4 @@
-import ./helpers { lay, stretch }
+import ./helpers/laid { lay, stretch }
 
 // Knots 0 to 4, of which 2 is the lowest.
 fn dipping_root() -> Bridge {

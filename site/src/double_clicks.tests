@@ -2,8 +2,8 @@
 import json
 import test_tabs { BrowserTab, css, wait }
 import ./game { Game }
-import ./helpers { east_hanger, game_of, handrail, west_hanger, year_fifty }
-import ./page_helpers {
+import ./helpers/laid { east_hanger, game_of, handrail, west_hanger, year_fifty }
+import ./helpers/tabs {
   ask, canvas, lead_east, meters_left, open_key, pass_years, resume, scale, text, year,
 }
 

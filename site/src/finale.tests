@@ -1,8 +1,9 @@
 import test_tabs { BrowserTab, becomes_true, css, wait }
 import ./footpath { resting_place }
 import ./gorge { Gorge }
-import ./helpers { braced_game, braced_span, year_fifty }
-import ./page_helpers {
+import ./helpers/laid { footway_with_braces, year_fifty }
+import ./helpers/played { braced_game }
+import ./helpers/tabs {
   canvas, color, lead_east, meters_left, pass_years, resume, scale, text, year,
 }
 import ./villagers { Villager }
@@ -10,7 +11,7 @@ import ./villagers { Villager }
 with test_tabs
 
 test "once the last villager is across, the bridge is shown by age, with its figures" {
-  tab = resume(braced_span(41))
+  tab = resume(footway_with_braces(41))
   tab.click("Let a year pass")
   expect not tab.is_visible("Keep growing")
   tab.click("Skip")
@@ -23,7 +24,7 @@ test "once the last villager is across, the bridge is shown by age, with its fig
 }
 
 test "nothing grows during the finale, and the game goes on after it" {
-  tab = resume(braced_span(42))
+  tab = resume(footway_with_braces(42))
   lead_east(tab, 1s)
   tab.pointer_up()
   tab.click("Keep growing")

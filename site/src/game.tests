@@ -1,8 +1,8 @@
-import ./helpers {
-  Plan, Root, add_years, braced_game, braced_span, bridge_of, east_hanger, follow, fuse_here,
-  game_of, game_with, handrail, lay, lay_on, lay_root, lead, lone_span, shoot_over_gap, stretch,
-  weave, west_hanger, woven_game, year_fifty,
+import ./helpers/laid {
+  Root, add_years, bridge_of, east_hanger, footway_with_braces, fuse_here, game_of, game_with,
+  handrail, lay, lay_on, lay_root, lone_span, shoot_over_gap, stretch, west_hanger, year_fifty,
 }
+import ./helpers/played { Plan, braced_game, follow, lead, weave, woven_game }
 
 test "a lone root gains 3 kg a year up to 60, and three villagers cross, when it just bears them" {
   var bridge = Bridge(:brook)
@@ -16,7 +16,7 @@ test "a lone root gains 3 kg a year up to 60, and three villagers cross, when it
 }
 
 test "a braced root goes on gaining, and each villager crosses once, when it just bears them" {
-  var game = braced_span(6), walkers = List<Villager>()
+  var game = footway_with_braces(6), walkers = List<Villager>()
   for _ in 6..41 { walkers += game.end_season().walkers }
   expect game.crossing_years == [7, 9, 16, 23, 31] and game.finishing_year() is none
   for _ in 0..3 { walkers += game.end_season().walkers }

@@ -1,5 +1,5 @@
 import test_tabs { css }
-import ./page_helpers { open_game, text }
+import ./helpers/tabs { open_game, text }
 
 with test_tabs
 

@@ -1,8 +1,7 @@
 import ./bridge { Bridge }
 import ./gorge { Bank, Gorge, ground_y, meter }
-import ./helpers {
-  Plan, add_years, brace, follow, game_of, game_with, lay, shoot_over_gap, woven_game,
-}
+import ./helpers/laid { add_years, brace, game_of, game_with, lay, shoot_over_gap }
+import ./helpers/played { Plan, follow, woven_game }
 import ./strength
 
 test "over the river, a walker is always drawn at a living knot that bears them" {

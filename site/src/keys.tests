@@ -1,6 +1,6 @@
 import test_tabs { BrowserTab, becomes_true, role, wait }
-import ./helpers { lone_span }
-import ./page_helpers { color, lead_east, meters_left, open_game, point, resume, year }
+import ./helpers/laid { lone_span }
+import ./helpers/tabs { color, lead_east, meters_left, open_game, point, resume, year }
 
 with test_tabs
 

@@ -1,7 +1,8 @@
 import json
 import test_tabs { BrowserTab, TestColor, becomes_true, css, role, wait }
-import ./helpers { lone_span, woven_game, year_fifty }
-import ./page_helpers {
+import ./helpers/laid { lone_span, year_fifty }
+import ./helpers/played { woven_game }
+import ./helpers/tabs {
   ask, color, cut, lead_east, meters_left, open_key, pass_years, resume, status, text, year,
 }
 

@@ -1,9 +1,8 @@
 import json
 import test_tabs { BrowserTab, css }
-import ./helpers {
-  brace, braced_span, bridge_of, game_with, last_braced_season, lone_span, woven_game,
-}
-import ./page_helpers { open_game, pass_years, resume, text, year }
+import ./helpers/laid { brace, bridge_of, footway_with_braces, game_with, lone_span }
+import ./helpers/played { last_braced_season, woven_game }
+import ./helpers/tabs { open_game, pass_years, resume, text, year }
 
 with test_tabs
 
@@ -24,7 +23,9 @@ test "Cancel keeps the bridge, and choosing a gorge replaces it, even in the mon
 test "a gorge's record is its quickest bridge" {
   set_time_limit(2m)
   tab = resume(lone_span(0))
-  for (game, best) in [(braced_span(41), 42), (last_braced_season(), 16), (braced_span(41), 16)] {
+  for (game, best) in [
+    (footway_with_braces(41), 42), (last_braced_season(), 16), (footway_with_braces(41), 16),
+  ] {
     tab.store(:local, "game", json.encode(game))
     tab.press("e")
     tab.click("Skip")
@@ -36,7 +37,7 @@ test "a gorge's record is its quickest bridge" {
 
 test "a slower bridge doesn't replace a record that this tab hasn't heard of" {
   set_time_limit(2m)
-  tab = resume(braced_span(41))
+  tab = resume(footway_with_braces(41))
   tab.click("New bridge")
   tab.click("Cancel")
   tab.store(:local, "braced_records", `[{"gorge":"brook","years":13}]`, is_heard: false)
@@ -48,7 +49,7 @@ test "a slower bridge doesn't replace a record that this tab hasn't heard of" {
 
 test "a best time that couldn't be saved is saved with a later year" {
   set_time_limit(2m)
-  tab = resume(braced_span(41))
+  tab = resume(footway_with_braces(41))
   tab.set_storage_full(true)
   pass_years(tab, 1)
   tab.set_storage_full(false)
@@ -96,7 +97,7 @@ test "a game that was finished before bracing keeps its crossings and its time, 
 
 test "nor does it set one when a tab that slept takes it up, in place of a finish of its own" {
   set_time_limit(2m)
-  tab = resume(braced_span(41))
+  tab = resume(footway_with_braces(41))
   tab.store(:local, "game", old_finished_game(), is_heard: false)
   tab.click("Let a year pass")
   expect year(tab) == "Year 13" and times(tab) == "Not bridged | Not bridged | Not bridged"

@@ -1,10 +1,10 @@
 import json
 import test_tabs { css, wait }
 import ./bridge { Bridge }
-import ./helpers {
+import ./helpers/laid {
   add_years, east_hanger, game_of, game_with, handrail, lay, lone_span, shoot_over_gap, west_hanger,
 }
-import ./page_helpers { color, resume, lead_across, open_game, pass_years, status, text }
+import ./helpers/tabs { color, lead_across, open_game, pass_years, resume, status, text }
 
 with test_tabs
 

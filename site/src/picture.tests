@@ -1,9 +1,9 @@
 import json
 import test_tabs { BrowserTab, TestColor, wait }
-import ./helpers {
+import ./helpers/laid {
   bridge_of, east_hanger, game_of, game_with, handrail, lay_root, lone_span, west_hanger,
 }
-import ./page_helpers { color, lead_east, open_game, pass_years, point, resume, status }
+import ./helpers/tabs { color, lead_east, open_game, pass_years, point, resume, status }
 
 with test_tabs
 

@@ -1,9 +1,9 @@
 import json
 import test_tabs { BrowserTab, becomes_true, css, open_blank_tab, wait }
 import ./bridge { Bridge }
-import ./helpers { game_with, lay, lone_span }
-import ./page_helpers {
-  canvas, scale, pass_years, resume, text, color, lead_east, meters_left, open_game, point, status,
+import ./helpers/laid { game_with, lay, lone_span }
+import ./helpers/tabs {
+  canvas, color, lead_east, meters_left, open_game, pass_years, point, resume, scale, status, text,
   year,
 }
 

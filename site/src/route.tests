@@ -1,4 +1,4 @@
-import ./helpers { lay, stretch }
+import ./helpers/laid { lay, stretch }
 import ./point { Point }
 
 // Knots 0 to 54 hang from west to east, and knots 55 to 109 arch back.

@@ -3,7 +3,8 @@ import json
 import math { pi }
 import ./game { Game }
 import ./gorge { Bud, Gorge }
-import ./helpers { Plan, follow, weave, woven_game, year_fifty }
+import ./helpers/laid { year_fifty }
+import ./helpers/played { Plan, follow, weave, woven_game }
 
 // The first version of the page saved this in year 6, five steps into its fourth root.
 const sample: Str = embed "samples/first_version.json"

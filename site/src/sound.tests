@@ -1,5 +1,5 @@
 import test_tabs
-import ./page_helpers { open_game }
+import ./helpers/tabs { open_game }
 
 with test_tabs
 

@@ -1,5 +1,5 @@
 import test_tabs { wait }
-import ./page_helpers { canvas, color, lead_east, meters_left, open_game, point, scale, year }
+import ./helpers/tabs { canvas, color, lead_east, meters_left, open_game, point, scale, year }
 
 with test_tabs
 

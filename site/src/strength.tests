@@ -1,4 +1,5 @@
-import ./helpers { Plan, add_years, follow, lay, woven_game }
+import ./helpers/laid { add_years, lay }
+import ./helpers/played { Plan, follow, woven_game }
 import ./point { Point }
 
 // Knots 0 to 11 are three years old, and knot 8 hangs lower than the rest.

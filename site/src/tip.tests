@@ -1,4 +1,4 @@
-import ./helpers { add_years, game_with, lay }
+import ./helpers/laid { add_years, game_with, lay }
 
 const east = 0.0
 const downward: F64 = pi / 2.0

@@ -1,8 +1,8 @@
 // What the page says, and what it keeps, when the browser won't save.
 import json
 import test_tabs { BrowserTab, css, role, wait }
-import ./helpers { lone_span, year_fifty }
-import ./page_helpers {
+import ./helpers/laid { lone_span, year_fifty }
+import ./helpers/tabs {
   canvas, cut, lead_east, open_game, open_key, pass_years, resume, status, text, year,
 }
 

@@ -1,7 +1,8 @@
-import ./helpers {
-  Root, add_years, braced_game, bridge_of, east_hanger, game_of, game_with, handrail, lay, lay_rail,
-  stretch, west_hanger, woven_game, year_fifty,
+import ./helpers/laid {
+  Root, add_years, bridge_of, east_hanger, game_of, game_with, handrail, lay, lay_rail, stretch,
+  west_hanger, year_fifty,
 }
+import ./helpers/played { braced_game, woven_game }
 
 test "the advice moves on as a span is made, and is then raised above the floods" {
   (years, opening) = each((1, "Lead a new root"), (3, "The span dips"), (8, "Weave a new root"))

@@ -1,4 +1,4 @@
-import ../helpers { lay }
+import ../helpers/laid { lay }
 
 test "a root is drawn within 7 units of the line that's walked, and its ends don't move" {
   var bridge = Bridge(:brook)

@@ -1,7 +1,7 @@
 // Steps and questions for page tests. Places are in the picture's own units.
 import json
 import test_tabs { BrowserTab, TestColor, css, open_tab, role, wait }
-import ./game { Game }
+import ../game { Game }
 
 pub fn canvas() -> Text { role(:img, "The gorge") }
 

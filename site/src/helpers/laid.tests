@@ -1,9 +1,12 @@
+// Bridges and games for tests that are laid by hand, through exact places. Every age that's given
+// is the age that a root has now.
 import json
-import ./bridge { Bridge }
-import ./game { Game }
-import ./gorge { Bud }
-import ./point { Point }
-import ./tip { Tip, step_length, steps_in_a_season }
+import ../bridge { Bridge }
+import ../game { Game }
+import ../gorge { Bud }
+import ../point { Point }
+import ../tip { Tip, step_length }
+import ./played { weave }
 
 // Grows a strand through exactly these places, without fusing it to anything. Where two of them are
 // more than a step apart, it adds knots along the line between them.
@@ -88,77 +91,15 @@ pub fn bridge_of(roots: [(Root, Int)]) -> Bridge {
   bridge
 }
 
-// The knots from one to another, counting up or down, with both ends.
-pub fn stretch(first: Size, last: Size) -> List<Size> {
-  direction = if first <= last { 1 } else { -1 }
-  List.filled_by((last - first).abs() + 1, i => Size(first + direction * i))
-}
-
-// Grows this season's root from a bud until it ends, along a line `dip` below the cliff tops.
-pub fn lead(edit game: Game, bud: Bud, dip: F64) {
-  while game.ending() is none {
-    y = (game.tip?.place else game.bridge.gorge.place_of(bud)).y
-    game.grow(bud, Point(-bud.bank.side * 40.0, gorge.ground_y + dip - y).angle())
-  }
-}
-
-// Leads it as a steady player would, from each tree in turn.
-pub fn weave(edit game: Game, dip: F64 = 10.0, is_from_bough: Bool = false) {
-  (west, east) = if is_from_bough {
-    (Bud.west_bough, Bud.east_bough)
-  } else {
-    (Bud.west_foot, Bud.east_foot)
+// Lays a handrail and two hangers over a level way across the brook. They take five years, and are
+// then 5, 4 and 3 years old.
+pub fn brace(edit bridge: Bridge) {
+  for root in [handrail, west_hanger, east_hanger] {
+    lay_root(edit bridge, root)
+    bridge.add_a_year()
   }
 
-  lead(edit game, if game.years_passed % 2 == 0 { west } else { east }, dip)
-}
-
-// A game whose player weaves at bank height, except that after 10 years (12 at Thunder Gorge) they
-// lead two roots a meter higher, and then two from the boughs, 2.75 m above the banks.
-pub fn braced_game(land: gorge.Gorge, years: Int) -> Game {
-  var game = Game(land)
-  for year in 0..years {
-    match year - if land == :chasm { 12 } else { 10 } {
-      0 | 1 => weave(edit game, dip: -40.0)
-      2 | 3 => weave(edit game, dip: -110.0, is_from_bough: true)
-      else => weave(edit game, dip: 0.0)
-    }
-
-    _ = game.end_season()
-  }
-
-  game
-}
-
-// That player's game at the brook, with the root grown that will get the last villager across in
-// year 16.
-pub fn last_braced_season() -> Game {
-  var game = braced_game(:brook, 15)
-  weave(edit game, dip: 0.0)
-  game
-}
-
-// One season of a careless player, who leads a root along a wavy line, and may stop it early. With
-// no steps, the year has no root.
-pub data Plan { bud: Bud, dip: i8, sway: u8, steps_left_out: u8 }
-
-pub fn follow(edit game: Game, plan: Plan) {
-  for step in 0..steps_in_a_season - Int(plan.steps_left_out) / 3 {
-    line = gorge.ground_y + F64(plan.dip) / 2.0 + F64(plan.sway) / 4.0 * (F64(step) / 3.0).sin()
-    y = game.tip?.place.y else gorge.ground_y
-    game.grow(plan.bud, Point(-plan.bud.bank.side * 40.0, line - y).angle())
-  }
-}
-
-// A game after some years of steady weaving.
-pub fn woven_game(years: Int, land: gorge.Gorge = :brook, dip: F64 = 10.0) -> Game {
-  var game = Game(land)
-  for _ in 0..years {
-    weave(edit game, dip: dip)
-    _ = game.end_season()
-  }
-
-  game
+  add_years(edit bridge, 2)
 }
 
 // A game that began with this bridge's oldest strand, in which nobody has crossed. If the newest
@@ -181,33 +122,6 @@ pub fn game_with(bridge: Bridge) -> Game {
   json.try_decode<Game>("\{{fields.join(",")}}") else panic("no game could have this bridge")
 }
 
-// A game whose only root runs level, from one bank of the brook to the other, and is this old.
-pub fn lone_span(age: Int) -> Game {
-  var game = game_of([(:footway, 0)])
-  for _ in 0..age { _ = game.end_season() }
-  game
-}
-
-// Lays a handrail and two hangers over a level way across the brook. They take five years, and are
-// then 5, 4 and 3 years old.
-pub fn brace(edit bridge: Bridge) {
-  for root in [handrail, west_hanger, east_hanger] {
-    lay_root(edit bridge, root)
-    bridge.add_a_year()
-  }
-
-  add_years(edit bridge, 2)
-}
-
-// A game whose level root is this old, and has been braced since it was a year old.
-pub fn braced_span(age: Int) -> Game {
-  var bridge = bridge_of([(:footway, 1)])
-  brace(edit bridge)
-  var game = game_with(bridge)
-  for _ in 6..age { _ = game.end_season() }
-  game
-}
-
 // A game at the brook with these roots, oldest first, at these ages. Nobody has crossed.
 pub fn game_of(roots: [(Root, Int)]) -> Game { game_with(bridge_of(roots)) }
 
@@ -216,9 +130,26 @@ pub fn year_fifty() -> Game {
   game_of([(:footway, 49), (handrail, 9), (west_hanger, 3), (east_hanger, 2)])
 }
 
+// A game whose only root is a footway of this age. Its seasons have been ended one by one, so
+// whoever it bears has crossed.
+pub fn lone_span(age: Int) -> Game {
+  var game = game_of([(:footway, 0)])
+  for _ in 0..age { _ = game.end_season() }
+  game
+}
+
+// The same, but the footway has been braced since it was a year old.
+pub fn footway_with_braces(age: Int) -> Game {
+  var bridge = bridge_of([(:footway, 1)])
+  brace(edit bridge)
+  var game = game_with(bridge)
+  for _ in 6..age { _ = game.end_season() }
+  game
+}
+
 // The brook with two level stubs, whose ends are this many units apart. The west one is 5.5 m long
 // and 42 years old, and the east one is 41.
-pub fn old_stubs(gap: Int, is_braced: Bool) -> Game {
+fn old_stubs(gap: Int, is_braced: Bool) -> Game {
   var bridge = Bridge(:brook)
   lay(edit bridge, :west_foot, [(560, 360)])
   bridge.add_a_year()
@@ -234,4 +165,10 @@ pub fn shoot_over_gap(gap: Int, is_braced: Bool = false) -> Game {
   var game = old_stubs(gap, is_braced)
   weave(edit game, dip: 0.0)
   game
+}
+
+// The knots from one to another, counting up or down, with both ends.
+pub fn stretch(first: Size, last: Size) -> List<Size> {
+  direction = if first <= last { 1 } else { -1 }
+  List.filled_by((last - first).abs() + 1, i => Size(first + direction * i))
 }

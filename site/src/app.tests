@@ -1,5 +1,5 @@
 import test_tabs { css, open_tab }
-import ./helpers/tabs { canvas, open_game, scale }
+import ./helpers/tabs { canvas, choose_gorge, open_game, scale }
 
 with test_tabs
 
@@ -36,8 +36,7 @@ test "a wider gorge is painted with open air where the brook had rock" {
   tab = open_game()
   scenery = css("canvas[aria-hidden]")
   rock = tab.color_at(scenery, 320.0 * scale(tab), 400.0 * scale(tab))
-  tab.click("New bridge")
-  tab.click(css("b", text: "Thunder Gorge"))
+  choose_gorge(tab, "Thunder Gorge")
   air = tab.color_at(scenery, 320.0 * scale(tab), 400.0 * scale(tab))
 
   // The hills behind Thunder Gorge are blue.

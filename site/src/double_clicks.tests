@@ -1,10 +1,9 @@
 // The second half of a double click can land on the picture, once the first has uncovered it.
-import json
 import test_tabs { BrowserTab, css, wait }
-import ./game { Game }
 import ./helpers/laid { east_hanger, game_of, handrail, west_hanger, year_fifty }
 import ./helpers/tabs {
-  ask, canvas, lead_east, meters_left, open_key, pass_years, resume, scale, text, year,
+  ask, canvas, figures, key_ages, lead_east, meters_left, open_key, pass_years, resume, scale,
+  stored_game, year,
 }
 
 with test_tabs
@@ -30,8 +29,8 @@ test "double clicks on Cut leave the year's root ungrown, and another root can b
     press_twice(tab, "Cut", first, second)
   }
 
-  expect meters_left(tab) == 18.0 and text(tab, ".key button") == "49 | 9"
-  expect text(tab, "dd") == "100 kg | 6.0 m | 100% | 0%"
+  expect meters_left(tab) == 18.0 and key_ages(tab) == "49 | 9"
+  expect figures(tab) == "100 kg | 6.0 m | 100% | 0%"
   tab.click("9 years old")
   expect tab.is_enabled("Cut this root")
 }
@@ -61,10 +60,6 @@ fn open_before(closer: Closer) -> (BrowserTab, Text) {
   (tab, if closer == :gorge { css("b", text: closer.label) } else { closer.label })
 }
 
-fn saved_game(tab: BrowserTab) -> Game {
-  json.try_decode<Game>(tab.stored(:local, "game") else "") else panic("no game is saved")
-}
-
 test "a button that's pressed twice does its job once, and only a later press grows a root" {
   set_time_limit(5m)
   closer = each(Closer.all.filter(it => it != :outside))
@@ -72,11 +67,11 @@ test "a button that's pressed twice does its job once, and only a later press gr
   press_twice(tab, target, 160ms, 500ms)
   expect tab.count(css("dialog, .finale")) == 0
   expect year(tab) == "Year {closer.year}" and meters_left(tab) == 18.0
-  expect saved_game(tab).bridge.cut_strands.size == Int(closer == :cut)
+  expect stored_game(tab).bridge.cut_strands.size == Int(closer == :cut)
   wait(1s)
   lead_east(tab, 1060ms)
   tab.pointer_up()
-  expect meters_left(tab) == 16.0 and saved_game(tab).bridge.strands.last()?.bud == :west_foot
+  expect meters_left(tab) == 16.0 and stored_game(tab).bridge.strands.last()?.bud == :west_foot
 }
 
 test "after a click or a tap closes anything, a press anywhere counts only from half a second on" {
@@ -114,7 +109,7 @@ test "a press that's ignored chooses no bud, and doesn't stop a later finger" {
     tab.key_down("right")
     wait(500ms)
     tab.key_up("right")
-    expect saved_game(tab).bridge.strands.last()?.bud == :west_bough
+    expect stored_game(tab).bridge.strands.last()?.bud == :west_bough
   } else {
     wait(600ms)
     tab.finger_down(canvas(), 500.0 * scale(tab), 360.0 * scale(tab), finger: 2)

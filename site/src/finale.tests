@@ -4,7 +4,7 @@ import ./gorge { Gorge }
 import ./helpers/laid { footway_with_braces, year_fifty }
 import ./helpers/played { braced_game }
 import ./helpers/tabs {
-  canvas, color, lead_east, meters_left, pass_years, resume, scale, text, year,
+  canvas, color, figures, lead_east, meters_left, pass_years, resume, scale, text, year,
 }
 import ./villagers { Villager }
 
@@ -30,7 +30,7 @@ test "nothing grows during the finale, and the game goes on after it" {
   tab.click("Keep growing")
   expect year(tab) == "Year 43" and meters_left(tab) == 18.0 and not tab.is_checked("Color by age")
   pass_years(tab, 1)
-  expect not tab.is_visible("Keep growing") and text(tab, "dd").starts_with("129 kg")
+  expect not tab.is_visible("Keep growing") and figures(tab).starts_with("129 kg")
 }
 
 test "on a phone, the finale shows the whole bridge and all six, at every gorge" {

@@ -1,6 +1,6 @@
 import test_tabs { BrowserTab, becomes_true, role, wait }
 import ./helpers/laid { lone_span }
-import ./helpers/tabs { color, lead_east, meters_left, open_game, point, resume, year }
+import ./helpers/tabs { color, lead_east, meters_left, open_game, point, resume, stored_save, year }
 
 with test_tabs
 
@@ -97,7 +97,7 @@ test "Shift and an arrow show the dots, and the root grows along them when Shift
   tab.press("4")
   expect not has_dot(tab, 419.5)
   point(tab, 340.0, 400.0)
-  expect has_dot(tab, 419.5) and tab.stored(:local, "game") is none
+  expect has_dot(tab, 419.5) and stored_save(tab) is none
 
   tab.key_up("shift")
   wait(1060ms)
@@ -154,7 +154,7 @@ test "however the arrows are held with Shift, neither the game nor its save chan
 
   tab.key_down("shift")
   wait(300ms)
-  (shown, saved) = (tab.screen(), tab.stored(:local, "game"))
+  (shown, saved) = (tab.screen(), stored_save(tab))
   arrows = ["right", "up", "left", "down"]
   for arrow in arrows {
     tab.key_down(arrow)
@@ -168,7 +168,7 @@ test "however the arrows are held with Shift, neither the game nor its save chan
     wait(300ms)
   }
 
-  expect tab.screen() == shown and tab.stored(:local, "game") == saved
+  expect tab.screen() == shown and stored_save(tab) == saved
 }
 
 test "a Shift that's let go behind the help neither starts a root nor holds the next one back" {

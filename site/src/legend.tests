@@ -3,7 +3,8 @@ import test_tabs { BrowserTab, TestColor, becomes_true, css, role, wait }
 import ./helpers/laid { lone_span, year_fifty }
 import ./helpers/played { woven_game }
 import ./helpers/tabs {
-  ask, color, cut, lead_east, meters_left, open_key, pass_years, resume, status, text, year,
+  ask, color, cut, figures, have_all_crossed, key_ages, lead_east, listed_times, meters_left,
+  open_key, pass_years, resume, status, store_game, store_save, stored_save, text, village, year,
 }
 
 with test_tabs
@@ -13,10 +14,9 @@ const blue = TestColor { r: 100, g: 173, b: 247, a: 255 }
 const pink = TestColor { r: 247, g: 100, b: 161, a: 255 }
 
 test "each strand is drawn in the color that the key gives for its age" {
-  tab = resume(woven_game(2))
-  tab.click("Color by age")
+  tab = open_key(resume(woven_game(2)))
   wait(300ms)
-  expect text(tab, ".key button") == "2 | 1"
+  expect key_ages(tab) == "2 | 1"
   expect tab.attribute(css(".key > :first-child"), "style")
     == "background-color: rgb(100, 173, 247);"
   expect tab.attribute(css(".key > :last-child"), "style")
@@ -29,10 +29,9 @@ test "each strand is drawn in the color that the key gives for its age" {
 }
 
 test "every age goes up by one when a year passes" {
-  tab = resume(woven_game(3))
-  tab.click("Color by age")
+  tab = open_key(resume(woven_game(3)))
   pass_years(tab, 1)
-  expect text(tab, ".key button") == "4 | 3 | 2"
+  expect key_ages(tab) == "4 | 3 | 2"
 }
 
 test "strands that were led along the same line don't all hide behind the newest" {
@@ -47,15 +46,14 @@ test "strands that were led along the same line don't all hide behind the newest
 
 test "a cut root leaves the picture and the key, and the oldest that's left is blue" {
   var game = woven_game(2)
-  tab = resume(game)
-  tab.click("Color by age")
+  tab = open_key(resume(game))
   tab.click("2 years old")
 
   // Another tab cuts the root that this one has picked, and the other isn't left dimmed.
   game.cut(0)
-  tab.store(:local, "game", json.encode(game))
+  store_game(tab, game)
   wait(300ms)
-  expect text(tab, ".key button") == "1"
+  expect key_ages(tab) == "1"
   expect tab.attribute(css(".key button"), "style") == "background-color: rgb(100, 173, 247);"
   expect color(tab, 389.0, 368.0).a < 255 and color(tab, 811.0, 368.0) == blue
 }
@@ -78,11 +76,11 @@ test "a pick that was put away doesn't fade the finale, or come back after it" {
   tab.click("Color by age")
   pass_years(tab, 1)
   expect bright_roots(tab) == [true, true, true, true]
-  expect text(tab, ".key button") == "50 | 10 | 4 | 3" and picked_age(tab) == ""
+  expect key_ages(tab) == "50 | 10 | 4 | 3" and picked_age(tab) == ""
   expect not tab.is_visible("Cut this root")
   tab.click("10 years old")
   tab.click("Keep growing")
-  expect text(open_key(tab), ".key button") == "50 | 10 | 4 | 3" and picked_age(tab) == ""
+  expect key_ages(open_key(tab)) == "50 | 10 | 4 | 3" and picked_age(tab) == ""
 }
 
 test "a pick that stays on show is traced in the finale, and after it" {
@@ -102,24 +100,24 @@ test "a picked root is cut only after a yes, and Keep and Escape change nothing"
   tab = open_key(resume(year_fifty()))
   expect not tab.is_visible("Cut this root")
   tab.click("9 years old")
-  (shown, saved) = (tab.screen(), tab.stored(:local, "game"))
+  (shown, saved) = (tab.screen(), stored_save(tab))
   tab.click("Cut this root")
   expect text(tab, "dialog") == question
   if each(true, false) { tab.click("Keep") } else { tab.press("escape") }
-  expect tab.screen() == shown and tab.stored(:local, "game") == saved
-  expect text(tab, ".key button") == "49 | 9 | 3 | 2"
-  expect text(tab, "dd") == "100 kg | 6.0 m | 100% | 71%"
+  expect tab.screen() == shown and stored_save(tab) == saved
+  expect key_ages(tab) == "49 | 9 | 3 | 2"
+  expect figures(tab) == "100 kg | 6.0 m | 100% | 71%"
 }
 
 // The rail is drawn at 320, and the label over the footway reaches 672 only for a handrail.
 fn expect_no_rail(tab: BrowserTab) {
   wait(300ms)
-  expect text(tab, ".key button") == "49 | 3 | 2"
-  expect text(tab, "dd") == "60 kg | 6.0 m | 14% | 71%"
+  expect key_ages(tab) == "49 | 3 | 2"
+  expect figures(tab) == "60 kg | 6.0 m | 14% | 71%"
   expect status(tab).starts_with("Grow a handrail") and color(tab, 800.0, 320.0).a < 255
   expect color(tab, 672.0, 290.0).a > color(tab, 695.0, 290.0).a + 50
   expect year(tab) == "Year 50" and meters_left(tab) == 18.0
-  expect text(tab, ".villagers b") == "12 kg | 27 kg | 48 kg | 69 kg | 93 kg | 126 kg"
+  expect village(tab) == "12 kg | 27 kg | 48 kg | 69 kg | 93 kg | 126 kg"
 }
 
 test "a cut rail is gone at once and after a reload, and only three cross that year" {
@@ -133,9 +131,9 @@ test "a cut rail is gone at once and after a reload, and only three cross that y
   tab.reload()
   expect_no_rail(open_key(tab))
   pass_years(tab, 1)
-  expect text(tab, ".villagers b") == "✓ Year 50 | ✓ Year 50 | ✓ Year 50 | 69 kg | 93 kg | 126 kg"
-  expect text(tab, ".key button") == "50 | 4 | 3"
-  expect text(tab, "dd") == "60 kg | 2.0 m | 28% | 100%"
+  expect village(tab) == "✓ Year 50 | ✓ Year 50 | ✓ Year 50 | 69 kg | 93 kg | 126 kg"
+  expect key_ages(tab) == "50 | 4 | 3"
+  expect figures(tab) == "60 kg | 2.0 m | 28% | 100%"
 }
 
 test "a root that's cut in the finale leaves its figures, and the crossings and the time stand" {
@@ -143,13 +141,13 @@ test "a root that's cut in the finale leaves its figures, and the crossings and 
   tab = resume(year_fifty())
   pass_years(tab, 1)
   expect text(tab, ".finale p") == "4 roots, with 48.5 m of living wood, fused in 5 places."
-  expect text(tab, "dd").starts_with("150 kg")
+  expect figures(tab).starts_with("150 kg")
   cut(tab, 4)
   expect text(tab, ".finale p") == "3 roots, with 40.8 m of living wood, fused in 4 places."
-  expect text(tab, "dd") == "100 kg | 6.0 m | 100% | 71%"
-  expect tab.texts(css(".villagers b")) == List.filled(6, Text("✓ Year 50"))
+  expect figures(tab) == "100 kg | 6.0 m | 100% | 71%"
+  expect have_all_crossed(tab, 50)
   tab.click("Try another gorge")
-  expect text(tab, ".gorges em").starts_with("Best: 50 years")
+  expect listed_times(tab).starts_with("Best: 50 years")
 }
 
 test "with the footway cut there's no span, and all six are still across" {
@@ -158,8 +156,8 @@ test "with the footway cut there's no span, and all six are still across" {
   pass_years(tab, 1)
   tab.click("Keep growing")
   cut(open_key(tab), 50)
-  expect text(tab, "dd") == "No span | 2.0 m | – | –" and year(tab) == "Year 51"
-  expect tab.texts(css(".villagers b")) == List.filled(6, Text("✓ Year 50"))
+  expect figures(tab) == "No span | 2.0 m | – | –" and year(tab) == "Year 51"
+  expect have_all_crossed(tab, 50)
 }
 
 test "nothing can be cut from when a root sprouts until the monsoon and the crossing are over" {
@@ -189,7 +187,7 @@ test "once the only root is cut, none is drawn, the key is empty, and its bud gr
   expect color(tab, 700.0, 360.0).a < 255 and tab.count(css(".key button")) == 0
   expect tab.is_visible("All have been cut.") and status(tab).starts_with("Press a glowing bud")
   lead_east(tab, 1060ms)
-  expect year(tab) == "Year 6" and meters_left(tab) == 16.0 and text(tab, ".key button") == "0"
+  expect year(tab) == "Year 6" and meters_left(tab) == 16.0 and key_ages(tab) == "0"
 }
 
 test "several roots can be cut with the keys alone" {
@@ -200,14 +198,14 @@ test "several roots can be cut with the keys alone" {
   for key in ["enter", "tab", "enter"] { tab.press(key) }
   expect tab.is_focused("Keep")
   for key in ["tab", "enter"] { tab.press(key) }
-  expect text(tab, ".key button") == "49 | 9 | 3" and tab.is_focused(css(".roots"))
+  expect key_ages(tab) == "49 | 9 | 3" and tab.is_focused(css(".roots"))
 
   // The switch comes first, and then the key.
   for key in ["tab", "tab", "space", "tab", "tab", "tab", "space", "tab", "space"] {
     tab.press(key)
   }
 
-  expect text(tab, ".key button") == "9 | 3"
+  expect key_ages(tab) == "9 | 3"
 }
 
 test "no root sprouts and no year passes behind the question" {
@@ -238,7 +236,7 @@ test "on a phone, the button and the question fit, and a finger can cut" {
   box = tab.bounding_box(css("dialog"))
   expect box.x >= 0.0 and box.x + box.width <= 360.0 and not tab.overflows_horizontally(css("html"))
   tab.tap("Cut")
-  expect text(tab, ".key button") == "49 | 3 | 2"
+  expect key_ages(tab) == "49 | 3 | 2"
 }
 
 test "the question goes when another tab changes the game, even to one with as many roots" {
@@ -247,9 +245,9 @@ test "the question goes when another tab changes the game, even to one with as m
   ask(tab, 9)
   expect tab.is_visible(role(:button, "Cut"))
   other = json.encode(woven_game(4))
-  tab.store(:local, "game", other)
+  store_save(tab, other)
   wait(300ms)
-  expect not tab.is_visible(role(:button, "Cut")) and tab.stored(:local, "game") == other
+  expect not tab.is_visible(role(:button, "Cut")) and stored_save(tab) == other
 }
 
 test "a tab that slept through a cut can't bring the root back, by a year or a cut of its own" {
@@ -257,8 +255,8 @@ test "a tab that slept through a cut can't bring the root back, by a year or a c
   var game = year_fifty()
   tab = open_key(resume(game))
   game.cut(1)
-  tab.store(:local, "game", json.encode(game), is_heard: false)
+  store_game(tab, game, is_heard: false)
   if each(true, false) { tab.click("Let a year pass") } else { cut(tab, 2) }
   expect_no_rail(tab)
-  expect tab.stored(:local, "game") == json.encode(game)
+  expect stored_save(tab) == json.encode(game)
 }

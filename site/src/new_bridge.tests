@@ -2,7 +2,10 @@ import json
 import test_tabs { BrowserTab, css }
 import ./helpers/laid { brace, bridge_of, footway_with_braces, game_with, lone_span }
 import ./helpers/played { last_braced_season, woven_game }
-import ./helpers/tabs { open_game, pass_years, resume, text, year }
+import ./helpers/tabs {
+  best_times, choose_gorge, figures, listed_times, open_game, pass_years, resume, store_best_time,
+  store_game, store_save, village, year,
+}
 
 with test_tabs
 
@@ -12,12 +15,10 @@ test "Cancel keeps the bridge, and choosing a gorge replaces it, even in the mon
   tab.click("Cancel")
   expect year(tab) == "Year 6"
   tab.click("Let a year pass")
-  tab.click("New bridge")
-  tab.click(css("b", text: "Thunder Gorge"))
+  choose_gorge(tab, "Thunder Gorge")
   expect year(tab) == "Year 1" and not tab.is_visible("Skip")
   tab.reload()
-  expect text(tab, "dd") == "No span | 3.5 m | – | –"
-    and text(tab, ".villagers b").starts_with("12 kg")
+  expect figures(tab) == "No span | 3.5 m | – | –" and village(tab).starts_with("12 kg")
 }
 
 test "a gorge's record is its quickest bridge" {
@@ -26,11 +27,11 @@ test "a gorge's record is its quickest bridge" {
   for (game, best) in [
     (footway_with_braces(41), 42), (last_braced_season(), 16), (footway_with_braces(41), 16),
   ] {
-    tab.store(:local, "game", json.encode(game))
+    store_game(tab, game)
     tab.press("e")
     tab.click("Skip")
     tab.click("Try another gorge")
-    expect text(tab, ".gorges em") == "Best: {best} years | Not bridged | Not bridged"
+    expect listed_times(tab) == "Best: {best} years | Not bridged | Not bridged"
     tab.click("Cancel")
   }
 }
@@ -40,11 +41,11 @@ test "a slower bridge doesn't replace a record that this tab hasn't heard of" {
   tab = resume(footway_with_braces(41))
   tab.click("New bridge")
   tab.click("Cancel")
-  tab.store(:local, "braced_records", `[{"gorge":"brook","years":13}]`, is_heard: false)
+  store_best_time(tab, :brook, 13, is_heard: false)
   pass_years(tab, 1)
   tab.reload()
   tab.click("Try another gorge")
-  expect text(tab, ".gorges em") == "Best: 13 years | Not bridged | Not bridged"
+  expect listed_times(tab) == "Best: 13 years | Not bridged | Not bridged"
 }
 
 test "a best time that couldn't be saved is saved with a later year" {
@@ -56,14 +57,7 @@ test "a best time that couldn't be saved is saved with a later year" {
   tab.click("Keep growing")
   pass_years(tab, 1)
   tab.reload()
-  expect times(tab) == "Best: 42 years | Not bridged | Not bridged"
-}
-
-fn times(tab: BrowserTab) -> Text {
-  tab.click("New bridge")
-  shown = text(tab, ".gorges em")
-  tab.click("Cancel")
-  shown
+  expect best_times(tab) == "Best: 42 years | Not bridged | Not bridged"
 }
 
 // What the page saved before bracing, once a player who aims at bank height had finished the brook.
@@ -77,30 +71,29 @@ const old_records = `[{"gorge":"brook","years":13}]`
 test "a game that was finished before bracing keeps its crossings and its time, but sets no best" {
   set_time_limit(2m)
   tab = open_game()
-  tab.store(:local, "game", old_finished_game())
+  store_save(tab, old_finished_game())
   tab.store(:local, "records", old_records)
   tab.reload()
-  expect text(tab, ".villagers b")
-    == "✓ Year 7 | ✓ Year 8 | ✓ Year 10 | ✓ Year 11 | ✓ Year 12 | ✓ Year 13"
-  expect text(tab, "dd").starts_with("60 kg")
+  expect village(tab) == "✓ Year 7 | ✓ Year 8 | ✓ Year 10 | ✓ Year 11 | ✓ Year 12 | ✓ Year 13"
+  expect figures(tab).starts_with("60 kg")
   tab.click("Keep growing")
   pass_years(tab, 1)
   tab.reload()
-  expect times(tab) == "Before bracing: 13 years | Not bridged | Not bridged"
+  expect best_times(tab) == "Before bracing: 13 years | Not bridged | Not bridged"
 
-  tab.store(:local, "game", json.encode(last_braced_season()))
+  store_game(tab, last_braced_season())
   tab.click("End the season")
   tab.reload()
-  expect times(tab) == "Best: 16 years | Before bracing: 13 years | Not bridged | Not bridged"
+  expect best_times(tab) == "Best: 16 years | Before bracing: 13 years | Not bridged | Not bridged"
   expect tab.stored(:local, "records") == old_records
 }
 
 test "nor does it set one when a tab that slept takes it up, in place of a finish of its own" {
   set_time_limit(2m)
   tab = resume(footway_with_braces(41))
-  tab.store(:local, "game", old_finished_game(), is_heard: false)
+  store_save(tab, old_finished_game(), is_heard: false)
   tab.click("Let a year pass")
-  expect year(tab) == "Year 13" and times(tab) == "Not bridged | Not bridged | Not bridged"
+  expect year(tab) == "Year 13" and best_times(tab) == "Not bridged | Not bridged | Not bridged"
 }
 
 test "a game that was begun before bracing sets a best when it's finished" {
@@ -112,7 +105,7 @@ test "a game that was begun before bracing sets a best when it's finished" {
   crossed = `"crossing_years":[4,9,16,23,31]`
   tab = open_game()
   saved = json.encode(game_with(bridge)).replace(`"crossing_years":[]`, crossed)
-  tab.store(:local, "game", saved)
+  store_save(tab, saved)
   pass_years(tab, 1)
-  expect times(tab) == "Best: 42 years | Not bridged | Not bridged"
+  expect best_times(tab) == "Best: 42 years | Not bridged | Not bridged"
 }

@@ -4,16 +4,19 @@ import ./bridge { Bridge }
 import ./helpers/laid {
   add_years, east_hanger, game_of, game_with, handrail, lay, lone_span, shoot_over_gap, west_hanger,
 }
-import ./helpers/tabs { color, lead_across, open_game, pass_years, resume, status, text }
+import ./helpers/tabs {
+  best_times, color, figures, have_all_crossed, lead_across, open_game, pass_years, resume, status,
+  store_save, text, village,
+}
 
 with test_tabs
 
 test "at first there's no span, and everyone is waiting" {
   tab = open_game()
-  expect text(tab, "dd") == "No span | 2.0 m | – | –"
-  expect text(tab, ".villagers b") == "12 kg | 27 kg | 48 kg | 69 kg | 93 kg | 126 kg"
+  expect figures(tab) == "No span | 2.0 m | – | –"
+  expect village(tab) == "12 kg | 27 kg | 48 kg | 69 kg | 93 kg | 126 kg"
   pass_years(tab, 1)
-  expect text(tab, "dd") == "No span | 3.0 m | – | –"
+  expect figures(tab) == "No span | 3.0 m | – | –"
 }
 
 test "three roots span the brook, but so low that the great flood takes the span" {
@@ -24,26 +27,26 @@ test "three roots span the brook, but so low that the great flood takes the span
     tab.click("Skip")
   }
 
-  expect text(tab, "dd") == "3 kg | 3.5 m | 0% | 0%" and status(tab).starts_with("The span dips")
+  expect figures(tab) == "3 kg | 3.5 m | 0% | 0%" and status(tab).starts_with("The span dips")
   pass_years(tab, 2)
-  expect text(tab, "dd") == "No span | 2.0 m | – | –"
+  expect figures(tab) == "No span | 2.0 m | – | –"
 }
 
 test "the dog waits at 9 kg, crosses at 12, and stays on the far bank" {
   set_time_limit(2m)
   tab = resume(lone_span(3))
-  expect text(tab, "dd") == "9 kg | 3.5 m | 0% | 0%"
+  expect figures(tab) == "9 kg | 3.5 m | 0% | 0%"
   tab.click("Let a year pass")
-  expect text(tab, ".villagers b").starts_with("12 kg | 27 kg")
+  expect village(tab).starts_with("12 kg | 27 kg")
   wait(6s)
   expect status(tab) == "Khlur (12 kg) sets out along the strongest path, which bears 12 kg."
-  expect text(tab, ".villagers b").starts_with("Crossing | 27 kg")
+  expect village(tab).starts_with("Crossing | 27 kg")
 
   // He has walked for 2.4 seconds, from 295 to 571, and the path ahead of him is lit.
   expect color(tab, 568.0, 346.0).r == 0xe0 and color(tab, 700.0, 360.0).r == 0xff
   expect color(tab, 1040.0, 346.0).a == 0
   wait(5s)
-  expect text(tab, ".villagers b").starts_with("✓ Year 4 | 27 kg")
+  expect village(tab).starts_with("✓ Year 4 | 27 kg")
   expect color(tab, 1040.0, 346.0).r == 0xe0 and not tab.is_visible("Skip")
 }
 
@@ -57,7 +60,7 @@ test "two who cross in one year take turns on the root, and climb the ladder fro
   wait(8s)
   expect status(tab)
     == "Khlur (12 kg) and Iba (27 kg) go one at a time along the strongest path, which bears 27 kg."
-  expect text(tab, ".villagers b").starts_with("Crossing | 27 kg | 48 kg")
+  expect village(tab).starts_with("Crossing | 27 kg | 48 kg")
 
   // After 4.4 seconds of walking, the dog is near 761, and the child still waits at 268.
   expect color(tab, 756.0, 426.0).r == 0xe0 and color(tab, 268.0, 340.0).r == 0xee
@@ -68,10 +71,10 @@ test "two who cross in one year take turns on the root, and climb the ladder fro
 
   // His walk is 858 units, or 7.5 seconds. After 3.2 seconds of hers, she's near 596.
   wait(5s)
-  expect text(tab, ".villagers b").starts_with("✓ Year 9 | Crossing | 48 kg")
+  expect village(tab).starts_with("✓ Year 9 | Crossing | 48 kg")
   expect color(tab, 592.0, 420.0).r == 0xee
   wait(5s)
-  expect text(tab, ".villagers b").starts_with("✓ Year 9 | ✓ Year 9 | 48 kg")
+  expect village(tab).starts_with("✓ Year 9 | ✓ Year 9 | 48 kg")
 }
 
 test "Skip, while the first of six is walking, leaves them all across in that year" {
@@ -79,10 +82,10 @@ test "Skip, while the first of six is walking, leaves them all across in that ye
   tab = resume(shoot_over_gap(30, is_braced: true))
   tab.click("End the season")
   wait(5s)
-  expect text(tab, "dd").starts_with("129 kg")
-  expect text(tab, ".villagers b") == "Crossing | 27 kg | 48 kg | 69 kg | 93 kg | 126 kg"
+  expect figures(tab).starts_with("129 kg")
+  expect village(tab) == "Crossing | 27 kg | 48 kg | 69 kg | 93 kg | 126 kg"
   tab.click("Skip")
-  expect tab.texts(css(".villagers b")) == List.filled(6, Text("✓ Year 43"))
+  expect have_all_crossed(tab, 43)
   expect text(tab, ".finale h2") == "A living bridge, in 43 years"
 }
 
@@ -92,7 +95,7 @@ test "a shoot over a gap is shown to bear 3 kg, and is marked as weak there" {
   tab.click("End the season")
   tab.click("Skip")
   wait(300ms)
-  expect text(tab, "dd").starts_with("3 kg") and text(tab, ".villagers b").starts_with("12 kg")
+  expect figures(tab).starts_with("3 kg") and village(tab).starts_with("12 kg")
 
   // The label is over the gap, which is from 560 to 630, and the stubs don't glow.
   expect color(tab, 600.0, 287.0).a > 190 and color(tab, 590.0, 353.0).r > 240
@@ -105,26 +108,25 @@ test "those who crossed on a bridge that now bears less stay across, and the bes
   _ = game.end_season()
   tab = open_game()
   crossed = `"crossing_years":[43,43,43,43,43,43]`
-  tab.store(:local, "game", json.encode(game).replace(`"crossing_years":[]`, crossed))
+  store_save(tab, json.encode(game).replace(`"crossing_years":[]`, crossed))
   tab.store(:local, "records", `[{"gorge":"brook","years":43}]`)
   tab.reload()
-  expect text(tab, "dd").starts_with("3 kg")
+  expect figures(tab).starts_with("3 kg")
   tab.click("Keep growing")
   pass_years(tab, 1)
-  expect tab.texts(css(".villagers b")) == List.filled(6, Text("✓ Year 43"))
-  tab.click("New bridge")
-  expect text(tab, ".gorges em").starts_with("Before bracing: 43 years | Not")
+  expect have_all_crossed(tab, 43)
+  expect best_times(tab).starts_with("Before bracing: 43 years | Not")
 }
 
 test "the panel shows how much of the path is railed and hung, as each season leaves it" {
   set_time_limit(2m)
   tab = resume(game_of([(:footway, 49), (handrail, 9), (west_hanger, 2), (east_hanger, 1)]))
   expect text(tab, "dt").ends_with("Railed | Hung")
-  expect text(tab, "dd") == "100 kg | 6.0 m | 100% | 0%"
+  expect figures(tab) == "100 kg | 6.0 m | 100% | 0%"
   pass_years(tab, 1)
-  expect text(tab, "dd") == "100 kg | 2.0 m | 100% | 71%"
+  expect figures(tab) == "100 kg | 2.0 m | 100% | 71%"
   tab.click("Let a year pass")
-  expect text(tab, "dd") == "153 kg | 2.0 m | 100% | 100%"
+  expect figures(tab) == "153 kg | 2.0 m | 100% | 100%"
 }
 
 test "the village list says who needs a handrail, and who needs hangers too" {

@@ -1,9 +1,8 @@
-import json
 import test_tabs { BrowserTab, TestColor, wait }
 import ./helpers/laid {
   bridge_of, east_hanger, game_of, game_with, handrail, lay_root, lone_span, west_hanger,
 }
-import ./helpers/tabs { color, lead_east, open_game, pass_years, point, resume, status }
+import ./helpers/tabs { color, lead_east, open_game, pass_years, point, resume, status, store_game }
 
 with test_tabs
 
@@ -135,7 +134,7 @@ test "arrows mark just the stretch that isn't hung, and a clock one whose hanger
   expect arrows(tab) == [700, 750] and not has_clock(tab, 730.0, 390.0)
   lay_root(edit bridge, east_hanger)
   bridge.add_a_year()
-  tab.store(:local, "game", json.encode(game_with(bridge)))
+  store_game(tab, game_with(bridge))
   wait(300ms)
   expect arrows(tab).is_empty() and has_clock(tab, 730.0, 390.0)
   pass_years(tab, 2)

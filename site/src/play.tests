@@ -3,8 +3,9 @@ import test_tabs { BrowserTab, becomes_true, css, open_blank_tab, wait }
 import ./bridge { Bridge }
 import ./helpers/laid { game_with, lay, lone_span }
 import ./helpers/tabs {
-  canvas, color, lead_east, meters_left, open_game, pass_years, point, resume, scale, status, text,
-  year,
+  best_times, canvas, choose_gorge, color, figures, key_ages, lead_east, meters_left, open_game,
+  pass_years, point, resume, scale, status, store_best_time, store_game, store_save, stored_game,
+  stored_save, village, year,
 }
 
 with test_tabs
@@ -89,7 +90,7 @@ test "however a finger is interrupted, the root that it has grown is saved" {
     :cancel_touch => tab.cancel_touch()
   }
 
-  expect json.try_decode<Game>(tab.stored(:local, "game") else "")?.tip?.steps == 8
+  expect stored_game(tab).tip?.steps == 8
 }
 
 test "after a reload, a gap that this season's root has closed still isn't a span" {
@@ -103,17 +104,17 @@ test "after a reload, a gap that this season's root has closed still isn't a spa
   bridge.fuse(51)
   tab = resume(game_with(bridge))
   tab.reload()
-  expect text(tab, "dd") == "No span | 2.5 m | – | –"
+  expect figures(tab) == "No span | 2.5 m | – | –"
   tab.click("End the season")
-  expect text(tab, "dd") == "6 kg | 2.5 m | 0% | 0%"
+  expect figures(tab) == "6 kg | 2.5 m | 0% | 0%"
 }
 
 test "a reload in the monsoon neither loses the year nor repeats it" {
   tab = resume(lone_span(3))
   tab.click("Let a year pass")
   tab.reload()
-  expect year(tab) == "Year 5" and text(tab, "dd") == "12 kg | 5.5 m | 0% | 0%"
-  expect text(tab, ".villagers b").starts_with("✓ Year 4 | 27 kg")
+  expect year(tab) == "Year 5" and figures(tab) == "12 kg | 5.5 m | 0% | 0%"
+  expect village(tab).starts_with("✓ Year 4 | 27 kg")
 }
 
 test "two tabs share one game, even while one is growing a root" {
@@ -140,7 +141,7 @@ test "when both tabs are growing a root, the first to finish ends the year for b
   for tab in [first, second] {
     tab.pointer_up()
     tab.click("Color by age")
-    expect year(tab) == "Year 2" and text(tab, ".key button") == "1"
+    expect year(tab) == "Year 2" and key_ages(tab) == "1"
   }
 }
 
@@ -148,7 +149,7 @@ test "a tab that slept through another's years doesn't save over them" {
   set_time_limit(2m)
   tab = resume(lone_span(3))
   tab.hide()
-  tab.store(:local, "game", json.encode(lone_span(20)), is_heard: false)
+  store_game(tab, lone_span(20), is_heard: false)
   tab.show()
   tab.click("Let a year pass")
   tab.reload()
@@ -165,10 +166,7 @@ fn make_move(tab: BrowserTab, move: Move) {
       tab.pointer_up()
     }
     :pass_a_year => tab.press("e")
-    :start_over => {
-      tab.click("New bridge")
-      tab.click(css("b", text: "Cloud Falls"))
-    }
+    :start_over => { choose_gorge(tab, "Cloud Falls") }
   }
 }
 
@@ -177,11 +175,11 @@ test "whatever the move, a tab saves over a game only once it has shown that gam
   move = each(Move.grow, Move.pass_a_year, Move.start_over)
   newer = json.encode(lone_span(20))
   tab = open_game()
-  tab.store(:local, "game", newer, is_heard: false)
+  store_save(tab, newer, is_heard: false)
   make_move(tab, move)
-  expect tab.stored(:local, "game") == newer and year(tab) == "Year 21"
+  expect stored_save(tab) == newer and year(tab) == "Year 21"
   make_move(tab, move)
-  expect tab.stored(:local, "game") != newer
+  expect stored_save(tab) != newer
 }
 
 test "while the storage is full the game goes on, and it's saved once there's room" {
@@ -199,18 +197,18 @@ test "while the storage is full the game goes on, and it's saved once there's ro
 test "a saved game is refused if a living root in it has no tree" {
   tab = resume(lone_span(3))
   expect year(tab) == "Year 4"
-  tab.store(:local, "game", json.encode(lone_span(3)).replace("true", "false"))
+  store_save(tab, json.encode(lone_span(3)).replace("true", "false"))
   tab.reload()
   expect year(tab) == "Year 1"
 }
 
 test "the page takes up a game that its first version saved, unless it's been made impossible" {
   tab = open_game()
-  tab.store(:local, "game", first_version)
+  store_save(tab, first_version)
   tab.reload()
   expect year(tab) == "Year 6" and meters_left(tab) == 16.8
   for (from, to) in [(`"x":340`, `"x":600`), (`"age":5`, `"age":50`), ("[]", "[9]")] {
-    tab.store(:local, "game", first_version.replace(from, to))
+    store_save(tab, first_version.replace(from, to))
     tab.reload()
     expect year(tab) == "Year 1"
   }
@@ -221,7 +219,7 @@ test "a saved game that's too old to count is refused, and the page still opens"
     .replace(`"age":3`, `"age":70000000000000000`)
     .replace(`"years_passed":3`, `"years_passed":70000000000000000`)
   tab = open_game()
-  tab.store(:local, "game", ancient, is_heard: false)
+  store_save(tab, ancient, is_heard: false)
   tab.reload()
   expect year(tab) == "Year 1"
 }
@@ -230,8 +228,8 @@ const lost_bridge = "Your saved bridge couldn't be read, so this is a new one."
 
 fn open_on_rubbish() -> BrowserTab {
   tab = open_blank_tab()
-  tab.store(:local, "game", "rubbish")
-  tab.store(:local, "braced_records", `[{"gorge":"brook","years":13}]`)
+  store_save(tab, "rubbish")
+  store_best_time(tab, :brook, 13)
   tab.visit("/")
   tab.set_frame_rate(8)
   tab
@@ -245,9 +243,7 @@ test "the page says that it has refused a save until a year passes, and keeps th
   // None of this is a move.
   tab.press("3")
   point(tab, 500.0, 360.0)
-  tab.click("New bridge")
-  expect text(tab, ".gorges em").starts_with("Best: 13 years")
-  tab.click("Cancel")
+  expect best_times(tab).starts_with("Best: 13 years")
   wait(5s)
   expect status(tab) == lost_bridge
   tab.reload()
@@ -257,8 +253,7 @@ test "the page says that it has refused a save until a year passes, and keeps th
   expect status(tab).starts_with("Press a glowing bud")
   tab.reload()
   expect year(tab) == "Year 2" and status(tab).starts_with("Press a glowing bud")
-  tab.click("New bridge")
-  expect text(tab, ".gorges em").starts_with("Best: 13 years")
+  expect best_times(tab).starts_with("Best: 13 years")
 }
 
 test "the news of a lost bridge goes as soon as a root sprouts" {
@@ -272,8 +267,7 @@ test "the news of a lost bridge goes as soon as a root sprouts" {
 test "the news of a lost bridge goes for good with a new one, even at the same gorge" {
   set_time_limit(2m)
   tab = open_on_rubbish()
-  tab.click("New bridge")
-  tab.click(css("b", text: each("Orange Brook", "Cloud Falls")))
+  choose_gorge(tab, each("Orange Brook", "Cloud Falls"))
   expect status(tab).starts_with("Press a glowing bud")
   tab.reload()
   expect status(tab).starts_with("Press a glowing bud")
@@ -290,7 +284,7 @@ test "no bridge is said to be lost on a first visit, or when the storage is clea
   tab = open_game()
   expect status(tab).starts_with("Press a glowing bud")
   pass_years(tab, 1)
-  tab.store(:local, "game", none)
+  store_save(tab, none)
   expect year(tab) == "Year 1" and status(tab).starts_with("Press a glowing bud")
 }
 
@@ -299,15 +293,14 @@ test "the news of a lost bridge goes when another tab starts a new one" {
   first = open_on_rubbish()
   second = open_game()
   expect status(first) == lost_bridge and status(second) == lost_bridge
-  second.click("New bridge")
-  second.click(css("b", text: each("Orange Brook", "Cloud Falls")))
+  choose_gorge(second, each("Orange Brook", "Cloud Falls"))
   wait(500ms)
   expect status(first).starts_with("Press a glowing bud")
 }
 
 test "a tab that's already open keeps its bridge if the save is spoiled, so none is lost" {
   tab = resume(lone_span(3))
-  tab.store(:local, "game", "rubbish")
+  store_save(tab, "rubbish")
   expect year(tab) == "Year 4" and status(tab).starts_with("Weave a new root")
   pass_years(tab, 1)
   tab.reload()

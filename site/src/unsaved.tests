@@ -3,7 +3,8 @@ import json
 import test_tabs { BrowserTab, css, role, wait }
 import ./helpers/laid { lone_span, year_fifty }
 import ./helpers/tabs {
-  canvas, cut, lead_east, open_game, open_key, pass_years, resume, status, text, year,
+  canvas, choose_gorge, cut, figures, key_ages, lead_east, open_game, open_key, pass_years, resume,
+  status, store_best_time, store_save, stored_save, text, year,
 }
 
 with test_tabs
@@ -36,7 +37,7 @@ test "the warning stays through years that aren't saved, and the next save keeps
   pass_years(tab, 1)
   expect not is_warned(tab)
   tab.reload()
-  expect year(tab) == "Year 7" and text(open_key(tab), ".key button") == "6 | 5 | 4 | 3 | 2"
+  expect year(tab) == "Year 7" and key_ages(open_key(tab)) == "6 | 5 | 4 | 3 | 2"
 }
 
 test "a cut that isn't saved is warned of, in any window, until a reload undoes it" {
@@ -44,7 +45,7 @@ test "a cut that isn't saved is warned of, in any window, until a reload undoes 
   tab = open_key(resume(year_fifty()))
   tab.set_storage_full(true)
   cut(tab, 9)
-  expect text(tab, "dd").starts_with("60 kg") and is_warned(tab)
+  expect figures(tab).starts_with("60 kg") and is_warned(tab)
   for (width, height) in [(1280, 800), (700, 900), (390, 844), (320, 640)] {
     tab.resize(width, height)
     tab.scroll_by(css("main"), 0.0, -2000.0)
@@ -57,8 +58,8 @@ test "a cut that isn't saved is warned of, in any window, until a reload undoes 
   }
 
   tab.reload()
-  expect text(open_key(tab), ".key button") == "49 | 9 | 3 | 2"
-  expect text(tab, "dd").starts_with("100 kg") and not is_warned(tab)
+  expect key_ages(open_key(tab)) == "49 | 9 | 3 | 2"
+  expect figures(tab).starts_with("100 kg") and not is_warned(tab)
 }
 
 // Everything that changes what's saved. On the laid bridge, a year also sets a best time.
@@ -85,10 +86,7 @@ fn make_move(tab: BrowserTab, move: Move) -> Bool {
       tab.press("e")
       tab.click("Skip")
     }
-    :start_over => {
-      tab.click("New bridge")
-      tab.click(css("b", text: "Orange Brook"))
-    }
+    :start_over => { choose_gorge(tab, "Orange Brook") }
   }
 
   true
@@ -106,7 +104,7 @@ fn progress(tab: BrowserTab) -> Text {
 
 fn laid_bridge_with_full_storage() -> BrowserTab {
   tab = open_key(resume(year_fifty()))
-  tab.store(:local, "braced_records", `[{"gorge":"falls","years":20}]`)
+  store_best_time(tab, :falls, 20)
   tab.set_storage_full(true)
   tab.set_frame_rate(4)
   tab
@@ -166,7 +164,7 @@ test "a tab that couldn't save keeps its moves and its warning, and leaves anoth
   cut(tab, 9)
   tab.set_storage_full(false)
   other = json.encode(lone_span(20))
-  tab.store(:local, "game", other)
+  store_save(tab, other)
   pass_years(tab, 1)
-  expect year(tab) == "Year 51" and is_warned(tab) and tab.stored(:local, "game") == other
+  expect year(tab) == "Year 51" and is_warned(tab) and stored_save(tab) == other
 }

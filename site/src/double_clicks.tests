@@ -3,7 +3,7 @@ import test_tabs { BrowserTab, css, wait }
 import ./helpers/laid { east_hanger, game_of, handrail, west_hanger, year_fifty }
 import ./helpers/tabs {
   ask, canvas, figures, key_ages, lead_east, meters_left, open_key, pass_years, resume, scale,
-  stored_game, year,
+  stored_game, time_to_grow, wait_out_double_click, year,
 }
 
 with test_tabs
@@ -56,7 +56,7 @@ fn open_before(closer: Closer) -> (BrowserTab, Text) {
     :keep_growing => pass_years(tab, 1)
   }
 
-  wait(600ms)
+  wait_out_double_click()
   (tab, if closer == :gorge { css("b", text: closer.label) } else { closer.label })
 }
 
@@ -69,7 +69,7 @@ test "a button that's pressed twice does its job once, and only a later press gr
   expect year(tab) == "Year {closer.year}" and meters_left(tab) == 18.0
   expect stored_game(tab).bridge.cut_strands.size == Int(closer == :cut)
   wait(1s)
-  lead_east(tab, 1060ms)
+  lead_east(tab, time_to_grow(2))
   tab.pointer_up()
   expect meters_left(tab) == 16.0 and stored_game(tab).bridge.strands.last()?.bud == :west_foot
 }
@@ -111,9 +111,9 @@ test "a press that's ignored chooses no bud, and doesn't stop a later finger" {
     tab.key_up("right")
     expect stored_game(tab).bridge.strands.last()?.bud == :west_bough
   } else {
-    wait(600ms)
+    wait_out_double_click()
     tab.finger_down(canvas(), 500.0 * scale(tab), 360.0 * scale(tab), finger: 2)
-    wait(1060ms)
+    wait(time_to_grow(2))
     expect meters_left(tab) == 16.0
   }
 }
@@ -122,7 +122,7 @@ test "a press works at once after a key has closed a dialog" {
   set_time_limit(2m)
   (tab, _) = open_before(:cancel)
   tab.press(each("escape", "enter"))
-  lead_east(tab, 1060ms)
+  lead_east(tab, time_to_grow(2))
   expect meters_left(tab) == 16.0
 }
 

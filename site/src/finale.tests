@@ -4,7 +4,8 @@ import ./gorge { Gorge }
 import ./helpers/laid { footway_with_braces, year_fifty }
 import ./helpers/played { braced_game }
 import ./helpers/tabs {
-  canvas, color, figures, lead_east, meters_left, pass_years, resume, scale, text, year,
+  canvas, color, figures, lead_east, meters_left, pass_years, resume, scale, text, wait_for_frames,
+  year,
 }
 import ./villagers { Villager }
 
@@ -19,7 +20,7 @@ test "once the last villager is across, the bridge is shown by age, with its fig
 
   // The footway is 13 m long, the rail with its posts 20, and each hanger 7.75.
   expect text(tab, ".finale p") == "4 roots, with 48.5 m of living wood, fused in 5 places."
-  wait(300ms)
+  wait_for_frames()
   expect color(tab, 560.0, 360.0).b == 247
 }
 
@@ -39,7 +40,7 @@ test "on a phone, the finale shows the whole bridge and all six, at every gorge"
   game = braced_game(land, years)
   tab = resume(game)
   tab.resize(390, 800)
-  wait(300ms)
+  wait_for_frames()
   (picture, scene) = (tab.bounding_box(canvas()), tab.bounding_box(css(".scene")))
   expect picture.x <= scene.x + 0.5 and picture.x + picture.width >= scene.x + scene.width - 0.5
   expect picture.y >= 0.0 and picture.y + picture.height <= tab.bounding_box(css(".finale")).y + 0.5

@@ -1,6 +1,9 @@
 import test_tabs { BrowserTab, becomes_true, role, wait }
 import ./helpers/laid { lone_span }
-import ./helpers/tabs { color, lead_east, meters_left, open_game, point, resume, stored_save, year }
+import ./helpers/tabs {
+  color, lead_east, meters_left, open_game, point, resume, stored_save, time_to_grow,
+  wait_for_frames, year,
+}
 
 with test_tabs
 
@@ -8,7 +11,7 @@ test "a season can be played with the keys alone" {
   tab = open_game()
   tab.press("3")
   tab.key_down("left")
-  wait(1060ms)
+  wait(time_to_grow(2))
   tab.key_up("left")
   wait(1s)
   expect meters_left(tab) == 16.0 and color(tab, 820.0, 210.0).a == 255
@@ -23,7 +26,7 @@ test "the up arrow lifts a root from the east tree out over the river" {
   tab = open_game()
   tab.press("4")
   tab.key_down("up")
-  wait(2060ms)
+  wait(time_to_grow(4))
   tab.key_up("up")
   expect not tab.is_visible("Skip")
   expect meters_left(tab) == 14.0 and color(tab, 716.0, 317.0).a == 255
@@ -40,7 +43,7 @@ test "opposite arrows cancel out" {
 test "nothing grows behind the help, even if an arrow was held as it opened" {
   tab = open_game()
   tab.key_down("right")
-  wait(560ms)
+  wait(time_to_grow(1))
   tab.press("?")
   tab.press("e")
   wait(1s)
@@ -79,7 +82,7 @@ test "no shortcut acts again when its key repeats" {
 
 // A level root's eighth knot is 2 m out from its foot, and 6 units lower.
 fn has_dot(tab: BrowserTab, x: F64) -> Bool {
-  wait(300ms)
+  wait_for_frames()
   color(tab, x, 366.0).b > 200 and color(tab, x, 366.0).a > 150
 }
 
@@ -100,7 +103,7 @@ test "Shift and an arrow show the dots, and the root grows along them when Shift
   expect has_dot(tab, 419.5) and stored_save(tab) is none
 
   tab.key_up("shift")
-  wait(1060ms)
+  wait(time_to_grow(2))
   tab.key_up("right")
   expect meters_left(tab) == 16.0
   wait(1s)
@@ -117,7 +120,7 @@ test "Shift pauses a growing root, which goes on only if an arrow is still held"
   set_time_limit(2m)
   tab = open_game()
   tab.key_down("right")
-  wait(1060ms)
+  wait(time_to_grow(2))
   tab.key_down("shift")
   wait(1s)
   expect meters_left(tab) == 16.0
@@ -137,7 +140,7 @@ test "Shift pauses a growing root, which goes on only if an arrow is still held"
 test "the pointer grows a root with Shift down, unless an arrow takes over from it" {
   tab = open_game()
   tab.key_down("shift")
-  lead_east(tab, 1060ms)
+  lead_east(tab, time_to_grow(2))
   expect meters_left(tab) == 16.0
   tab.key_down("up")
   wait(1s)
@@ -148,24 +151,24 @@ test "however the arrows are held with Shift, neither the game nor its save chan
   set_time_limit(3m)
   tab = resume(lone_span(3))
   if each(false, true) {
-    lead_east(tab, 560ms)
+    lead_east(tab, time_to_grow(1))
     tab.pointer_up()
   }
 
   tab.key_down("shift")
-  wait(300ms)
+  wait_for_frames()
   (shown, saved) = (tab.screen(), stored_save(tab))
   arrows = ["right", "up", "left", "down"]
   for arrow in arrows {
     tab.key_down(arrow)
-    wait(300ms)
+    wait_for_frames()
     tab.key_repeat(arrow)
-    wait(300ms)
+    wait_for_frames()
   }
 
   for arrow in arrows {
     tab.key_up(arrow)
-    wait(300ms)
+    wait_for_frames()
   }
 
   expect tab.screen() == shown and stored_save(tab) == saved
@@ -184,6 +187,6 @@ test "a Shift that's let go behind the help neither starts a root nor holds the 
   expect meters_left(tab) == 18.0
   tab.key_up("right")
   tab.key_down("right")
-  wait(1060ms)
+  wait(time_to_grow(2))
   expect meters_left(tab) == 16.0
 }

@@ -4,7 +4,8 @@ import ./helpers/laid { lone_span, year_fifty }
 import ./helpers/played { woven_game }
 import ./helpers/tabs {
   ask, color, cut, figures, have_all_crossed, key_ages, lead_east, listed_times, meters_left,
-  open_key, pass_years, resume, status, store_game, store_save, stored_save, text, village, year,
+  open_key, pass_years, resume, status, store_game, store_save, stored_save, text, time_to_grow,
+  village, wait_for_frames, wait_out_double_click, year,
 }
 
 with test_tabs
@@ -15,7 +16,7 @@ const pink = TestColor { r: 247, g: 100, b: 161, a: 255 }
 
 test "each strand is drawn in the color that the key gives for its age" {
   tab = open_key(resume(woven_game(2)))
-  wait(300ms)
+  wait_for_frames()
   expect key_ages(tab) == "2 | 1"
   expect tab.attribute(css(".key > :first-child"), "style")
     == "background-color: rgb(100, 173, 247);"
@@ -24,7 +25,7 @@ test "each strand is drawn in the color that the key gives for its age" {
   expect color(tab, 389.0, 368.0) == blue and color(tab, 811.0, 368.0) == pink
 
   tab.click("1 year old")
-  wait(300ms)
+  wait_for_frames()
   expect color(tab, 389.0, 368.0).b < 150 and color(tab, 811.0, 368.0) == pink
 }
 
@@ -37,7 +38,7 @@ test "every age goes up by one when a year passes" {
 test "strands that were led along the same line don't all hide behind the newest" {
   set_time_limit(2m)
   tab = resume(woven_game(13))
-  wait(300ms)
+  wait_for_frames()
 
   // The newest is lime, and only strands that are several years older have so little green.
   above_line = List.filled_by(20, i => color(tab, 500.0 + 10.0 * F64(i), 365.0))
@@ -52,7 +53,7 @@ test "a cut root leaves the picture and the key, and the oldest that's left is b
   // Another tab cuts the root that this one has picked, and the other isn't left dimmed.
   game.cut(0)
   store_game(tab, game)
-  wait(300ms)
+  wait_for_frames()
   expect key_ages(tab) == "1"
   expect tab.attribute(css(".key button"), "style") == "background-color: rgb(100, 173, 247);"
   expect color(tab, 389.0, 368.0).a < 255 and color(tab, 811.0, 368.0) == blue
@@ -63,7 +64,7 @@ fn picked_age(tab: BrowserTab) -> Text { text(tab, ".key [aria-pressed=true]") }
 // Whether each of the laid bridge's roots is drawn at full strength, oldest first. They wind a
 // little, so this looks across each.
 fn bright_roots(tab: BrowserTab) -> List<Bool> {
-  wait(300ms)
+  wait_for_frames()
   [(800.0, 360.0), (800.0, 320.0), (450.0, 210.0), (750.0, 210.0)].map(
     ((x, y)) => [0.0, -4.0, 4.0, -8.0, 8.0].any(offset => color(tab, x, y + offset).a == 255)
   )
@@ -111,7 +112,7 @@ test "a picked root is cut only after a yes, and Keep and Escape change nothing"
 
 // The rail is drawn at 320, and the label over the footway reaches 672 only for a handrail.
 fn expect_no_rail(tab: BrowserTab) {
-  wait(300ms)
+  wait_for_frames()
   expect key_ages(tab) == "49 | 3 | 2"
   expect figures(tab) == "60 kg | 6.0 m | 14% | 71%"
   expect status(tab).starts_with("Grow a handrail") and color(tab, 800.0, 320.0).a < 255
@@ -123,7 +124,7 @@ fn expect_no_rail(tab: BrowserTab) {
 test "a cut rail is gone at once and after a reload, and only three cross that year" {
   set_time_limit(2m)
   tab = open_key(resume(year_fifty()))
-  wait(300ms)
+  wait_for_frames()
   expect color(tab, 800.0, 320.0).a == 255
   cut(tab, 9)
   expect_no_rail(tab)
@@ -163,7 +164,7 @@ test "with the footway cut there's no span, and all six are still across" {
 test "nothing can be cut from when a root sprouts until the monsoon and the crossing are over" {
   set_time_limit(3m)
   tab = open_key(resume(year_fifty()))
-  lead_east(tab, 560ms)
+  lead_east(tab, time_to_grow(1))
   tab.pointer_up()
   tab.click("9 years old")
   expect meters_left(tab) == 17.0 and tab.is_disabled("Cut this root")
@@ -180,13 +181,13 @@ test "nothing can be cut from when a root sprouts until the monsoon and the cros
 test "once the only root is cut, none is drawn, the key is empty, and its bud grows another" {
   set_time_limit(2m)
   tab = open_key(resume(lone_span(5)))
-  wait(300ms)
+  wait_for_frames()
   expect color(tab, 700.0, 360.0).a == 255
   cut(tab, 5)
-  wait(625ms)
+  wait_out_double_click()
   expect color(tab, 700.0, 360.0).a < 255 and tab.count(css(".key button")) == 0
   expect tab.is_visible("All have been cut.") and status(tab).starts_with("Press a glowing bud")
-  lead_east(tab, 1060ms)
+  lead_east(tab, time_to_grow(2))
   expect year(tab) == "Year 6" and meters_left(tab) == 16.0 and key_ages(tab) == "0"
 }
 
@@ -246,7 +247,7 @@ test "the question goes when another tab changes the game, even to one with as m
   expect tab.is_visible(role(:button, "Cut"))
   other = json.encode(woven_game(4))
   store_save(tab, other)
-  wait(300ms)
+  wait_for_frames()
   expect not tab.is_visible(role(:button, "Cut")) and stored_save(tab) == other
 }
 

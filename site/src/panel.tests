@@ -6,7 +6,7 @@ import ./helpers/laid {
 }
 import ./helpers/tabs {
   best_times, color, figures, have_all_crossed, lead_across, open_game, pass_years, resume, status,
-  store_save, text, village,
+  store_save, text, village, wait_for_frames,
 }
 
 with test_tabs
@@ -94,7 +94,7 @@ test "a shoot over a gap is shown to bear 3 kg, and is marked as weak there" {
   tab = resume(shoot_over_gap(70))
   tab.click("End the season")
   tab.click("Skip")
-  wait(300ms)
+  wait_for_frames()
   expect figures(tab).starts_with("3 kg") and village(tab).starts_with("12 kg")
 
   // The label is over the gap, which is from 560 to 630, and the stubs don't glow.

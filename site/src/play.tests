@@ -5,7 +5,7 @@ import ./helpers/laid { game_with, lay, lone_span }
 import ./helpers/tabs {
   best_times, canvas, choose_gorge, color, figures, key_ages, lead_east, meters_left, open_game,
   pass_years, point, resume, scale, status, store_best_time, store_game, store_save, stored_game,
-  stored_save, village, year,
+  stored_save, time_to_grow, village, year,
 }
 
 with test_tabs
@@ -28,6 +28,8 @@ test "a flood takes the part of a root that hangs under its mark" {
     == "The root trails in the river. The flood rises 2.0 m, and takes 2.3 m of root."
   expect year(tab) == "Year 1"
   expect has_root_at_depth(tab, 620.0)
+
+  // The monsoon lasts 3.6 seconds.
   wait(4s)
   expect has_root_at_depth(tab, 520.0) and not has_root_at_depth(tab, 620.0)
   expect year(tab) == "Year 2" and color(tab, 349.0, 363.0).a == 255
@@ -59,7 +61,7 @@ test "the advice follows the first root as it starts to droop" {
 
 test "a half-grown root is still there after a reload, and grows on" {
   tab = open_game()
-  lead_east(tab, 1060ms)
+  lead_east(tab, time_to_grow(2))
   tab.pointer_up()
   tab.reload()
   expect meters_left(tab) == 16.0
@@ -70,7 +72,7 @@ test "a half-grown root is still there after a reload, and grows on" {
 test "a root is kept if the page is reloaded while an arrow is still held" {
   tab = open_game()
   tab.key_down("right")
-  wait(1060ms)
+  wait(time_to_grow(2))
   tab.reload()
   expect meters_left(tab) == 16.0
 }
@@ -82,7 +84,7 @@ test "however a finger is interrupted, the root that it has grown is saved" {
   interruption = Interruption.all[each(0..Interruption.all.size)]
   tab = open_game()
   tab.finger_down(canvas(), 590.0 * scale(tab), 360.0 * scale(tab))
-  wait(1060ms)
+  wait(time_to_grow(2))
   match interruption {
     :reload => tab.reload()
     :leave => tab.visit("/?again")

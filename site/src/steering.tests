@@ -1,5 +1,7 @@
 import test_tabs { wait }
-import ./helpers/tabs { canvas, color, lead_east, meters_left, open_game, point, scale, year }
+import ./helpers/tabs {
+  canvas, color, lead_east, meters_left, open_game, point, scale, time_to_grow, year,
+}
 
 with test_tabs
 
@@ -8,7 +10,7 @@ test "a root grows two meters a second while the pointer is held, and waits when
   point(tab, 500.0, 360.0)
   wait(1s)
   expect meters_left(tab) == 18.0
-  lead_east(tab, 1060ms)
+  lead_east(tab, time_to_grow(2))
   tab.pointer_up()
   wait(1s)
   expect meters_left(tab) == 16.0
@@ -26,6 +28,8 @@ test "a press starts from the nearest bud, and the tip waits when it reaches the
 
 test "a pointer that's still held when the season ends doesn't start another root" {
   tab = open_game()
+
+  // That's longer than a whole root and its monsoon take.
   lead_east(tab, 14s)
   expect year(tab) == "Year 2" and meters_left(tab) == 18.0
 }
@@ -54,7 +58,7 @@ test "a second finger neither takes the root nor stops it" {
 test "leaving the tab lets go of the root" {
   tab = open_game()
   tab.key_down("right")
-  wait(560ms)
+  wait(time_to_grow(1))
   tab.hide()
   wait(1s)
   tab.show()

@@ -4,7 +4,7 @@ import test_tabs { BrowserTab, css, role, wait }
 import ./helpers/laid { lone_span, year_fifty }
 import ./helpers/tabs {
   canvas, choose_gorge, cut, figures, key_ages, lead_east, open_game, open_key, pass_years, resume,
-  status, store_best_time, store_save, stored_save, text, year,
+  status, store_best_time, store_save, stored_save, text, wait_out_double_click, year,
 }
 
 with test_tabs
@@ -78,7 +78,7 @@ fn make_move(tab: BrowserTab, move: Move) -> Bool {
       tab.click("Cut")
     }
     :grow => {
-      wait(500ms)
+      wait_out_double_click()
       lead_east(tab, 500ms)
       tab.pointer_up()
     }

@@ -21,6 +21,19 @@ pub fn resume(game: Game) -> BrowserTab {
   tab
 }
 
+// Waiting.
+
+// A root grows 2 m a second. The extra half a frame ends a wait between two steps, where the count
+// of steps doesn't depend on just when the frames fall.
+pub fn time_to_grow(meters: Int) -> Duration { 500ms * meters + 60ms }
+
+// The picture is drawn only once a frame. This is a little over two, so a change shows by then.
+pub fn wait_for_frames() { wait(300ms) }
+
+// For half a second after a click, a press on the picture may be taken for the rest of a double
+// one.
+pub fn wait_out_double_click() { wait(600ms) }
+
 // The browser's storage. The page takes a write for another tab's. If that isn't heard, the page is
 // left as a tab is that has slept through it.
 

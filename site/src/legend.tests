@@ -1,4 +1,4 @@
-import test_tabs { BrowserTab, TestColor, becomes_true, css, role, wait }
+import test_tabs { BrowserTab, TestColor, css }
 import ./helpers/laid { year_fifty }
 import ./helpers/played { woven_game }
 import ./helpers/tabs {

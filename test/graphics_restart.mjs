@@ -63,18 +63,6 @@ async function mouse(tab, type, x, y) {
   })
 }
 
-await with_tab(process.env.SITE, async tab => {
-  await open_laid_bridge(tab, 2)
-  await expect_same_after_restart(tab, "at a pixel ratio of 2")
-  assert.match(await season_bar(tab), /Year 50.*18\.0 m left/s)
-  await mouse(tab, "mousePressed", 860, 360)
-  await mouse(tab, "mouseMoved", 760, 360)
-  await until("a root sprouts", async () => (await season_bar(tab)).includes("End the season"))
-  await mouse(tab, "mouseReleased", 760, 360)
-  await until("it's saved", () => tab.evaluate("JSON.parse(localStorage.game).tip != null"))
-  assert.equal(await tab.evaluate("JSON.parse(localStorage.game).bridge.strands.at(-1).bud"), "east_foot")
-})
-
 async function press_key(tab, key) {
   for (const type of ["keyDown", "keyUp"]) await tab.send("Input.dispatchKeyEvent", { type, key })
 }
@@ -98,6 +86,20 @@ const scenes = {
   },
 }
 
+// After a restart, a press still grows a root from the bud that's drawn under it.
+await with_tab(process.env.SITE, async tab => {
+  await open_laid_bridge(tab, 2)
+  await expect_same_after_restart(tab, "at a pixel ratio of 2")
+  assert.match(await season_bar(tab), /Year 50.*18\.0 m left/s)
+  await mouse(tab, "mousePressed", 860, 360)
+  await mouse(tab, "mouseMoved", 760, 360)
+  await until("a root sprouts", async () => (await season_bar(tab)).includes("End the season"))
+  await mouse(tab, "mouseReleased", 760, 360)
+  await until("it's saved", () => tab.evaluate("JSON.parse(localStorage.game).tip != null"))
+  assert.equal(await tab.evaluate("JSON.parse(localStorage.game).bridge.strands.at(-1).bud"), "east_foot")
+})
+
+// No restart changes either canvas, in any scene.
 for (const pixel_ratio of [1, 2]) {
   await with_tab(process.env.SITE, async tab => {
     await open_laid_bridge(tab, pixel_ratio)

@@ -2,8 +2,8 @@
 import test_tabs { BrowserTab, css, wait }
 import ./helpers/laid { east_hanger, game_of, handrail, west_hanger, year_fifty }
 import ./helpers/tabs {
-  ask, canvas, figures, key_ages, lead_east, meters_left, open_key, pass_years, resume, scale,
-  stored_game, time_to_grow, wait_out_double_click, year,
+  ask, canvas, figures, key_ages, lead_east, meters_left, open_game, open_key, pass_years, resume,
+  scale, stored_game, stored_root, stored_save, time_to_grow, wait_out_double_click, year,
 }
 
 with test_tabs
@@ -71,7 +71,7 @@ test "a button that's pressed twice does its job once, and only a later press gr
   wait(1s)
   lead_east(tab, time_to_grow(2))
   tab.pointer_up()
-  expect meters_left(tab) == 16.0 and stored_game(tab).bridge.strands.last()?.bud == :west_foot
+  expect meters_left(tab) == 16.0 and stored_root(tab).0 == :west_foot
 }
 
 test "after a click or a tap closes anything, a press anywhere counts only from half a second on" {
@@ -109,7 +109,7 @@ test "a press that's ignored chooses no bud, and doesn't stop a later finger" {
     tab.key_down("right")
     wait(500ms)
     tab.key_up("right")
-    expect stored_game(tab).bridge.strands.last()?.bud == :west_bough
+    expect stored_root(tab).0 == :west_bough
   } else {
     wait_out_double_click()
     tab.finger_down(canvas(), 500.0 * scale(tab), 360.0 * scale(tab), finger: 2)
@@ -139,4 +139,22 @@ test "a double click on Skip grows no root, though the picture slides under it" 
   press_twice(tab, "Skip", 160ms, 500ms)
   expect tab.bounding_box(canvas()).overlaps(skip)
   expect year(tab) == "Year 51" and meters_left(tab) == 18.0
+}
+
+test "just after a click on any other button, a press counts only from over 40 pixels away" {
+  (distance, does_grow) = each((35.0, false), (45.0, true))
+  tab = open_game()
+  (button, picture) = (tab.bounding_box("Sound"), tab.bounding_box(canvas()))
+  tab.click("Sound")
+  wait(100ms)
+  (x, y) = (button.x + button.width / 2.0, button.y + button.height / 2.0 + distance)
+  tab.point_at(canvas(), x - picture.x, y - picture.y)
+  tab.pointer_down()
+  wait(1s)
+  tab.pointer_up()
+  if does_grow {
+    expect stored_root(tab).0 == :east_bough
+  } else {
+    expect meters_left(tab) == 18.0 and stored_save(tab) is none
+  }
 }

@@ -4,8 +4,8 @@ import ./gorge { Gorge }
 import ./helpers/laid { footway_with_braces, year_fifty }
 import ./helpers/played { braced_game }
 import ./helpers/tabs {
-  canvas, color, figures, lead_east, meters_left, pass_years, resume, scale, text, wait_for_frames,
-  year,
+  canvas, color, figures, lead_east, meters_left, pass_years, resume, scale, status, stored_save,
+  text, time_to_grow, wait_for_frames, wait_out_double_click, year,
 }
 import ./villagers { Villager }
 
@@ -32,6 +32,29 @@ test "nothing grows during the finale, and the game goes on after it" {
   expect year(tab) == "Year 43" and meters_left(tab) == 18.0 and not tab.is_checked("Color by age")
   pass_years(tab, 1)
   expect not tab.is_visible("Keep growing") and figures(tab).starts_with("129 kg")
+}
+
+test "C and E do nothing in the finale, which a reload brings back until a root has sprouted" {
+  set_time_limit(2m)
+  tab = resume(year_fifty())
+  pass_years(tab, 1)
+  expect status(tab)
+    == "The whole village has crossed. The bridge will go on growing long after you."
+  (shown, saved) = (tab.screen(), stored_save(tab))
+  tab.press("c")
+  tab.press("e")
+  expect tab.screen() == shown and stored_save(tab) == saved
+  tab.click("Keep growing")
+  expect year(tab) == "Year 51" and not tab.is_checked("Color by age")
+
+  tab.reload()
+  expect year(tab) == "Year 50" and text(tab, ".finale h2") == "A living bridge, in 50 years"
+  tab.click("Keep growing")
+  wait_out_double_click()
+  lead_east(tab, time_to_grow(1))
+  tab.pointer_up()
+  tab.reload()
+  expect year(tab) == "Year 51" and not tab.is_visible("Keep growing")
 }
 
 test "on a phone, the finale shows the whole bridge and all six, at every gorge" {

@@ -1,8 +1,8 @@
 import test_tabs { BrowserTab, becomes_true, role, wait }
 import ./helpers/laid { lone_span }
 import ./helpers/tabs {
-  color, lead_east, meters_left, open_game, point, resume, stored_save, time_to_grow,
-  wait_for_frames, year,
+  color, lead_east, meters_left, open_game, point, resume, status, stored_root, stored_save,
+  time_to_grow, wait_for_frames, year,
 }
 
 with test_tabs
@@ -38,6 +38,27 @@ test "opposite arrows cancel out" {
   tab.key_down("right")
   wait(1s)
   expect meters_left(tab) == 18.0
+}
+
+test "an arrow with Alt, Ctrl or Meta grows nothing, and S and 4 do nothing to a growing root" {
+  set_time_limit(2m)
+  tab = open_game()
+  for modifier in ["alt", "ctrl", "meta"] {
+    tab.key_down(modifier)
+    tab.key_down("up")
+    wait(1s)
+    tab.key_up("up")
+    tab.key_up(modifier)
+  }
+
+  expect meters_left(tab) == 18.0 and stored_save(tab) is none
+  tab.key_down("right")
+  wait(time_to_grow(1))
+  tab.press("s")
+  tab.press("4")
+  expect becomes_true(time_to_grow(18), () => tab.is_visible("Skip"))
+  expect stored_root(tab) == (:west_foot, 46)
+  expect status(tab).starts_with("The root trails in the river.")
 }
 
 test "nothing grows behind the help, even if an arrow was held as it opened" {

@@ -1,5 +1,9 @@
 import test_tabs { BrowserTab, becomes_true, wait }
-import ./helpers/tabs { color, lead_east, meters_left, open_game, point, status, year }
+import ./bridge { Bridge }
+import ./helpers/laid { add_years, game_with, lay, year_fifty }
+import ./helpers/tabs {
+  color, lead_east, meters_left, open_game, point, resume, status, stored_root, time_to_grow, year,
+}
 
 with test_tabs
 
@@ -24,6 +28,29 @@ test "a flood takes the part of a root that hangs under its mark" {
   wait(4s)
   expect has_root_at_depth(tab, 520.0) and not has_root_at_depth(tab, 620.0)
   expect year(tab) == "Year 2" and color(tab, 349.0, 363.0).a == 255
+}
+
+// Year 5 at Thunder Gorge, with one level root from bank to bank.
+fn spanned_chasm() -> Game {
+  var bridge = Bridge(:chasm)
+  lay(edit bridge, :west_foot, [(980, 360)])
+  add_years(edit bridge, 4)
+  game_with(bridge)
+}
+
+test "a season ends by itself in a bank, in the trees or after 18 m, and the page says which" {
+  set_time_limit(2m)
+  (start, bud_key, arrow, root, ending, flood) = each(
+    (year_fifty(), "1", "right", (Bud.west_foot, 52), "takes hold in the bank", "6.0"),
+    (Game(:brook), "2", "left", (Bud.west_bough, 16), "winds itself into the trees", "2.0"),
+    (spanned_chasm(), "1", "right", (Bud.west_foot, 72), "has grown all it can", "4.0"),
+  )
+  tab = resume(start)
+  tab.press(bud_key)
+  tab.key_down(arrow)
+  expect becomes_true(time_to_grow(19), () => tab.is_visible("Skip"))
+  expect stored_root(tab) == root
+  expect status(tab) == "The root {ending}. The flood rises {flood} m, and takes nothing."
 }
 
 test "a double click passes one year, and so does one on Skip" {

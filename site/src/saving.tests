@@ -3,6 +3,7 @@
 import json
 import test_tabs { BrowserTab, becomes_true, css, open_blank_tab, role, wait }
 import ./bridge { Bridge }
+import ./gorge { Gorge }
 import ./helpers/laid {
   brace, bridge_of, footway_with_braces, game_with, lay, lone_span, year_fifty,
 }
@@ -134,6 +135,18 @@ test "when both tabs are growing a root, the first to finish ends the year for b
     tab.click("Color by age")
     expect year(tab) == "Year 2" and key_ages(tab) == "1"
   }
+}
+
+test "another tab's save ends a monsoon at once, with no crossing, and the best time stands" {
+  set_time_limit(2m)
+  tab = resume(year_fifty())
+  tab.click("Let a year pass")
+  wait(1s)
+  expect status(tab).contains("The flood rises")
+  store_game(tab, lone_span(5))
+  expect not tab.is_visible("Skip") and not tab.is_visible("Keep growing")
+  expect year(tab) == "Year 6" and figures(tab).starts_with("15 kg") and meters_left(tab) == 18.0
+  expect best_times(tab) == "Best: 50 years | Not bridged | Not bridged"
 }
 
 test "a tab that slept through another's years doesn't save over them" {
@@ -422,13 +435,28 @@ test "a tab that couldn't save keeps its moves and its warning, and leaves anoth
   expect year(tab) == "Year 51" and is_warned(tab) and stored_save(tab) == other
 }
 
+test "muting isn't a move, so if it can't be saved there's only a notice" {
+  set_time_limit(2m)
+  notice = "Your changes couldn't be saved on this device."
+  tab = resume(year_fifty())
+  tab.set_storage_full(true)
+  tab.click("Sound")
+  expect tab.attribute("Sound", "aria-pressed") == "false"
+  expect tab.screen().contains(notice) and not tab.screen().contains("Not saved")
+  tab.click("Dismiss")
+  expect not tab.screen().contains(notice)
+  tab.reload()
+  expect tab.attribute("Sound", "aria-pressed") == "true"
+}
+
 // Best times.
 
 test "a gorge's record is its quickest bridge" {
   set_time_limit(2m)
   tab = resume(lone_span(0))
   for (game, best) in [
-    (footway_with_braces(41), 42), (last_braced_season(), 16), (footway_with_braces(41), 16),
+    (footway_with_braces(41), 42), (last_braced_season(:brook, 16), 16),
+    (footway_with_braces(41), 16),
   ] {
     store_game(tab, game)
     tab.press("e")
@@ -437,6 +465,23 @@ test "a gorge's record is its quickest bridge" {
     expect listed_times(tab) == "Best: {best} years | Not bridged | Not bridged"
     tab.click("Cancel")
   }
+}
+
+test "each gorge has its own best time" {
+  set_time_limit(3m)
+  tab = open_game()
+  for (land, years, strength, summary) in [
+    (Gorge.falls, 17, "132 kg", "17 roots, with 229.5 m of living wood, fused in 712 places."),
+    (Gorge.chasm, 18, "144 kg", "18 roots, with 238.8 m of living wood, fused in 731 places."),
+  ] {
+    store_game(tab, last_braced_season(land, years))
+    tab.click("End the season")
+    tab.click("Skip")
+    expect figures(tab).starts_with(strength) and text(tab, ".finale p") == summary
+  }
+
+  tab.reload()
+  expect best_times(tab) == "Not bridged | Best: 17 years | Best: 18 years"
 }
 
 test "a slower bridge doesn't replace a record that this tab hasn't heard of" {
@@ -463,6 +508,19 @@ test "a best time that couldn't be saved is saved with a later year" {
   expect best_times(tab) == "Best: 42 years | Not bridged | Not bridged"
 }
 
+test "a finished game's time is noted again with a later year, if it has been lost" {
+  set_time_limit(2m)
+  tab = resume(year_fifty())
+  pass_years(tab, 1)
+  tab.store(:local, "braced_records", none)
+  tab.reload()
+  expect best_times(tab) == "Not bridged | Not bridged | Not bridged"
+  tab.click("Keep growing")
+  pass_years(tab, 1)
+  tab.reload()
+  expect year(tab) == "Year 52" and best_times(tab) == "Best: 50 years | Not bridged | Not bridged"
+}
+
 // What the page saved before bracing, once a player who aims at bank height had finished the brook.
 fn old_finished_game() -> Text {
   game = woven_game(13, dip: 0.0)
@@ -484,7 +542,7 @@ test "a game that was finished before bracing keeps its crossings and its time, 
   tab.reload()
   expect best_times(tab) == "Before bracing: 13 years | Not bridged | Not bridged"
 
-  store_game(tab, last_braced_season())
+  store_game(tab, last_braced_season(:brook, 16))
   tab.click("End the season")
   tab.reload()
   expect best_times(tab) == "Best: 16 years | Before bracing: 13 years | Not bridged | Not bridged"

@@ -51,10 +51,10 @@ pub fn braced_game(land: Gorge, years: Int) -> Game {
   game
 }
 
-// That player's game at the brook, with the root grown that will get the last villager across in
-// year 16.
-pub fn last_braced_season() -> Game {
-  var game = braced_game(:brook, 15)
+// That player's game in the year when they finish, with its root grown. That's year 16, 17 or 18,
+// from the narrowest gorge to the widest.
+pub fn last_braced_season(land: Gorge, year: Int) -> Game {
+  var game = braced_game(land, year - 1)
   weave(edit game, dip: 0.0)
   game
 }

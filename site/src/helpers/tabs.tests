@@ -2,7 +2,7 @@
 import json
 import test_tabs { BrowserTab, TestColor, css, open_tab, role, wait }
 import ../game { Game }
-import ../gorge { Gorge }
+import ../gorge { Bud, Gorge }
 
 // Opening the page.
 
@@ -56,6 +56,13 @@ pub fn stored_save(tab: BrowserTab) -> Text? { tab.stored(:local, "game") }
 
 pub fn stored_game(tab: BrowserTab) -> Game {
   json.try_decode<Game>(stored_save(tab) else "") else panic("no game is saved")
+}
+
+// Which bud the saved game's newest root grew from, and by how many steps.
+pub fn stored_root(tab: BrowserTab) -> (Bud, Int) {
+  bridge = stored_game(tab).bridge
+  newest = bridge.strands.size - 1
+  (bridge.strands[newest].bud, bridge.knots.count(knot => knot.strand == newest) - 1)
 }
 
 // What the page shows.

@@ -14,6 +14,9 @@ pub const unhung_limit = 100
 // How many years old a root has to be to brace anything.
 pub const bracing_age = 3
 
+// With this in its place, every living root counts. That shows what would be braced, given time.
+pub const any_age = 0
+
 // A knot that's no further than this from a cliff top is steady.
 const steady_reach: F64 = 2.0 * meter
 
@@ -135,22 +138,25 @@ spec fn brace_for(is_needed: Bool, does_hold: Bool, is_in_place: Bool) -> Brace 
 
 pub fn of_path(bridge: Bridge, path: [Size]) -> Bracing {
   claim result.rails.size == path.size and result.hangers.size == path.size
+
+  // A brace holds from 3 years old, and is in place from 0. The claims spell those ages out, so
+  // that they'd catch a slip in `bracing_age` or `any_age`.
   claim every i, knot in path {
     result.rails[i]
-      == brace_for(is_swaying(bridge, knot), is_railed(bridge, knot, 3), is_railed(bridge, knot, 1))
+      == brace_for(is_swaying(bridge, knot), is_railed(bridge, knot, 3), is_railed(bridge, knot, 0))
   }
 
   claim every i, knot in path {
     result.hangers[i]
-      == brace_for(is_swaying(bridge, knot), is_hung(bridge, knot, 3), is_hung(bridge, knot, 1))
+      == brace_for(is_swaying(bridge, knot), is_hung(bridge, knot, 3), is_hung(bridge, knot, 0))
   }
 
   swaying = path.filter(knot => sways(bridge, knot))
   no_rail = unrailed(bridge, swaying, bracing_age)
   no_hanger = unhung(bridge, swaying, bracing_age)
   Bracing {
-    rails: braces_along(path, swaying, no_rail, unrailed(bridge, no_rail, 1)),
-    hangers: braces_along(path, swaying, no_hanger, unhung(bridge, no_hanger, 1)),
+    rails: braces_along(path, swaying, no_rail, unrailed(bridge, no_rail, any_age)),
+    hangers: braces_along(path, swaying, no_hanger, unhung(bridge, no_hanger, any_age)),
   }
 }
 
@@ -165,21 +171,6 @@ fn braces_along(path: [Size], swaying: [Size], unbraced: [Size], bare: [Size]) -
 // The share of a span's swaying knots that are braced, rounded down. Every span has some that sway.
 pub fn percent(braces: [Brace]) -> Int {
   100 * braces.count(brace => brace == :sound) / braces.count(brace => brace != :needless)
-}
-
-pub type Part = handrail | hanger
-
-// The part that a path lacks, and a knot in the midst of those that lack it.
-pub data Need { part: Part, only_needs_time: Bool, knot: Size }
-
-// What a path needs, if a limit holds it to this strength.
-pub fn Bracing.need(self, path: [Size], strength: Int) -> Need {
-  part: Part = if strength == unrailed_limit { :handrail } else { :hanger }
-  braces = if part == :handrail { @rails[..] } else { @hangers[..] }
-  only_needs_time = not braces.has(:missing)
-  lacking = stretches(path, braces, if only_needs_time { :young } else { :missing })
-  longest = lacking.max_by(knots => knots.size) else panic("a limit holds only an unbraced knot")
-  Need { part, only_needs_time, knot: longest[longest.size / 2] }
 }
 
 // The unbroken stretches of a path whose knots all have this brace.

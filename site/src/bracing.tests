@@ -22,7 +22,7 @@ test "a rail counts from its third year" {
   (age, left) = each((2, middle()), (3, List<Size>()))
   bridge = bridge_of([(:footway, 50), (handrail, age)])
   expect unrailed(bridge, middle(), bracing_age) == left
-  expect unrailed(bridge, middle(), 1).is_empty()
+  expect unrailed(bridge, middle(), any_age).is_empty()
 }
 
 test "a rail that passes right over a knot doesn't steady it from more than 16 joins away" {
@@ -64,7 +64,7 @@ test "a hanger counts from its third year, for 24 joins from where it's 2 m abov
   (age, left) = each((2, stretch(34, 43)), (3, List<Size>()))
   bridge = bridge_of([(:footway, 50), (west_hanger, age + 1), (east_hanger, age)])
   expect unhung(bridge, middle(), bracing_age) == left
-  expect unhung(bridge, middle(), 1).is_empty()
+  expect unhung(bridge, middle(), any_age).is_empty()
 
   lone = bridge_of([(:footway, 50), (:hanger(:west_bough, 600), 4)])
   expect unhung(lone, middle(), bracing_age) == [9, 10, 42, 43]

@@ -1,6 +1,6 @@
 // A whole game: a root grows, the year turns, and the villagers see whether they can cross.
 import json { Json }
-import ./bracing { Bracing, Need, bracing_age, is_hung, is_railed, is_swaying, limited }
+import ./bracing { is_hung, is_railed, is_swaying }
 import ./bridge { Bridge, Strand }
 import ./gorge { Bud, Gorge }
 import ./point { Point }
@@ -55,50 +55,6 @@ pub fn Game.ending(self) -> Ending? { (try @tip).ending(@bridge) }
 
 // The year in which the last villager crossed.
 pub fn Game.finishing_year(self) -> Size? { @crossing_years.get(Villager.all.size - 1) }
-
-// The strongest route, the knots on it that keep it from bearing more, and how it's braced. It
-// has a need if a limit holds any of those knots below what its wood bears.
-pub data Survey { route: Route, weakest_knots: List<Size>, bracing: Bracing, need: Need? }
-
-pub fn Game.survey(self) -> Survey? {
-  claim terminates
-
-  // A way over this season's own root isn't a span yet.
-  claim if result is some(survey) {
-    is_crossing(@bridge, survey.route.knots)
-      and every knot in survey.route.knots { @bridge.age_at(knot) > 0 }
-  }
-
-  if @tip is none { survey_of(@bridge) } else { survey_of(@bridge.without_new_growth()) }
-}
-
-fn survey_of(bridge: Bridge) -> Survey? {
-  wood = strength.of_wood(bridge)
-  strengths = bracing.limit(bridge, wood, bracing_age)
-  best = try route.strongest(bridge, strengths)
-  weakest_knots = best.knots.filter(knot => strengths[knot] == best.strength)
-  braced = bracing.of_path(bridge, best.knots)
-  is_held = weakest_knots.any(knot => strengths[knot] < wood[knot])
-  var need = if is_held { some(braced.need(best.knots, best.strength)) } else { none }
-
-  // Many paths tie at a limit, and young braces may be in place along another than the chosen one.
-  if edit need is some(lack) and not lack.only_needs_time {
-    lack.only_needs_time = would_bear_more(bridge, wood, best.strength)
-  }
-
-  Survey { route: best, weakest_knots, bracing: braced, need }
-}
-
-// Whether some way across would bear more than this, if every living root were old enough to brace.
-fn would_bear_more(bridge: Bridge, wood: [Size], kilograms: Int) -> Bool {
-  proved require wood.size == bridge.knots.size
-  claim result == any walk: List<Size> {
-    is_crossing(bridge, walk)
-      and every knot in walk { limited(bridge, knot, wood[knot], 0) > kilograms }
-  }
-
-  route.route_for(bridge, bracing.limit(bridge, wood, 0), kilograms + 1) is not none
-}
 
 // Grows this season's root by a step, toward the angle `aim`. Its first step is from `bud`.
 pub fn Game.grow(edit self, bud: Bud, aim: F64) {

@@ -1,8 +1,9 @@
 import ./helpers/laid {
-  Root, add_years, bridge_of, east_hanger, footway_with_braces, fuse_here, game_of, game_with,
-  handrail, lay, lay_on, lay_root, lone_span, shoot_over_gap, stretch, west_hanger, year_fifty,
+  Root, add_years, east_hanger, footway_with_braces, game_of, game_with, handrail, lay, lay_root,
+  lone_span, shoot_over_gap, stretch, west_hanger, year_fifty,
 }
-import ./helpers/played { Plan, braced_game, follow, lead, weave, woven_game }
+import ./helpers/played { braced_game, lead, weave, woven_game }
+import ./survey { Part, survey_of }
 
 test "a lone root gains 3 kg a year up to 60, and three villagers cross, when it just bears them" {
   var bridge = Bridge(:brook)
@@ -54,50 +55,13 @@ test "steady weaving gets only three villagers over any gorge in 30 years" {
   expect woven_game(30, land: each(Gorge.all), dip: dip).crossing_years.size == 3
 }
 
-test "a survey names the knots that hold the route back" {
-  var bridge = Bridge(:brook)
-  lay(edit bridge, :west_foot, [(860, 360)])
-  bridge.add_a_year()
-  lay(edit bridge, :west_bough, [(350, 355)])
-  bridge.fuse(1)
-  bridge.add_a_year()
-  expect game_with(bridge).survey()?.weakest_knots == stretch(3, 52)
-}
-
-test "a root that has only just reached across isn't surveyed as a span" {
-  var bridge = Bridge(:brook)
-  lay(edit bridge, :west_foot, [(600, 380), (860, 370)])
-  expect game_with(bridge).survey() is none
-}
-
-test "a root that's still growing doesn't raise what the bridge is said to bear" {
-  var game = woven_game(9, land: :chasm)
-  expect game.survey()?.route.strength == 3
-  weave(edit game)
-  expect game.survey()?.route.strength == 3
-}
-
-test "all through a season, the survey shows the route that the villagers last chose" (
-  plans: [Plan; 4],
-) {
-  set_time_limit(2m)
-  var game = woven_game(3)
-  for plan in plans {
-    chosen = game.end_season().route
-    survey = game.survey()
-    expect survey?.route == chosen
-    follow(edit game, plan)
-    expect game.survey() == survey
-  }
-}
-
 test "a shoot over a 1.75 m gap bears only its own years, so the dog waits until it's four" {
   var game = shoot_over_gap(70)
   report = game.end_season()
   expect report.route?.strength == 3 and report.walkers.is_empty()
 
   // The stubs end at 560 and 630.
-  weakest = game.bridge.places_of(game.survey()?.weakest_knots else [])
+  weakest = game.bridge.places_of(survey_of(game)?.weakest_knots else [])
   expect weakest.map(place => place.x.round()) == [580.0, 590.0, 600.0, 610.0]
 
   later = [game.end_season(), game.end_season(), game.end_season()]
@@ -150,7 +114,7 @@ test "once both its hangers are three years old it bears what its wood does, and
 
 // What the bridge bears, and the percentages that are railed and hung.
 fn figures(game: Game) -> (Int, Int, Int)? {
-  survey = try game.survey()
+  survey = try survey_of(game)
   braced = survey.bracing
   (survey.route.strength, bracing.percent(braced.rails), bracing.percent(braced.hangers))
 }
@@ -176,27 +140,6 @@ test figures_next_year {
   [(west_hanger, 3), (east_hanger, 2)] => (60, 28, 100)
 }
 
-test "the weakest knots are those that a limit holds, and the need points into their midst" {
-  (roots, weakest, knot) = each<(List<(Root, Int)>, List<Size>, Int)>(
-    ([], stretch(9, 43), 26),
-    ([(:rail(40, [480, 720]), 10)], stretch(21, 31), 26),
-    ([(handrail, 10), (west_hanger, 3)], stretch(34, 43), 39),
-    // Up to knot 20 the rail only needs time, so the need is for the rest.
-    ([(:rail(40, [480]), 2)], stretch(9, 43), 32),
-  )
-  survey = game_of([(Root.footway, 50)] + roots).survey()
-  expect survey?.weakest_knots == weakest and survey?.need?.knot == knot
-}
-
-test "one held knot among the weakest is enough for a need" {
-  // A young hanger lends its year to knots 25 to 27, and the rest bear 60 kg by their own wood.
-  var bridge = bridge_of([(:footway, 19)])
-  lay_root(edit bridge, :hanger(:west_bough, 600))
-  bridge.add_a_year()
-  survey = game_with(bridge).survey()
-  expect survey?.weakest_knots == stretch(0, 52) and survey?.need?.part == bracing.Part.handrail
-}
-
 test "villagers leave an older root that sways for a younger one that's railed" {
   // The arch's wood bears 177 kg, but it's far above the rail.
   var bridge = Bridge(:brook)
@@ -212,23 +155,11 @@ test "villagers leave an older root that sways for a younger one that's railed" 
   expect game.end_season().route == Route { knots: stretch(first, first + 52), strength: 87 }
 }
 
-test "a tie that's grown this season braces nothing until the season ends" {
-  var bridge = bridge_of([(:footway, 50), (:rail(40, [480, 720]), 10)])
-  lay(edit bridge, :west_bough, [(600, 210), (600, 320)])
-  fuse_here(edit bridge)
-  lay_on(edit bridge, [(600, 360)])
-  fuse_here(edit bridge)
-  var game = game_with(bridge)
-  expect game.survey()?.route.strength == 60
-  expect game.survey()?.bracing.rails[21..=31] == List.filled(11, bracing.Brace.missing)
-  expect outcome(edit game).0 == 100
-}
-
 test "with its rail cut, the footway bears 60 kg at once, and only three cross that year" {
   var game = year_fifty()
   expect figures(game) == (100, 100, 71)
   game.cut(1)
-  expect figures(game) == (60, 14, 71) and game.survey()?.need?.part == bracing.Part.handrail
+  expect figures(game) == (60, 14, 71) and survey_of(game)?.need?.part == Part.handrail
   expect game.years_passed == 49 and game.crossing_years.is_empty()
   expect game.end_season().walkers == [:dog, :child, :grandmother]
   expect figures(game) == (60, 28, 100)
@@ -248,7 +179,7 @@ test "a cut root lends no years to the one that was fused to it" {
   weave(edit game, dip: 0.0)
   expect outcome(edit game).0 == 21
   game.cut(0)
-  expect game.survey()?.route.strength == 3
+  expect survey_of(game)?.route.strength == 3
 }
 
 // The places of a root that's led level from the west foot, and how many times it fuses.

@@ -8,12 +8,12 @@ import ./art/people
 import ./art/roots
 import ./art/weather
 import ./bracing { Brace }
-import ./game { Survey }
 import ./gorge { height, river_y, width }
 import ./interlude { Interlude, pose_of }
 import ./legend
 import ./play
 import ./point { Point }
+import ./survey { Survey }
 import ./villagers { Villager }
 import ./words
 

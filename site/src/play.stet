@@ -1,12 +1,13 @@
 // The game that's being played, and the moves that change it.
 import storage
 import ./frames { FrameClock }
-import ./game { Game, Survey }
+import ./game { Game }
 import ./gorge { Bud, Gorge }
 import ./interlude { Interlude }
 import ./records
 import ./sound
 import ./steering
+import ./survey { Survey, survey_of }
 import ./tip { Tip, steps_in_a_season }
 
 const steps_a_second = 8.0
@@ -45,7 +46,7 @@ pub var bud = Bud.west_foot
 
 // A search is too slow for every step, and a root bears nothing until its season ends. So this is
 // worked out between seasons.
-pub var survey: Survey? = @game.survey()
+pub var survey: Survey? = survey_of(@game)
 
 var has_left_finale = false
 
@@ -125,7 +126,7 @@ pub fn end_season() {
   report = @game.end_season()
   sound.season_ends(not report.walkers.is_empty())
   @interlude = Interlude { report }
-  @survey = @game.survey()
+  @survey = survey_of(@game)
   save()
   if @game.braced_finish is some(years) { records.note(@game.bridge.gorge, years) }
 }
@@ -134,7 +135,7 @@ pub fn cut(strand: Size) {
   if not @can_cut { return }
 
   @game.cut(strand)
-  @survey = @game.survey()
+  @survey = survey_of(@game)
   save()
 }
 
@@ -203,6 +204,6 @@ fn take_up(other: Game) {
   @game = other
   @has_lost_bridge = false
   @has_left_finale = false
-  @survey = other.survey()
+  @survey = survey_of(other)
   @step_share = 0.0
 }

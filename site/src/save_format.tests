@@ -5,6 +5,7 @@ import ./game { Game }
 import ./gorge { Bud, Gorge }
 import ./helpers/laid { year_fifty }
 import ./helpers/played { Plan, follow, weave, woven_game }
+import ./survey { survey_of }
 
 // The first version of the page saved this in year 6, five steps into its fourth root.
 const sample: Str = embed "samples/first_version.json"
@@ -153,7 +154,7 @@ test "a save with any one digit changed is either refused, or can be played on" 
     for digit in ["0", "2", "9"] {
       var game = Game.from_save("{sample[..at]}{digit}{sample[at + 1..]}") else continue
       read_count += 1
-      _ = game.survey()
+      _ = survey_of(game)
       weave(edit game)
       _ = game.end_season()
       expect is_read(json.encode(game))
@@ -184,7 +185,7 @@ test "a save with any number made huge is either refused, or can be played on" {
   for (start, end) in numbers_in(text) {
     var game = Game.from_save("{text[..start]}{huge}{text[end..]}") else continue
     years_before = game.years_passed
-    _ = game.survey()
+    _ = survey_of(game)
     weave(edit game)
     _ = game.end_season()
     expect game.years_passed == years_before + 1

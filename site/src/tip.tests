@@ -1,4 +1,5 @@
 import ./helpers/laid { add_years, game_with, lay }
+import ./survey { survey_of }
 
 const east = 0.0
 const downward: F64 = pi / 2.0
@@ -79,13 +80,13 @@ test "a root that drops between the ends of a broken span fuses with both, and m
   bridge.fuse(far_end)
   bridge.flood(365.0)
   bridge.add_a_year()
-  expect game_with(bridge).survey() is none
+  expect survey_of(game_with(bridge)) is none
 
   lay(edit bridge, :west_bough, [(596, 330)])
   var tip = Tip { place: Point(596.0, 330.0), heading: downward, steps: 27 }
   for _ in 0..6 { tip.grow(edit bridge, downward) }
   bridge.add_a_year()
-  expect game_with(bridge).survey()?.route.strength == 9
+  expect survey_of(game_with(bridge))?.route.strength == 9
 }
 
 test "a tip fuses with each older strand that it touches, and with nothing far off" (

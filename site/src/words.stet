@@ -1,8 +1,9 @@
 // What the page says about the season.
-import ./bracing { Part, unhung_limit, unrailed_limit }
+import ./bracing { unhung_limit, unrailed_limit }
 import ./bridge { Bridge }
-import ./game { Game, Report, Survey }
+import ./game { Game, Report }
 import ./gorge { Gorge, meter }
+import ./survey { Part, Survey }
 import ./tip { Ending, step_length }
 import ./villagers { Villager }
 

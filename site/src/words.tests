@@ -3,17 +3,18 @@ import ./helpers/laid {
   west_hanger, year_fifty,
 }
 import ./helpers/played { braced_game, woven_game }
+import ./survey { survey_of }
 
 test "the advice moves on as a span is made, and is then raised above the floods" {
   (years, opening) = each((1, "Lead a new root"), (3, "The span dips"), (8, "Weave a new root"))
   game = woven_game(years)
-  expect advice(game, game.survey()).starts_with(opening)
+  expect advice(game, survey_of(game)).starts_with(opening)
 }
 
 // The weak stretch's label, and how the advice begins.
 fn said_of(roots: [(Root, Int)]) -> (Text, Text) {
   game = game_of(roots)
-  (weak_label(game.survey()?.need?.part), advice(game, game.survey()).cut(':').0.cut('.').0)
+  (weak_label(survey_of(game)?.need?.part), advice(game, survey_of(game)).cut(':').0.cut('.').0)
 }
 
 test said_of {
@@ -41,7 +42,7 @@ test "a player whose rails only need time is told so, though the chosen path has
     (15, "Grow a hanger"),
   )
   game = braced_game(:brook, year - 1)
-  expect advice(game, game.survey()).starts_with(opening)
+  expect advice(game, survey_of(game)).starts_with(opening)
 }
 
 // A bare 50-year footway, and a slightly longer way of this age, which has a one-year handrail.
@@ -57,10 +58,10 @@ fn footway_and_detour(age: Int) -> Game {
 test "a young rail on another path only needs time if that path's wood bears over 60 kg" {
   (age, opening) = each((20, "Grow a handrail"), (21, "The handrail is in place"))
   game = footway_and_detour(age)
-  expect advice(game, game.survey()).starts_with(opening)
+  expect advice(game, survey_of(game)).starts_with(opening)
 
   // The marks and the label are still the bare footway's.
-  survey = game.survey() else panic("the footway is a span")
+  survey = survey_of(game) else panic("the footway is a span")
   expect survey.route.knots == stretch(0, 52) and survey.need?.knot == 26
   expect survey.bracing.rails[9..=43] == List.filled(35, bracing.Brace.missing)
 }
@@ -70,8 +71,8 @@ test "a warning of a flood comes before the want of a handrail" {
   lay(edit bridge, :west_foot, [(600, 470), (860, 360)])
   add_years(edit bridge, 30)
   game = game_with(bridge)
-  expect game.survey()?.need?.part == Part.handrail
-  expect advice(game, game.survey()).starts_with("The span dips")
+  expect survey_of(game)?.need?.part == Part.handrail
+  expect advice(game, survey_of(game)).starts_with("The span dips")
 }
 
 test "the summary counts only the wood and the grafts that are alive" {
@@ -98,11 +99,11 @@ test "the summary doesn't count a cut root, or the places where it was fused" {
 test "once every root is cut, the next is advised on as a game's first is" {
   var game = woven_game(2)
   game.cut(0)
-  expect advice(game, game.survey()).starts_with("Lead a new root along the old ones")
+  expect advice(game, survey_of(game)).starts_with("Lead a new root along the old ones")
   game.cut(1)
-  expect advice(game, game.survey()).starts_with("Press a glowing bud")
+  expect advice(game, survey_of(game)).starts_with("Press a glowing bud")
   for _ in 0..16 { game.grow(:west_foot, 0.0) }
-  expect advice(game, game.survey()).starts_with("It droops, as a first root must")
+  expect advice(game, survey_of(game)).starts_with("It droops, as a first root must")
 }
 
 test "a great flood is announced by the year that the page will show" {

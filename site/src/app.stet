@@ -67,14 +67,7 @@ view Header() {
 
 view SeasonBar() {
   live steps_left = steps_in_a_season - play.leading_tip.steps
-  live message = match play.interlude {
-    some(interlude) if interlude.is_monsoon() => words.monsoon(play.game, interlude.report)
-    some(interlude) => words.crossing(interlude.report)
-    none if play.is_celebrating =>
-      "The whole village has crossed. The bridge will go on growing long after you."
-    none if play.has_lost_bridge => "Your saved bridge couldn't be read, so this is a new one."
-    none => words.advice(play.game, play.survey)
-  }
+  live message = words.status(play.game, play.phase, play.survey, play.has_lost_bridge)
 
   <div class="season-bar">
     <h2>"Year {play.year}"</h2>
@@ -90,8 +83,8 @@ view SeasonBar() {
         <span>"{words.length_of(@steps_left)} left to grow"</span>
         <progress max={steps_in_a_season} value={@steps_left}></progress>
       </label>
-    } else if play.interlude is not none {
-      <button class="skip" on.click={play.end_interlude()}>"Skip"</button>
+    } else if play.can_skip {
+      <button class="skip" on.click={play.skip()}>"Skip"</button>
     }
     <button disabled={not play.can_grow} on.click={play.end_season()}>
       if play.game.tip is none { "Let a year pass" } else { "End the season" }

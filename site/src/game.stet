@@ -53,6 +53,9 @@ pub fn Game.from_save(text: Str) -> Game? {
 
 pub fn Game.ending(self) -> Ending? { (try @tip).ending(@bridge) }
 
+// Whether this season's root, sprouted or not, is the first, or all those before it have been cut.
+pub fn Game.is_first_root(self) -> Bool { @bridge.oldest_uncut_age() == 0 }
+
 // The year in which the last villager crossed.
 pub fn Game.finishing_year(self) -> Size? { @crossing_years.get(Villager.all.size - 1) }
 

@@ -27,7 +27,7 @@ pub fn press(event: KeyEvent) {
   match @listener.press(unshifted(event), commands) else return {
     :choose(bud) => play.choose_bud(bud)
     :end_season => play.end_season()
-    :skip => if play.interlude is not none { play.end_interlude() }
+    :skip => play.skip()
     :color_by_age => legend.toggle()
     :help => help.open()
   }

@@ -24,11 +24,11 @@ pub fn draw(pen: Pen, seconds: F64) {
   weather.mist(pen, seconds)
   if legend.is_showing { weather.dusk(pen, seconds) }
 
-  match play.interlude {
-    some(interlude) if interlude.is_monsoon() => draw_monsoon(pen, interlude, seconds)
-    some(interlude) => draw_crossing(pen, interlude, seconds)
-    none if play.is_celebrating => draw_finale(pen, seconds)
-    none => draw_growing_season(pen, seconds)
+  match play.phase {
+    :growing => draw_growing_season(pen, seconds)
+    :monsoon(interlude) => draw_monsoon(pen, interlude, seconds)
+    :crossing(interlude) => draw_crossing(pen, interlude, seconds)
+    :finale => draw_finale(pen, seconds)
   }
 
   for villager in Villager.all {
@@ -124,7 +124,7 @@ fn draw_steering(pen: Pen, seconds: F64) {
   }
 
   guides.buds(pen, play.game.bridge.gorge, play.bud, seconds)
-  if play.game.bridge.uncut_strands().is_empty() {
+  if play.game.is_first_root() {
     guides.label(
       pen,
       place + Point(-play.bud.bank.side * 125.0, -46.0),

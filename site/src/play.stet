@@ -4,6 +4,7 @@ import ./frames { FrameClock }
 import ./game { Game }
 import ./gorge { Bud, Gorge }
 import ./interlude { Interlude }
+import ./phase { phase_of }
 import ./records
 import ./sound
 import ./steering
@@ -50,14 +51,11 @@ pub var survey: Survey? = survey_of(@game)
 
 var has_left_finale = false
 
-pub live is_celebrating = @game.finishing_year() == @game.years_passed
-  and @game.tip is none
-  and @interlude is none
-  and not @has_left_finale
-
-pub live can_grow = @interlude is none and not @is_celebrating
-
-pub live can_cut = @interlude is none and @game.tip is none
+pub live phase = phase_of(@game, @interlude, @has_left_finale)
+pub live is_celebrating = @phase is :finale
+pub live can_grow = @phase is :growing
+pub live can_skip = @phase is :monsoon(_) | :crossing(_)
+pub live can_cut = @phase is :growing | :finale and @game.tip is none
 
 // An interlude, or the finale, belongs to the year that it ends.
 pub live year = @game.years_passed + if @can_grow { 1 } else { 0 }
@@ -150,7 +148,11 @@ task play_interlude {
   }
 }
 
-pub fn end_interlude() {
+pub fn skip() {
+  if @can_skip { end_interlude() }
+}
+
+fn end_interlude() {
   // The next root needs a press of its own.
   steering.let_go()
   @interlude = none

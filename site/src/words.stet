@@ -3,20 +3,32 @@ import ./bracing { unhung_limit, unrailed_limit }
 import ./bridge { Bridge }
 import ./game { Game, Report }
 import ./gorge { Gorge, meter }
+import ./phase { Phase }
 import ./survey { Part, Survey }
 import ./tip { Ending, step_length }
 import ./villagers { Villager }
 
 pub fn length_of(steps: Int) -> Text { "{(F64(steps) * step_length / meter).to_fixed(1)} m" }
 
-pub fn advice(game: Game, survey: Survey?) -> Text {
-  is_first_root = game.bridge.oldest_uncut_age() == 0
+// The line under the picture.
+pub fn status(game: Game, phase: Phase, survey: Survey?, has_lost_bridge: Bool) -> Text {
+  match phase {
+    :growing if has_lost_bridge => "Your saved bridge couldn't be read, so this is a new one."
+    :growing => advice(game, survey)
+    :monsoon(interlude) => monsoon(game, interlude.report)
+    :crossing(interlude) => crossing(interlude.report)
+    :finale => "The whole village has crossed. The bridge will go on growing long after you."
+  }
+}
+
+fn advice(game: Game, survey: Survey?) -> Text {
   match game.tip {
     some(tip) if tip.can_climb() =>
       "Hold to grow, and let go to think. Aim a little high, since the root will sag."
-    some(_) if is_first_root => "It droops, as a first root must. Next year’s can lean on it."
+    some(_) if game.is_first_root() =>
+      "It droops, as a first root must. Next year’s can lean on it."
     some(_) => "The tip is drooping. Press it against an older root to hold it up."
-    none if is_first_root => "Press a glowing bud, and lead its root out over the river."
+    none if game.is_first_root() => "Press a glowing bud, and lead its root out over the river."
     none if hangs_low(game, survey) =>
       "The span dips under a flood mark. Lead the next root over it, higher up."
     none if survey?.need is some(need) => bracing_advice(need.part, need.only_needs_time)
@@ -67,7 +79,7 @@ table ending_words(ending: Ending?) -> Str {
 }
 
 // `game` is as the report's season left it.
-pub fn monsoon(game: Game, report: Report) -> Text {
+fn monsoon(game: Game, report: Report) -> Text {
   rise = game.bridge.gorge.flood_meters(game.years_passed - 1)
   taken = if report.swept_knots.is_empty() {
     "nothing"
@@ -78,7 +90,7 @@ pub fn monsoon(game: Game, report: Report) -> Text {
   "{ending_words(report.ending)} The flood rises {rise.to_fixed(1)} m, and takes {taken}."
 }
 
-pub fn crossing(report: Report) -> Text {
+fn crossing(report: Report) -> Text {
   names = report.walkers.map(walker => "{walker.label} ({walker.kilograms} kg)")
   verb = if names.size == 1 { "sets out" } else { "go one at a time" }
   strength = report.route?.strength else 0

@@ -2,7 +2,6 @@
 import browser
 import icons { Icon }
 import widgets/dialog
-import ./double_clicks
 import ./finale { Finale }
 import ./game { Game }
 import ./help { Help }
@@ -10,6 +9,7 @@ import ./keys
 import ./new_bridge { NewBridge }
 import ./panel { Panel }
 import ./play
+import ./pointer
 import ./sound
 import ./stage { Stage }
 import ./steering
@@ -26,7 +26,7 @@ claim never uses Game.cut except [play.cut]
 view Page() {
   <main
     class="dark"
-    on.mount={double_clicks.watch(element)}
+    on.mount={pointer.watch_clicks(element)}
     on.keydown={keys.press(event)}
     on.keyup={steering.lift_key(event)}
   >

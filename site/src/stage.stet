@@ -2,11 +2,10 @@
 import browser
 import ./art/pen { Pen }
 import ./art/scenery
-import ./double_clicks
 import ./gorge { height, width }
 import ./picture
 import ./play
-import ./steering
+import ./pointer
 
 // The canvases' pixels for each of the picture's units.
 var sharpness = if F64(Window.size().0) * window.device_pixel_ratio > 1550.0 { 2.0 } else { 1.0 }
@@ -38,17 +37,6 @@ fn animate(canvas: HTMLCanvasElement) {
   }
 }
 
-fn choose_nearest_bud(event: PointerEvent) {
-  if not steering.is_leading {
-    play.choose_bud(play.game.bridge.gorge.nearest_bud(steering.place_of(event)))
-  }
-}
-
-fn lift(event: PointerEvent) {
-  double_clicks.lift(event)
-  steering.lift(event)
-}
-
 pub view Stage() {
   live setting = play.game.bridge.gorge
 
@@ -66,20 +54,11 @@ pub view Stage() {
       role="img"
       aria-label="The gorge"
       on.mount={await animate(element)}
-      on.pointerdown={
-        double_clicks.press(event)
-        if double_clicks.is_ignored(event) { return }
-        choose_nearest_bud(event)
-        steering.press(event)
-      }
-      on.pointermove={
-        if double_clicks.is_ignored(event) { return }
-        choose_nearest_bud(event)
-        steering.move(event)
-      }
-      on.pointerup={lift(event)}
-      on.pointercancel={lift(event)}
-      on.pointerleave={steering.leave()}
+      on.pointerdown={pointer.press(event)}
+      on.pointermove={pointer.move(event)}
+      on.pointerup={pointer.lift(event)}
+      on.pointercancel={pointer.lift(event)}
+      on.pointerleave={pointer.leave()}
     ></canvas>
   </div>
 }

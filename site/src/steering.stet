@@ -1,29 +1,19 @@
 // Where the player is leading the root. It grows only while the pointer or an arrow is held down.
 // With Shift, the arrows only aim.
-import ./gorge
 import ./point { Point }
 
 // A tip that's this near the pointer waits for it to move on.
 const slack = 26.0
 
-var pointer: Point? = none
-
-// The pointer that's down. Any other finger is ignored.
-var pressing_id: Int? = none
+// Where the pointer is, and its id while it's held down. pointer.stet decides which one that is.
+var target: Point? = none
+pub var holder: Int? = none
 
 var held_arrows = Set<Text>()
 var is_shift_down = false
 
 // Arrows that are held take over from the pointer, as in `aim_from`.
-pub live is_leading = if @held_arrows.is_empty() {
-  @pressing_id is not none
-} else {
-  not @is_shift_down
-}
-
-pub fn place_of(event: PointerEvent) -> Point {
-  Point(event.x, event.y) * (gorge.width / event.width)
-}
+pub live is_leading = if @held_arrows.is_empty() { @holder is not none } else { not @is_shift_down }
 
 // The angle in which the player is pointing from this place.
 pub fn aim_from(place: Point) -> F64? {
@@ -32,8 +22,8 @@ pub fn aim_from(place: Point) -> F64? {
     return if direction == Point {} { none } else { direction.angle() }
   }
 
-  target = try @pointer
-  if target.distance_to(place) < slack { none } else { (target - place).angle() }
+  goal = try @target
+  if goal.distance_to(place) < slack { none } else { (goal - place).angle() }
 }
 
 fn axis(backward: Str, forward: Str) -> F64 {
@@ -54,26 +44,12 @@ pub fn lift_key(event: KeyEvent) {
   @held_arrows.swap_remove(event.key)
 }
 
-pub fn press(event: PointerEvent) {
-  if event.button != 0 or @pressing_id is not none { return }
-  @pressing_id = event.id
-  @pointer = place_of(event)
-}
-
-pub fn move(event: PointerEvent) {
-  if @pressing_id is none or @pressing_id == event.id { @pointer = place_of(event) }
-}
-
-pub fn lift(event: PointerEvent) {
-  if @pressing_id == event.id { @pressing_id = none }
-}
-
-pub fn leave() {
-  if @pressing_id is none { @pointer = none }
-}
+pub fn point_at(place: Point?) { @target = place }
+pub fn hold_pointer(id: Int) { @holder = id }
+pub fn lift_pointer() { @holder = none }
 
 pub fn let_go() {
-  @pressing_id = none
+  @holder = none
   @held_arrows.clear()
 }
 

@@ -1,7 +1,5 @@
 import test_tabs { wait }
-import ./helpers/tabs {
-  canvas, color, lead_east, meters_left, open_game, point, scale, time_to_grow, year,
-}
+import ./helpers/tabs { color, lead_east, meters_left, open_game, point, time_to_grow, year }
 
 with test_tabs
 
@@ -32,27 +30,6 @@ test "a pointer that's still held when the season ends doesn't start another roo
   // That's longer than a whole root and its monsoon take.
   lead_east(tab, 14s)
   expect year(tab) == "Year 2" and meters_left(tab) == 18.0
-}
-
-test "a click on a bud, or with the other button, grows nothing" {
-  tab = open_game()
-  point(tab, 345.0, 355.0)
-  tab.pointer_down()
-  wait(1s)
-  tab.pointer_up()
-  point(tab, 500.0, 355.0)
-  tab.right_click(canvas())
-  wait(1s)
-  expect tab.is_visible("Let a year pass")
-}
-
-test "a second finger neither takes the root nor stops it" {
-  tab = open_game()
-  tab.finger_down(canvas(), 440.0 * scale(tab), 360.0 * scale(tab))
-  tab.finger_down(canvas(), 800.0 * scale(tab), 600.0 * scale(tab), finger: 2)
-  tab.finger_up(finger: 2)
-  wait(3s)
-  expect meters_left(tab) == 16.0 and color(tab, 365.0, 360.0).a == 255
 }
 
 test "leaving the tab lets go of the root" {

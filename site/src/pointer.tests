@@ -1,12 +1,34 @@
-// The second half of a double click can land on the picture, once the first has uncovered it.
+// Whose press counts. Above all, the second half of a double click mustn't.
 import test_tabs { BrowserTab, css, wait }
 import ./helpers/laid { east_hanger, game_of, handrail, west_hanger, year_fifty }
 import ./helpers/tabs {
-  ask, canvas, figures, key_ages, lead_east, meters_left, open_game, open_key, pass_years, resume,
-  scale, stored_game, stored_root, stored_save, time_to_grow, wait_out_double_click, year,
+  ask, canvas, color, figures, key_ages, lead_east, meters_left, open_game, open_key, pass_years,
+  point, resume, scale, stored_game, stored_root, stored_save, time_to_grow, wait_out_double_click,
+  year,
 }
 
 with test_tabs
+
+test "a click on a bud, or with the other button, grows nothing" {
+  tab = open_game()
+  point(tab, 345.0, 355.0)
+  tab.pointer_down()
+  wait(1s)
+  tab.pointer_up()
+  point(tab, 500.0, 355.0)
+  tab.right_click(canvas())
+  wait(1s)
+  expect tab.is_visible("Let a year pass")
+}
+
+test "a second finger neither takes the root nor stops it" {
+  tab = open_game()
+  tab.finger_down(canvas(), 440.0 * scale(tab), 360.0 * scale(tab))
+  tab.finger_down(canvas(), 800.0 * scale(tab), 600.0 * scale(tab), finger: 2)
+  tab.finger_up(finger: 2)
+  wait(3s)
+  expect meters_left(tab) == 16.0 and color(tab, 365.0, 360.0).a == 255
+}
 
 // Presses twice without moving, with 80 ms in between.
 fn press_twice(tab: BrowserTab, target: Str, first: Duration, second: Duration) {

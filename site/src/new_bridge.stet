@@ -2,7 +2,7 @@
 import widgets/dialog
 import ./gorge { Gorge }
 import ./play
-import ./records
+import ./saving
 import ./steering
 
 var is_open = false
@@ -46,9 +46,9 @@ pub view NewBridge() {
 }
 
 view Times(gorge: Gorge) {
-  live earlier = records.best_before_bracing(gorge)
+  live earlier = saving.best_time_before_bracing(gorge)
 
-  if records.best(gorge) is some(years) {
+  if saving.best_time(gorge) is some(years) {
     <em>"Best: {years} years"</em>
   } else if @earlier is none {
     <em>"Not bridged"</em>

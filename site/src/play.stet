@@ -1,11 +1,10 @@
 // The game that's being played, and the moves that change it.
-import storage
 import ./frames { FrameClock }
 import ./game { Game }
 import ./gorge { Bud, Gorge }
 import ./interlude { Interlude }
 import ./phase { phase_of }
-import ./records
+import ./saving
 import ./sound
 import ./steering
 import ./survey { Survey, survey_of }
@@ -14,33 +13,14 @@ import ./tip { Tip, steps_in_a_season }
 const steps_a_second = 8.0
 const forecast_steps = 20
 
-// The game is saved whenever the player lets go or cuts a root, and at the end of each season.
-// A slot doesn't write a value that it already has. So it has none until there's a game to read, or
-// a new one at the brook wouldn't replace a refused save.
-live saved = storage.slot<Game?>(
-  "game",
-  none,
-  from_text: read_save,
-  shows_notice: false,
-  on.outside_change: follow_other_tab(),
-)
+live saved = saving.saved_game(on.other_game: take_up(value))
 
-fn read_save(text: Str) -> Game?? { some(some(try Game.from_save(text))) }
+pub var game = @saved.game
 
-fn stored_text() -> Text? { Storage.get(:local, "game") }
-
-// The last save that this tab read or wrote.
-var known_text = stored_text()
-
-live saved_game = @saved.value else Game(:brook)
-
-pub var game = @saved_game
-
-// Whether a reload would lose a move, or a best time.
-pub live is_unsaved = @saved.has_failed or records.is_unsaved
+pub live is_unsaved = @saved.is_unsaved
 
 // Whether this game stands in for a saved one that was refused, and has had no move yet.
-pub var has_lost_bridge = @saved.is_unreadable
+pub var has_lost_bridge = @saved.is_refused
 
 pub var interlude: Interlude? = none
 pub var bud = Bud.west_foot
@@ -92,7 +72,7 @@ task save_on_letting_go {
   loop {
     await until steering.is_leading
     await until not steering.is_leading
-    if @game.tip is not none { save() }
+    if @game.tip is not none { @saved.write(@game) }
   }
 }
 
@@ -125,8 +105,11 @@ pub fn end_season() {
   sound.season_ends(not report.walkers.is_empty())
   @interlude = Interlude { report }
   @survey = survey_of(@game)
-  save()
-  if @game.braced_finish is some(years) { records.note(@game.bridge.gorge, years) }
+  @saved.write(@game)
+
+  // If this tab has just yielded, that's the other tab's game by now, and its own finish is
+  // dropped.
+  saving.note_time(@game)
 }
 
 pub fn cut(strand: Size) {
@@ -134,7 +117,7 @@ pub fn cut(strand: Size) {
 
   @game.cut(strand)
   @survey = survey_of(@game)
-  save()
+  @saved.write(@game)
 }
 
 task play_interlude {
@@ -165,39 +148,7 @@ pub fn keep_growing() {
 
 pub fn start_over(gorge: Gorge) {
   take_up(Game(gorge))
-  save()
-}
-
-fn save() {
-  records.save_again()
-
-  // A storage that's blocked or cleared holds no newer game, and nor does one that has come back as
-  // it was. But `change` would take each of those for another tab's save.
-  found = stored_text()
-  if found is none or (@saved.has_failed and found == @known_text) {
-    @saved.set(@game)
-  } else {
-    save_if_current()
-  }
-
-  if not @saved.has_failed { @known_text = stored_text() }
-}
-
-// A tab that was asleep may have missed another's saves. It then takes up that game instead.
-fn save_if_current() {
-  (known, ours) = (copy @saved.value, copy @game)
-  was_current = @saved.change(newest => {
-    if newest != known { return false }
-    newest = ours
-    true
-  })
-
-  if not was_current { follow_other_tab() }
-}
-
-fn follow_other_tab() {
-  @known_text = stored_text()
-  take_up(@saved_game)
+  @saved.write(@game)
 }
 
 // Drops whatever was going on, and plays this game instead.

@@ -20,7 +20,7 @@ const times_key = "braced_records"
 // If it began as a new game at the brook, choosing that gorge wouldn't replace a refused save.
 type Save = Game?
 
-// Gives none if the text is refused.
+// The slot takes none for a text that's refused, so a game that's read is wrapped once more.
 fn read_save(text: Str) -> Save? {
   save: Save = try Game.from_save(text)
   some(save)
@@ -41,9 +41,8 @@ pub helper saved_game(on.other_game: Game) {
     on.outside_change: yield_to_other_tab(),
   )
 
-  // The last save that this tab read or wrote, and what it found there when it last tried to write.
+  // The last save that this tab read or wrote.
   var known_text = stored_text(game_key)
-  var found_text: Text? = none
 
   // With no save that can be read, this is a new game.
   pub live game = @slot.value else Game(:brook)
@@ -53,25 +52,26 @@ pub helper saved_game(on.other_game: Game) {
   // Whether a reload would lose a move, or a best time.
   pub live is_unsaved = @slot.has_failed or @times.has_failed
 
-  pub fn write(take game: Game) {
+  pub fn write(game: Game) {
     if @times.has_failed { write_times(none) }
 
-    stored = stored_text(game_key)
-    if is_overtaken(stored) { return }
-    @found_text = stored
-    @slot.set(game)
+    if has_slot_lost_track() {
+      @slot.set(copy game)
+    } else {
+      // `change` reads the newest save first, which is when a tab that slept yields. After a failed
+      // write it reads nothing, and fails again if another tab has saved since.
+      known = copy @slot.value
+      @slot.change(newest => if newest == known { newest = copy game })
+    }
+
     if not @slot.has_failed { @known_text = stored_text(game_key) }
   }
 
-  // Whether another tab has saved a game that this one hadn't seen. If so this one yields, if it
-  // can.
-  fn is_overtaken(stored: Text?) -> Bool {
-    if stored is none { return false }
-    if @slot.has_failed { return stored != @known_text and stored != @found_text }
-
-    known = copy @slot.value
-    @slot.read_again()
-    @slot.value != known
+  // Whether the storage is blocked or cleared, or has come back as this tab left it. It then holds
+  // no newer game, but `change` would take it for another tab's save, and only `set` can write.
+  fn has_slot_lost_track() -> Bool {
+    stored = stored_text(game_key)
+    stored is none or (@slot.has_failed and stored == @known_text)
   }
 
   fn yield_to_other_tab() {

@@ -409,6 +409,17 @@ test "saves work again if room is made by clearing the storage" {
   expect_all_saved(tab)
 }
 
+test "a spoiled save that couldn't be replaced at first isn't taken for another tab's game" {
+  set_time_limit(2m)
+  tab = laid_bridge_with_full_storage()
+  store_save(tab, "rubbish")
+  cut(tab, 2)
+  expect is_warned(tab) and stored_save(tab) == "rubbish"
+  tab.set_storage_full(false)
+  cut(tab, 3)
+  expect_all_saved(tab)
+}
+
 // A blocked storage looks empty, and refuses every write.
 test "play goes on while the storage is blocked, and it's all saved once it isn't" {
   set_time_limit(2m)

@@ -20,7 +20,8 @@ pub var game = @saved.game
 pub live is_unsaved = @saved.is_unsaved
 
 // Whether this game stands in for a saved one that was refused, and has had no move yet.
-pub var has_lost_bridge = @saved.is_refused
+var is_stand_in = @saved.is_refused
+pub live has_lost_bridge = @is_stand_in and @game.tip is none
 
 pub var interlude: Interlude? = none
 pub var bud = Bud.west_foot
@@ -86,7 +87,6 @@ fn grow_for(seconds: F64) {
 
     due -= 1.0
     @step_share = 0.0
-    @has_lost_bridge = false
     @game.grow(@bud, aim)
     if @game.bridge.joins.last() is some(join) and @game.bridge.is_graft(join) {
       sound.graft(F64(@leading_tip.steps) / F64(steps_in_a_season))
@@ -100,23 +100,22 @@ pub fn end_season() {
   if not @can_grow { return }
 
   @step_share = 0.0
-  @has_lost_bridge = false
-  report = @game.end_season()
-  sound.season_ends(not report.walkers.is_empty())
-  @interlude = Interlude { report }
-  @survey = survey_of(@game)
+  change_game(game => {
+    report = game.end_season()
+    sound.season_ends(not report.walkers.is_empty())
+    @interlude = Interlude { report }
+  })
+
   @saved.write(@game)
 
-  // If this tab has just yielded, that's the other tab's game by now, and its own finish is
-  // dropped.
+  // This comes after the write, so that a tab that has to yield gets no time for a finish it drops.
   saving.note_time(@game)
 }
 
 pub fn cut(strand: Size) {
   if not @can_cut { return }
 
-  @game.cut(strand)
-  @survey = survey_of(@game)
+  change_game(game => game.cut(strand))
   @saved.write(@game)
 }
 
@@ -154,9 +153,14 @@ pub fn start_over(gorge: Gorge) {
 // Drops whatever was going on, and plays this game instead.
 fn take_up(other: Game) {
   end_interlude()
-  @game = other
-  @has_lost_bridge = false
+  change_game(game => game = other)
   @has_left_finale = false
-  @survey = survey_of(other)
   @step_share = 0.0
+}
+
+// Every change but a step of growth goes through here, so nothing is left out of date.
+fn change_game(change: fn(edit Game)) {
+  change(edit @game)
+  @survey = survey_of(@game)
+  @is_stand_in = false
 }

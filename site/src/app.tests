@@ -1,7 +1,28 @@
-import test_tabs { css, open_tab }
-import ./helpers/tabs { canvas, choose_gorge, open_game, scale }
+import test_tabs { becomes_true, css, open_tab, wait }
+import ./helpers/tabs {
+  canvas, choose_gorge, figures, open_game, scale, status, time_to_grow, year,
+}
 
 with test_tabs
+
+test "the first season in README.md runs as it's shown there" {
+  set_time_limit(2m)
+  tab = open_game()
+  tab.key_down("right")
+  wait(time_to_grow(1))
+  expect status(tab)
+    == "Hold to grow, and let go to think. Aim a little high, since the root will sag."
+
+  // These waits end two seconds after the press, and then six.
+  wait(1500ms)
+  expect status(tab) == "It droops, as a first root must. Next year’s can lean on it."
+  wait(4s)
+  expect status(tab)
+    == "The root trails in the river. The flood rises 2.0 m, and takes 2.3 m of root."
+  tab.key_up("right")
+  expect becomes_true(4s, () => year(tab) == "Year 2")
+  expect figures(tab).starts_with("No span")
+}
 
 test "the valley is painted, with a sky that's lighter than its floor" {
   tab = open_tab("/")

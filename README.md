@@ -157,11 +157,11 @@ What follows is proved for every game, except where it says that something is on
 - **A flood takes just what the rules say,** and the season's report lists just that. It revives and
   moves nothing, and stays under the cliff tops. Each flood's height is only tested.
 - **Each knot bears exactly what "Strength and bracing" says,** and villagers go by those strengths.
-- **Villagers take the right path,** and one is found whenever living wood links the banks. Nobody
-  steps on a knot that's too weak for them, or waits for a path that would bear them. Each crosses at
-  most once, in turn. Only that year's walkers leave their places, one at a time, so the roots never
-  carry more than the path bears. It's only tested that they go lightest first, and that their feet
-  stay on the ground, a ladder or the path.
+- **Villagers take the strongest path,** and the shortest of those. One is found whenever living wood
+  links the banks. Nobody steps on a knot that's too weak for them, or waits for a path that would
+  bear them. Each crosses at most once, in turn. Only that year's walkers leave their places, one at a
+  time, so the roots never carry more than the path bears. It's only tested that they go lightest
+  first, and that their feet stay on the ground, a ladder or the path.
 - **A game's time is set once,** as the last villager crosses, and never if it was finished before
   bracing. Keeping the best and the old times is only tested.
 - **A cut takes just what "Cutting" says, and only after a yes.** The years, ages and crossings stand.
